@@ -1,0 +1,21 @@
+// What a drive has been given, and what it has been asked for.
+import ./clothes { Kind }
+
+// Each district has one depot, which takes in donations and hands out what was requested.
+pub table District | title: Str {
+  songinokhairkhan | "Songinokhairkhan"
+  chingeltei       | "Chingeltei"
+  sukhbaatar       | "Sükhbaatar"
+  bayanzurkh       | "Bayanzürkh"
+  bayangol         | "Bayangol"
+  khan_uul         | "Khan-Uul"
+}
+
+// One person's request for one garment. Nothing in it says who they are.
+pub data Request { kind: Kind, district: District, is_urgent: Bool = false }
+
+// One garment, and the depot where it was left.
+pub data Donation { kind: Kind, depot: District }
+
+// A request or a donation is known by its position here. The requests are in order of arrival.
+pub data Drive { requests: List<Request>, donations: List<Donation> }

@@ -1,0 +1,69 @@
+// A plan says which donation is promised to which request. Only this file can change one, so its
+// claims hold whatever the matching and the page do.
+import ./drive { Donation, Drive, Request }
+
+pub type Plan {
+  pub readonly requests: List<Request>,
+  pub readonly donations: List<Donation>,
+  // For each request, the donation that it's promised.
+  pub readonly promised: List<Size?>,
+  // For each donation, the request that it's promised to.
+  pub readonly holders: List<Size?>,
+}
+  claim @promised.size == @requests.size and @holders.size == @donations.size
+  // The two lists tell the same story.
+  claim every request, promise in @promised {
+    if promise is some(donation) { donation < @holders.size and @holders[donation] == request }
+  }
+  claim every donation, holder in @holders {
+    if holder is some(request) { request < @promised.size and @promised[request] == donation }
+  }
+  // Whatever is promised fits.
+  claim every request, promise in @promised {
+    if promise is some(donation) { @donations[donation].kind.fits(@requests[request].kind) }
+  }
+
+// Returns a plan in which nothing has been promised yet.
+pub fn Plan.new(drive: Drive) -> Plan {
+  claim result.requests == drive.requests and result.donations == drive.donations
+  claim every promise in result.promised { promise is none }
+
+  Plan {
+    requests: drive.requests,
+    donations: drive.donations,
+    promised: List<Size?>.filled(drive.requests.size, none),
+    holders: List<Size?>.filled(drive.donations.size, none),
+  }
+}
+
+// Promises a spare donation to a request. If that had another, it's given back and returned.
+pub fn Plan.promise(edit self, request: Size, donation: Size) -> Size? {
+  proved require request < @requests.size and donation < @donations.size
+  proved require @holders[donation] is none
+  proved require @donations[donation].kind.fits(@requests[request].kind)
+  claim @requests == old @requests and @donations == old @donations
+  claim @promised == (old @promised).with_item_at(request, donation)
+  claim result == (old @promised)[request]
+
+  given_back = copy @promised[request]
+  if given_back is some(former) { @holders[former] = none }
+  @promised[request] = donation
+  @holders[donation] = request
+  given_back
+}
+
+// These are the two harms that the brief rules out, in its own words.
+pub proof fn does_no_harm(plan: Plan) {
+  // No garment is promised twice.
+  claim every one, promise in plan.promised {
+    every other in 0..one { promise is none or promise != plan.promised[other] }
+  }
+
+  // None is matched to someone who needs a larger or a warmer one.
+  claim every request, promise in plan.promised {
+    if promise is some(donation) {
+      plan.donations[donation].kind.size.height >= plan.requests[request].kind.size.height
+        and plan.donations[donation].kind.warmth.frost >= plan.requests[request].kind.warmth.frost
+    }
+  }
+}
