@@ -1,0 +1,66 @@
+import ./clothes { ClothingSize, Warmth }
+import ./examples { asks, gives }
+
+fn promises(requests: List<Request>, donations: List<Donation>) -> List<Size?> {
+  best_plan(Drive { requests, donations }).promised
+}
+
+test "a drive may have no requests, or no donations" {
+  expect promises([], [gives(:m)]) == []
+  expect promises([asks(:m)], []) == [none]
+}
+
+test "the right size is chosen before a larger one, and no more warmth than is needed" {
+  expect promises([asks(:cm122)], [gives(:cm134), gives(:cm122, :deep), gives(:cm122)]) == [2]
+}
+
+test "an urgent request goes ahead of one that came earlier" {
+  expect promises([asks(:cm122), asks(:cm110, is_urgent: true)], [gives(:cm122)]) == [none, 0]
+}
+
+test "people move up a size, one after another, to make room for a smaller child" {
+  requests = [asks(:cm122), asks(:cm134), asks(:cm110)]
+  expect promises(requests, [gives(:cm122), gives(:cm134), gives(:cm146)]) == [1, 2, 0]
+}
+
+test "an urgent request changes garments to make room, but is never left without" {
+  requests = [asks(:cm122, :deep), asks(:cm122, :deep), asks(:cm122, is_urgent: true)]
+  expect promises(requests, [gives(:cm122, :deep), gives(:cm134)]) == [0, none, 1]
+}
+
+// With only four sizes, generated requests have to compete.
+type Step = Int where 0 <= it < 4
+
+// Says by brute force whether all of these requests can be met at once.
+fn can_all_be_met(requests: [Request], donations: [Donation]) -> Bool {
+  first = requests.first() else return true
+  for at, donation in donations {
+    if not donation.kind.fits(first.kind) or donations[..at].has(donation) { continue }
+    var rest: List<Donation> = donations
+    _ = rest.remove(at)
+    if can_all_be_met(requests[1..], rest) { return true }
+  }
+
+  false
+}
+
+test "a request waits only if it can't be met along with those ahead of it" (
+  wanted: [(Step, Warmth, Bool); 8],
+  given: [(Step, Warmth); 7],
+) {
+  requests = wanted.map(
+    ((step, warmth, is_urgent)) => asks(ClothingSize.all[step], warmth, is_urgent: is_urgent)
+  )
+  donations = given.map(((step, warmth)) => gives(ClothingSize.all[step], warmth))
+  promised = promises(requests, donations)
+
+  var served = List<Request>()
+  for is_urgent in [true, false] {
+    for at, request in requests {
+      if request.is_urgent != is_urgent { continue }
+      has_room = can_all_be_met(served + [request], donations)
+      expect (promised[at] is not none) == has_room
+      if has_room { served.push(request) }
+    }
+  }
+}
