@@ -3,21 +3,48 @@
 // Requests are taken one at a time. If all that fits one is taken, people who were served earlier
 // may change to something else that fits them, to make room. Nobody who has been served loses out.
 import ./drive { Donation, Drive, Request }
+import ./optimal { counts, is_best, is_deadlocked, is_stuck, keeps_everyone }
 import ./plan { Plan }
+import ./search { Choices, changes_only }
 
 pub fn best_plan(drive: Drive) -> Plan {
-  var matcher = Matcher {
-    plan: Plan(drive),
-    choices: drive.requests.map(request => choices_for(request, drive.donations)),
+  claim result.requests == drive.requests and result.donations == drive.donations
+
+  // No plan meets more requests, and no plan meets more of the urgent ones.
+  claim is_best(result, false) and is_best(result, true)
+
+  // Nobody waits while something that fits them is spare.
+  claim every request, promise in result.promised {
+    every donation, holder in result.holders {
+      if promise is none and holder is none {
+        not drive.donations[donation].kind.fits(drive.requests[request].kind)
+      }
+    }
   }
 
+  var choices = List<List<Size>>()
+  for request in drive.requests { choices.push(choices_for(request, drive.donations)) }
+  var matcher = Matcher { plan: Plan(drive), choices }
+
   matcher.serve_all(urgent_only: true)
+  spec after_urgent = matcher.plan
+  proof optimal.finished_is_best(matcher.plan, matcher.locked, true)
+
   matcher.serve_all(urgent_only: false)
+  proof optimal.finished_is_best(matcher.plan, matcher.locked, false)
+  proof optimal.stays_best(after_urgent, matcher.plan, true)
+
   matcher.plan
 }
 
 // Returns the donations that fit, with the closest in size first, and then the closest in warmth.
 fn choices_for(request: Request, donations: [Donation]) -> List<Size> {
+  claim every at in result {
+    at < donations.size and donations[at].kind.fits(request.kind)
+  }
+
+  claim misses_nothing(result, request, donations)
+
   var choices = List<Size>()
   for at, donation in donations {
     if donation.kind.fits(request.kind) { choices.push(at) }
@@ -31,56 +58,50 @@ fn choices_for(request: Request, donations: [Donation]) -> List<Size> {
   choices
 }
 
+spec fn misses_nothing(choices: [Size], request: Request, donations: [Donation]) -> Bool {
+  every at, donation in donations {
+    if donation.kind.fits(request.kind) { choices.has(at) }
+  }
+}
+
 type Matcher {
   plan: Plan,
-  choices: List<List<Size>>,
+  choices: Choices,
   // These donations can never be freed, since their holders can wear nothing outside this set.
   locked: Set<Size> = Set(),
 }
+  claim search.are_choices_for(@choices, @plan)
+  claim every at, request in @plan.requests {
+    misses_nothing(@choices[at], request, @plan.donations)
+  }
+  claim is_deadlocked(@plan, @locked)
 
-// What a search found. Each donation that it reached has someone who could change to it.
-type Search { takers: Map<Size, Size>, spare: Size? }
+fn Matcher.serve_all(edit self, urgent_only: Bool = false) {
+  claim keeps_everyone(old @plan, @plan)
+  claim every request, promise in @plan.promised {
+    if counts(@plan, request, urgent_only) {
+      promise is not none or is_stuck(@plan, @locked, request)
+    } else {
+      (promise is none) == ((old @plan).promised[request] is none)
+    }
+  }
 
-fn Matcher.serve_all(edit self, urgent_only: Bool) {
   for request in 0..@plan.requests.size {
     if urgent_only and not @plan.requests[request].is_urgent { continue }
     if @plan.promised[request] is none { @serve(request) }
   }
 }
 
-fn Matcher.serve(edit self, request: Size) {
-  search = @search(request)
-  if search.spare is some(spare) {
-    pass_along(edit @plan, spare, search.takers)
+fn Matcher.serve(edit self, newcomer: Size) {
+  proved require newcomer < @plan.requests.size and @plan.promised[newcomer] is none
+  claim changes_only(old @plan, @plan, newcomer)
+  claim @plan.promised[newcomer] is not none or is_stuck(@plan, @locked, newcomer)
+  claim every donation in old @locked { @locked.has(donation) }
+
+  found = search.find_spare(@plan, @choices, @locked, newcomer)
+  if found.spare is some(spare) {
+    found.pass_along(edit @plan, spare)
   } else {
-    for donation, _ in search.takers { @locked.add(donation) }
-  }
-}
-
-// Looks for a spare among all that fits the newcomer, then among all that fits its holders, and so
-// on.
-fn Matcher.search(self, newcomer: Size) -> Search {
-  var takers = Map<Size, Size>(), line: List<Size> = [newcomer], next: Size = 0
-  while next < line.size {
-    request = copy line[next]
-    for donation in @choices[request] {
-      if @locked.has(donation) or takers.has(donation) { continue }
-      takers[donation] = request
-      holder = @plan.holders[donation] else return Search { takers, spare: donation }
-      line.push(holder)
-    }
-
-    next += 1
-  }
-
-  Search { takers, spare: none }
-}
-
-// Gives the spare to its taker, and what they give back to its taker, until the newcomer has one.
-fn pass_along(edit plan: Plan, spare: Size, takers: Map<Size, Size>) {
-  var donation = spare
-  loop {
-    taker = takers.get(donation) else panic("the search reached every donation in the chain")
-    donation = plan.promise(taker, donation) else return
+    found.lock_reached(edit @locked)
   }
 }

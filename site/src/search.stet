@@ -1,0 +1,134 @@
+// Makes room for one more request, the newcomer. If all that fits them is taken, someone who holds
+// it may change to something else, whose holder may change too, until the chain ends at a spare.
+import ./optimal { is_for_same_drive }
+import ./plan { Plan }
+
+// For each request, the donations that fit it, with the best first.
+pub type Choices = List<List<Size>>
+
+pub spec fn are_choices_for(choices: Choices, plan: Plan) -> Bool {
+  choices.size == plan.requests.size and every request, fitting in choices {
+    every donation in fitting {
+      donation < plan.donations.size
+        and plan.donations[donation].kind.fits(plan.requests[request].kind)
+    }
+  }
+}
+
+pub data Search {
+  newcomer: Size,
+  // Each donation that was reached, with someone who could change to it.
+  takers: Map<Size, Size> = Map(),
+  // The newcomer, and then the holder of each donation that was reached.
+  line: List<Size>,
+  spare: Size? = none,
+}
+
+// Looks through all that fits the newcomer, then all that fits its holders, and so on. So it finds
+// the shortest chain. It leaves out the locked donations, which lead to no spare.
+pub fn find_spare(plan: Plan, choices: Choices, locked: Set<Size>, newcomer: Size) -> Search {
+  proved require are_choices_for(choices, plan)
+  proved require newcomer < plan.requests.size and plan.promised[newcomer] is none
+  claim result.newcomer == newcomer and result.is_chained(plan)
+  claim every donation, _ in result.takers { not locked.has(donation) }
+  claim if result.spare is some(spare) {
+    result.takers.has(spare) and plan.holders[spare] is none
+  } else {
+    result.is_in_order(plan, locked)
+      and every request in result.line { result.has_tried(choices[request], locked) }
+  }
+
+  var search = Search { newcomer, line: [newcomer] }, next: Size = 0
+  while next < search.line.size {
+    invariant search.newcomer == newcomer and search.is_in_order(plan, locked)
+    invariant every at in 0..next { search.has_tried(choices[search.line[at]], locked) }
+
+    request = copy search.line[next]
+    for tried, donation in choices[request] {
+      invariant search.newcomer == newcomer and search.is_in_order(plan, locked)
+      invariant search.line.get(next) == request
+      invariant every at in 0..next { search.has_tried(choices[search.line[at]], locked) }
+      invariant search.has_tried(choices[request][..tried], locked)
+
+      if locked.has(donation) or search.takers.has(donation) { continue }
+      search.takers[donation] = request
+      holder = plan.holders[donation] else return Search { ..search, spare: donation }
+      search.line.push(holder)
+    }
+
+    next += 1
+  }
+
+  search
+}
+
+// Gives the spare to its taker, and what they give back to its taker, until the newcomer has one.
+pub fn Search.pass_along(self, edit plan: Plan, spare: Size) {
+  proved require @newcomer < plan.requests.size and plan.promised[@newcomer] is none
+  proved require @is_chained(plan) and @takers.has(spare) and plan.holders[spare] is none
+  claim changes_only(old plan, plan, @newcomer) and plan.promised[@newcomer] is not none
+  claim @leaves_the_rest(old plan, plan)
+
+  var donation = spare
+  loop {
+    invariant changes_only(old plan, plan, @newcomer) and plan.promised[@newcomer] is none
+    invariant @is_chained(plan) and @takers.has(donation) and plan.holders[donation] is none
+    invariant @leaves_the_rest(old plan, plan)
+
+    taker = @takers.get(donation) else panic("the search reached every donation in the chain")
+    donation = plan.promise(taker, donation) else return
+  }
+}
+
+// If there was no spare, nothing that the search reached can ever be freed.
+pub fn Search.lock_reached(self, edit locked: Set<Size>) {
+  claim every donation: Size {
+    locked.has(donation) == ((old locked).has(donation) or @takers.has(donation))
+  }
+
+  for donation, _ in @takers { locked.add(donation) }
+}
+
+// Nobody but the newcomer has gained a garment, or lost one.
+pub spec fn changes_only(before: Plan, after: Plan, newcomer: Int) -> Bool {
+  is_for_same_drive(before, after) and every request, promise in before.promised {
+    request == newcomer or (promise is none) == (after.promised[request] is none)
+  }
+}
+
+// Only donations that were reached have changed hands.
+pub spec fn Search.leaves_the_rest(self, before: Plan, after: Plan) -> Bool {
+  every donation, holder in before.holders {
+    @takers.has(donation) or after.holders.get(donation) == some(holder)
+  }
+}
+
+// Each taker fits the donation, and is a link in the chain.
+pub spec fn Search.is_chained(self, plan: Plan) -> Bool {
+  every donation, taker in @takers {
+    donation < plan.donations.size
+      and @is_link(plan, taker)
+      and plan.donations[donation].kind.fits(plan.requests[taker].kind)
+  }
+}
+
+// This is the newcomer, or someone who would give back a donation that has a taker.
+pub spec fn Search.is_link(self, plan: Plan, request: Size) -> Bool {
+  request < plan.requests.size
+    and if plan.promised[request] is some(held) { @takers.has(held) } else { request == @newcomer }
+}
+
+// No spare has been found yet, and everyone who could make room is in line.
+pub spec fn Search.is_in_order(self, plan: Plan, locked: Set<Size>) -> Bool {
+  @spare is none
+    and @is_chained(plan)
+    and @line.has(@newcomer)
+    and (every request in @line { @is_link(plan, request) })
+    and every donation, _ in @takers {
+      not locked.has(donation) and plan.holders[donation] is some(holder) and @line.has(holder)
+    }
+}
+
+pub spec fn Search.has_tried(self, donations: [Size], locked: Set<Size>) -> Bool {
+  every donation in donations { locked.has(donation) or @takers.has(donation) }
+}
