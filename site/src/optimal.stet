@@ -86,12 +86,7 @@ proof fn cannot_be_beaten(plan: Plan, rival: Plan, locked: Set<Size>, urgent_onl
   claim met(rival, urgent_only).size <= met(plan, urgent_only).size
 
   theirs = met(rival, urgent_only)
-  prove every request in theirs { is_met(rival, request, urgent_only) }
-  prove every request in theirs {
-    is_met(plan, stand_in(plan, rival, locked, request), urgent_only)
-  }
 
-  prove theirs.all_distinct(request => request)
   prove every one in 0..theirs.size {
     every other in 0..one {
       stand_in(plan, rival, locked, theirs[one]) != stand_in(plan, rival, locked, theirs[other])
@@ -101,8 +96,6 @@ proof fn cannot_be_beaten(plan: Plan, rival: Plan, locked: Set<Size>, urgent_onl
   }
 
   stand_ins = theirs.map(request => stand_in(plan, rival, locked, request))
-  prove stand_ins.all_distinct(request => request)
-  prove every request in stand_ins { is_met(plan, request, urgent_only) }
   prove every request in stand_ins { met(plan, urgent_only).has(request) } by {
     is_listed(plan, request, urgent_only)
   }
