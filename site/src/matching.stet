@@ -3,9 +3,10 @@
 // Requests are taken one at a time. If all that fits one is taken, people who were served earlier
 // may change to something else that fits them, to make room. Nobody who has been served loses out.
 import ./drive { Donation, Drive, Request }
-import ./optimal { counts, is_best, is_deadlocked, is_stuck, keeps_everyone }
+import ./optimal { counts, is_best, is_deadlocked, is_stuck, keeps_everyone, wastes_nothing }
 import ./plan { Plan }
 import ./search { Choices, changes_only }
+import ./travel
 
 pub fn best_plan(drive: Drive) -> Plan {
   claim result.requests == drive.requests and result.donations == drive.donations
@@ -14,13 +15,7 @@ pub fn best_plan(drive: Drive) -> Plan {
   claim is_best(result, false) and is_best(result, true)
 
   // Nobody waits while something that fits them is spare.
-  claim every request, promise in result.promised {
-    every donation, holder in result.holders {
-      if promise is none and holder is none {
-        not drive.donations[donation].kind.fits(drive.requests[request].kind)
-      }
-    }
-  }
+  claim wastes_nothing(result)
 
   var choices = List<List<Size>>()
   for request in drive.requests { choices.push(choices_for(request, drive.donations)) }
@@ -32,9 +27,12 @@ pub fn best_plan(drive: Drive) -> Plan {
 
   matcher.serve_all(urgent_only: false)
   proof optimal.finished_is_best(matcher.plan, matcher.locked, false)
-  proof optimal.stays_best(after_urgent, matcher.plan, true)
 
-  matcher.plan
+  var plan = copy matcher.plan
+  travel.shorten(edit plan)
+  proof optimal.stays_best(after_urgent, plan, true)
+  proof optimal.stays_best(matcher.plan, plan, false)
+  plan
 }
 
 // Returns the donations that fit, with the closest in size first, and then the closest in warmth.
@@ -50,11 +48,7 @@ fn choices_for(request: Request, donations: [Donation]) -> List<Size> {
     if donation.kind.fits(request.kind) { choices.push(at) }
   }
 
-  choices.sort_by(at => {
-    donation = donations[at]
-    (Int(donation.kind.size), Int(donation.kind.warmth), donation.depot != request.district)
-  })
-
+  choices.sort_by(at => (Int(donations[at].kind.size), Int(donations[at].kind.warmth)))
   choices
 }
 

@@ -24,6 +24,16 @@ pub spec fn is_best(plan: Plan, urgent_only: Bool) -> Bool {
   }
 }
 
+pub spec fn wastes_nothing(plan: Plan) -> Bool {
+  every request, promise in plan.promised {
+    every donation, holder in plan.holders {
+      if promise is none and holder is none {
+        not plan.donations[donation].kind.fits(plan.requests[request].kind)
+      }
+    }
+  }
+}
+
 pub spec fn is_for_same_drive(one: Plan, other: Plan) -> Bool {
   one.requests == other.requests and one.donations == other.donations
 }

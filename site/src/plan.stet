@@ -52,6 +52,22 @@ pub fn Plan.promise(edit self, request: Size, donation: Size) -> Size? {
   given_back
 }
 
+// Two donations of one kind change places, so that each goes where the other was going.
+pub fn Plan.exchange(edit self, one: Size, other: Size) {
+  proved require one < @donations.size and other < @donations.size
+  proved require @donations[one].kind == @donations[other].kind
+  claim @requests == old @requests and @donations == old @donations
+  claim every request, promise in old @promised {
+    (promise is none) == (@promised[request] is none)
+  }
+
+  claim @holders[one] == (old @holders)[other] and @holders[other] == (old @holders)[one]
+
+  @holders.swap(one, other)
+  if @holders[one] is some(request) { @promised[request] = one }
+  if @holders[other] is some(request) { @promised[request] = other }
+}
+
 // These are the two harms that the brief rules out, in its own words.
 pub proof fn does_no_harm(plan: Plan) {
   // No garment is promised twice.

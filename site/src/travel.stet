@@ -1,0 +1,30 @@
+// Saves carrying a garment across the city when one just like it is at the right depot already.
+import ./drive { Donation }
+import ./optimal { keeps_everyone, wastes_nothing }
+import ./plan { Plan }
+
+pub fn shorten(edit plan: Plan) {
+  claim keeps_everyone(old plan, plan)
+  claim if wastes_nothing(old plan) { wastes_nothing(plan) }
+
+  for request in 0..plan.requests.size {
+    invariant keeps_everyone(old plan, plan)
+    invariant if wastes_nothing(old plan) { wastes_nothing(plan) }
+
+    held = copy plan.promised[request] else continue
+    if is_local(plan, held) { continue }
+    wanted = Donation { kind: plan.donations[held].kind, depot: plan.requests[request].district }
+    for nearer in 0..plan.donations.size {
+      if plan.donations[nearer] == wanted and not is_local(plan, nearer) {
+        plan.exchange(held, nearer)
+        break
+      }
+    }
+  }
+}
+
+// Whether this donation is promised to someone in its depot's own district.
+fn is_local(plan: Plan, donation: Size) -> Bool {
+  plan.holders[donation] is some(holder)
+    and plan.requests[holder].district == plan.donations[donation].depot
+}
