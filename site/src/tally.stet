@@ -1,0 +1,90 @@
+// Counts what a filter shows of a plan.
+import ./clothes { ClothingSize, Warmth }
+import ./filter { Filter }
+import ./plan { Plan }
+
+// What has become of some requests.
+pub data Demand { own_size: Int = 0, size_up: Int = 0, waiting: Int = 0, urgent_waiting: Int = 0 }
+
+pub fn Demand.matched(self) -> Int { @own_size + @size_up }
+pub fn Demand.total(self) -> Int { @matched() + @waiting }
+
+// What has become of some stock. "Here" means that it's promised to a request in the filter.
+pub data Supply { here: Int = 0, elsewhere: Int = 0, spare: Int = 0 }
+
+pub fn Supply.total(self) -> Int { @here + @elsewhere + @spare }
+
+pub spec fn is_unmet(plan: Plan, filter: Filter, request: Int) -> Bool {
+  0 <= request < plan.requests.size
+    and filter.has_request(plan.requests[request])
+    and plan.promised[request] is none
+}
+
+pub spec fn count_unmet(plan: Plan, filter: Filter) -> Int {
+  range_list(0, plan.requests.size).count(request => is_unmet(plan, filter, request))
+}
+
+pub fn demand(plan: Plan, filter: Filter) -> Demand {
+  claim result.waiting == count_unmet(plan, filter)
+  claim result.own_size + result.size_up + result.waiting
+    == plan.requests.count(request => filter.has_request(request))
+
+  var tally = Demand {}
+  for at, request in plan.requests {
+    if not filter.has_request(request) { continue }
+    if plan.promised[at] is some(donation) {
+      if plan.donations[donation].kind.size == request.kind.size {
+        tally.own_size += 1
+      } else {
+        tally.size_up += 1
+      }
+    } else {
+      tally.waiting += 1
+      if request.is_urgent { tally.urgent_waiting += 1 }
+    }
+  }
+
+  tally
+}
+
+// The part of the stock in view to count, such as one column of a chart.
+pub data Shelf { size: ClothingSize? = none, warmth: Warmth? = none }
+
+fn is_on_shelf(plan: Plan, filter: Filter, shelf: Shelf, donation: Int) -> Bool {
+  plan.donations.get(donation) is some(found)
+    and (shelf.size is none or shelf.size == found.kind.size)
+    and (shelf.warmth is none or shelf.warmth == found.kind.warmth)
+    and filter.has_donation(found)
+}
+
+pub fn supply(plan: Plan, filter: Filter, shelf: Shelf = Shelf {}) -> Supply {
+  spec everything = range_list(0, plan.donations.size)
+
+  // A garment is spare only if no request at all is promised it, whether or not that one's in view.
+  claim result.spare
+    == everything.count(at => is_on_shelf(plan, filter, shelf, at) and is_unpromised(plan, at))
+  claim result.here + result.elsewhere + result.spare
+    == everything.count(at => is_on_shelf(plan, filter, shelf, at))
+
+  var tally = Supply {}
+  for at in 0..plan.donations.size {
+    if not is_on_shelf(plan, filter, shelf, at) { continue }
+    match plan.holders[at] {
+      none => tally.spare += 1
+      some(holder) if filter.has_request(plan.requests[holder]) => tally.here += 1
+      else => tally.elsewhere += 1
+    }
+  }
+
+  tally
+}
+
+spec fn is_unpromised(plan: Plan, donation: Int) -> Bool {
+  every promise in plan.promised { promise is not some(given) or given != donation }
+}
+
+// No filter makes more look spare than there is with no filter.
+pub proof fn frees_nothing(plan: Plan, filter: Filter, shelf: Shelf) {
+  claim supply(plan, filter, shelf: shelf).spare
+    <= supply(plan, Filter { garment: filter.garment }, shelf: shelf).spare
+}
