@@ -9,6 +9,11 @@ pub data Demand { own_size: Int = 0, size_up: Int = 0, waiting: Int = 0, urgent_
 pub fn Demand.matched(self) -> Int { @own_size + @size_up }
 pub fn Demand.total(self) -> Int { @matched() + @waiting }
 
+// It's rounded down, so that 100% means that nobody is waiting.
+pub fn Demand.percent_met(self) -> Int? {
+  if @total() > 0 { 100 * @matched() / @total() } else { none }
+}
+
 // What has become of some stock. "Here" means that it's promised to a request in the filter.
 pub data Supply { here: Int = 0, elsewhere: Int = 0, spare: Int = 0 }
 

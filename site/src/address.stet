@@ -1,0 +1,32 @@
+// The page's address holds the drive's number and the filter, so that Back undoes a click, and a
+// link shows someone else the same thing.
+import ./clothes { AgeGroup, ClothingSize, Garment, Warmth }
+import ./drive { District }
+import ./filter { Filter }
+
+pub type DriveNumber = Int where 1 <= it <= 9999
+
+pub fn read_number(text: Str) -> DriveNumber { DriveNumber.of(text.to_int() else 1) else 1 }
+
+pub fn number_after(number: DriveNumber) -> DriveNumber { DriveNumber.of(number + 1) else 1 }
+
+// An address may have been edited by hand, so any part that makes no sense is left out.
+pub fn read_filter(part: fn(Str) -> Text) -> Filter {
+  filter = Filter {
+    garment: Garment.from_name(part("garment")) else :coat,
+    age: AgeGroup.from_name(part("age")),
+    depot: District.from_name(part("depot")),
+  }
+
+  size = ClothingSize.from_name(part("size")) else return filter
+  filter.toggle_size(size, warmth: Warmth.from_name(part("warmth")))
+}
+
+pub fn write(number: DriveNumber, filter: Filter) -> Href {
+  var query = "?drive={number}&garment={filter.garment.name}"
+  if filter.age is some(age) { query += "&age={age.name}" }
+  if filter.depot is some(depot) { query += "&depot={depot.name}" }
+  if filter.size is some(size) { query += "&size={size.name}" }
+  if filter.warmth is some(warmth) { query += "&warmth={warmth.name}" }
+  safe_href(query) else panic("a query of plain names is a safe address")
+}
