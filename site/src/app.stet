@@ -1,8 +1,11 @@
 import icons { Icon }
 import widgets/tabs
+import widgets/tooltips
 import ./clothes { Garment }
 import ./headline { Headline }
 import ./session
+import ./size_chart { SizeChart }
+import ./summary { Summary }
 
 view Page() {
   <header class="masthead">
@@ -27,6 +30,12 @@ view Page() {
     <Headline garment={session.filter.garment}/>
   </header>
   <main>
-    <tabs.Panel id="garments" class="dashboard">""</tabs.Panel>
+    <tabs.Panel id="garments" class="dashboard">
+      <section class="panel">
+        <Summary filter={session.filter}/>
+        <SizeChart filter={session.filter}/>
+      </section>
+    </tabs.Panel>
   </main>
+  <tooltips.Tooltips/>
 }

@@ -38,6 +38,10 @@ pub table Warmth | title: Str    | frost: Int {
 
 pub fn Warmth.rating(self) -> Text { "−{@frost} °C" }
 
+pub fn ClothingSize.title(self, warmth: Warmth? = none) -> Text {
+  if warmth is some(level) { "Size {@label}, {level.rating()}" } else { "Size {@label}" }
+}
+
 pub fn Garment.counted(self, count: Int) -> Text { count.with_noun(@singular, @plural) }
 
 // Two garments of one kind are interchangeable.
