@@ -4,6 +4,7 @@ import widgets/tooltips
 import ./clothes { Garment }
 import ./headline { Headline }
 import ./session
+import ./shortage_grid { ShortageGrid }
 import ./size_chart { SizeChart }
 import ./summary { Summary }
 
@@ -33,6 +34,7 @@ view Page() {
     <tabs.Panel id="garments" class="dashboard">
       <section class="panel">
         <Summary filter={session.filter}/>
+        <ShortageGrid filter={session.filter}/>
         <SizeChart filter={session.filter}/>
       </section>
     </tabs.Panel>

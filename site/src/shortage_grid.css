@@ -1,0 +1,29 @@
+.shortages { margin-block: 0.4rem 0.9rem; align-items: center }
+.lacking { --fill: var(--red) }
+.level { color: var(--muted-foreground); font-size: 0.75rem; white-space: nowrap }
+.size { font-size: 0.8rem; font-weight: 600; text-align: center }
+
+button {
+  display: block;
+  height: 1.9rem;
+  padding: 0;
+  border-radius: 5px;
+  background: var(--wash);
+  color: var(--muted-foreground);
+  font-size: 0.8rem;
+  text-align: center;
+}
+
+.has-spare { background: light-dark(#dbe5e2, #2b3a3b); color: light-dark(#38504b, #c0d3d0) }
+
+.has-waiting {
+  background: color-mix(in oklab, #a82410 calc(var(--heat) * 100%), #d04a26);
+  color: #fff;
+  font-size: 0.95rem;
+  font-weight: 700;
+}
+
+.left-out { background: var(--wash); color: var(--muted-foreground) }
+.left-out.has-waiting { background: light-dark(#fadfd6, #46231c); color: var(--short-text) }
+button:hover { box-shadow: inset 0 0 0 2px light-dark(#0004, #fff6) }
+button[aria-pressed="true"] { position: relative; box-shadow: 0 0 0 2px var(--card), 0 0 0 4px var(--foreground) }
