@@ -7,11 +7,17 @@
   --font-size: 15px;
   --gutter: max(1rem, 2vw, (100vw - 90rem) / 2);
 
-  --blue: light-dark(#24569b, #4f88d6);
-  --red: #cf3f21;
+  --paper: #f4f2ed;
+  --wash: #12233f0d;
+  --faint-line: #12233f40;
+  --blue: #24569b;
+  --pale-blue: #84aee0;
+  --red: #c53c1e;
+  --pale-red: #fadfd6;
+  --red-text: #b03018;
   --amber: #e5a72e;
-  --short-text: light-dark(#b8341a, #ff9673);
-  --wash: light-dark(#12233f0d, #ffffff12);
+  --sage: #b4c4c0;
+  --pale-sage: #dbe5e2;
 
   /* The masthead is a winter night in both light and dark mode. */
   --night: #12233f;
@@ -19,7 +25,21 @@
   --ember: #ff8f66;
 }
 
-html, body { margin: 0; background: light-dark(#f4f2ed, #0c1320) }
+@media (prefers-color-scheme: dark) {
+  :root {
+    --paper: #0c1320;
+    --wash: #ffffff12;
+    --faint-line: #ffffff38;
+    --blue: #4379c7;
+    --pale-blue: #a9c9f0;
+    --pale-red: #46231c;
+    --red-text: #ff9673;
+    --sage: #566a69;
+    --pale-sage: #2b3a3b;
+  }
+}
+
+html, body { margin: 0; background: var(--paper) }
 
 .masthead {
   padding-inline: var(--gutter);
@@ -39,19 +59,27 @@ html, body { margin: 0; background: light-dark(#f4f2ed, #0c1320) }
 .wordmark strong { font-family: var(--font-heading); font-size: 1.25rem; white-space: nowrap }
 .wordmark span { color: var(--night-muted); font-size: 0.85rem }
 
-.dashboard { padding: 1rem var(--gutter) 2rem }
+.dashboard {
+  display: grid;
+  grid-template-columns: 14.5rem minmax(0, 1fr);
+  gap: 1rem;
+  align-items: start;
+  padding: 1rem var(--gutter) 2rem;
+}
+
+.pile { display: grid; grid-template-columns: minmax(0, 1fr); gap: 1rem }
 
 .panel { min-width: 0; padding: 0.9rem 1.1rem; border: 1px solid var(--border); border-radius: 12px; background: var(--card) }
 .panel h2 { margin-block: 0; font-size: 1.2rem }
 .hint { margin: 0; color: var(--muted-foreground); font-size: 0.8rem }
-.short { color: var(--short-text) }
+.short { color: var(--red-text) }
 
 /* Every chart gives these states the same fills. Waiting is striped, so it doesn't rely on color. */
 .matched { --fill: var(--blue) }
-.size-up { --fill: light-dark(#84aee0, #a9c9f0) }
+.size-up { --fill: var(--pale-blue) }
 .waiting { --fill: repeating-linear-gradient(135deg, var(--red) 0 4px, #ee8467 4px 6px) }
 .elsewhere { --fill: var(--amber) }
-.spare { --fill: light-dark(#b4c4c0, #566a69) }
+.spare { --fill: var(--sage) }
 
 .legend { display: flex; flex-wrap: wrap; gap: 0.1rem 0.9rem; margin: 0; font-size: 0.8rem }
 .key::before { display: inline-block; width: 0.7rem; height: 0.7rem; margin-inline-end: 0.3rem; border-radius: 2px; background: var(--fill); content: "" }

@@ -2,6 +2,7 @@ import icons { Icon }
 import widgets/tabs
 import widgets/tooltips
 import ./clothes { Garment }
+import ./groups { AgeGroups, Depots }
 import ./headline { Headline }
 import ./session
 import ./shortage_grid { ShortageGrid }
@@ -32,11 +33,17 @@ view Page() {
   </header>
   <main>
     <tabs.Panel id="garments" class="dashboard">
-      <section class="panel">
-        <Summary filter={session.filter}/>
-        <ShortageGrid filter={session.filter}/>
-        <SizeChart filter={session.filter}/>
-      </section>
+      <div class="pile groups">
+        <AgeGroups filter={session.filter}/>
+        <Depots filter={session.filter}/>
+      </div>
+      <div class="pile charts">
+        <section class="panel">
+          <Summary filter={session.filter}/>
+          <ShortageGrid filter={session.filter}/>
+          <SizeChart filter={session.filter}/>
+        </section>
+      </div>
     </tabs.Panel>
   </main>
   <tooltips.Tooltips/>

@@ -14,16 +14,16 @@ button {
   text-align: center;
 }
 
-.has-spare { background: light-dark(#dbe5e2, #2b3a3b); color: light-dark(#38504b, #c0d3d0) }
+.has-spare { background: var(--pale-sage); color: var(--foreground) }
 
 .has-waiting {
-  background: color-mix(in oklab, #a82410 calc(var(--heat) * 100%), #d04a26);
+  background: var(--red);
   color: #fff;
   font-size: 0.95rem;
   font-weight: 700;
 }
 
 .left-out { background: var(--wash); color: var(--muted-foreground) }
-.left-out.has-waiting { background: light-dark(#fadfd6, #46231c); color: var(--short-text) }
-button:hover { box-shadow: inset 0 0 0 2px light-dark(#0004, #fff6) }
+.left-out.has-waiting { background: var(--pale-red); color: var(--red-text) }
+button:hover { box-shadow: inset 0 0 0 2px var(--faint-line) }
 button[aria-pressed="true"] { position: relative; box-shadow: 0 0 0 2px var(--card), 0 0 0 4px var(--foreground) }

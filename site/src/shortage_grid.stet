@@ -4,9 +4,6 @@ import ./filter { Filter }
 import ./session
 import ./tally { Demand, Shelf }
 
-// A cell is at its reddest when this share of its requests is waiting.
-const worst_share = 0.6
-
 pub view ShortageGrid(filter: Filter) {
   <p class="legend">
     <strong>"Shortages"</strong>
@@ -27,14 +24,12 @@ view Cell(size: ClothingSize, warmth: Warmth, filter: Filter) {
   // The other cells keep their figures when one is chosen, so that the next can be picked.
   live demand = tally.demand(session.plan, Filter { ..filter.every_size(), size, warmth })
   live spare = tally.supply(session.plan, filter.every_size(), shelf: Shelf { size, warmth }).spare
-  live heat = min(F64(@demand.waiting) / F64(max(@demand.total(), 1)) / worst_share, 1.0)
 
   <button
     class="plain"
     class.has-waiting={@demand.waiting > 0}
     class.has-spare={@spare > 0}
     class.left-out={not filter.has_size(size) or filter.warmth is some(chosen) and chosen != warmth}
-    style.--heat="{@heat}"
     aria-label={size.title(warmth: warmth)}
     aria-description={describe(@demand, @spare)}
     data-tip={describe(@demand, @spare)}

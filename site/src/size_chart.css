@@ -22,7 +22,7 @@ button[aria-pressed="true"] .size { background: var(--foreground); color: var(--
 .bar, .outline { height: calc(var(--count) * var(--unit)); transition: height 0.3s }
 .bar, .count { position: relative; flex: none }
 .bar { background: var(--fill) }
-.outline { position: absolute; inset-inline: 0; border: 1px dashed light-dark(#12233f40, #ffffff38) }
+.outline { position: absolute; inset-inline: 0; border: 1px dashed var(--faint-line) }
 
 @media (prefers-reduced-motion: reduce) {
   .bar, .outline { transition: none }
