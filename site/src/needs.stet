@@ -1,0 +1,66 @@
+// What an appeal has to ask for: one garment for each unmet request, and no more.
+import ./clothes { Kind }
+import ./drive { Request }
+import ./filter { Filter }
+import ./plan { Plan }
+import ./tally
+
+pub data Need { key kind: Kind, quantity: Int, urgent: Int }
+
+// Returns a need for each kind that someone in the filter is waiting for, from the smallest size
+// up.
+pub fn of(plan: Plan, filter: Filter) -> List<Need> {
+  // The quantities equal the unmet requests, both in all and kind by kind.
+  claim result.sum(need => need.quantity) == tally.count_unmet(plan, filter)
+  claim every kind: Kind {
+    result.sum(need => quantity_of(need, kind)) == range_list(0, plan.requests.size)
+      .count(at => tally.is_unmet(plan, filter, at) and plan.requests[at].kind == kind)
+  }
+
+  gather(unmet(plan, filter)).sorted_by(need => (Int(need.kind.size), -need.kind.warmth.frost))
+}
+
+spec fn quantity_of(need: Need, kind: Kind) -> Int {
+  if need.kind == kind { need.quantity } else { 0 }
+}
+
+pub fn unmet(plan: Plan, filter: Filter) -> List<Request> {
+  claim result.size == tally.count_unmet(plan, filter)
+  claim every kind: Kind {
+    result.count(request => request.kind == kind) == range_list(0, plan.requests.size)
+      .count(at => tally.is_unmet(plan, filter, at) and plan.requests[at].kind == kind)
+  }
+
+  var waiting = List<Request>()
+  for at, request in plan.requests {
+    if plan.promised[at] is none and filter.has_request(request) { waiting.push(request) }
+  }
+
+  waiting
+}
+
+fn gather(requests: [Request]) -> List<Need> {
+  claim result.sum(need => need.quantity) == requests.size
+  claim every kind: Kind {
+    result.sum(need => quantity_of(need, kind)) == requests.count(request => request.kind == kind)
+  }
+
+  var needs = List<Need>()
+  for at, request in requests {
+    invariant needs.sum(need => need.quantity) == at
+    invariant every kind: Kind {
+      needs.sum(need => quantity_of(need, kind))
+        == requests[..at].count(other => other.kind == kind)
+    }
+
+    urgent = Int(request.is_urgent)
+    if needs.find_where(need => need.kind == request.kind) is some(line) {
+      needs[line].quantity += 1
+      needs[line].urgent += urgent
+    } else {
+      needs.push(Need { kind: request.kind, quantity: 1, urgent })
+    }
+  }
+
+  needs
+}
