@@ -61,7 +61,7 @@ html, body { margin: 0; background: var(--paper) }
 
 .dashboard {
   display: grid;
-  grid-template-columns: 14.5rem minmax(0, 1fr);
+  grid-template-columns: 14.5rem minmax(0, 1fr) 20rem;
   gap: 1rem;
   align-items: start;
   padding: 1rem var(--gutter) 2rem;
@@ -86,3 +86,6 @@ html, body { margin: 0; background: var(--paper) }
 
 /* The size chart and the shortages under it share their columns. */
 .by-size { display: grid; grid-template-columns: 3.2rem repeat(11, minmax(0, 1fr)); gap: 2px }
+
+.all-met { display: flex; gap: 0.5rem; margin: 0; padding: 1rem; border-radius: 8px; background: var(--pale-sage) }
+.all-met svg { flex: none; margin-top: 0.2rem }

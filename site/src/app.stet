@@ -1,6 +1,8 @@
 import icons { Icon }
 import widgets/tabs
+import widgets/toasts
 import widgets/tooltips
+import ./appeal { Appeal }
 import ./clothes { Garment }
 import ./groups { AgeGroups, Depots }
 import ./headline { Headline }
@@ -44,7 +46,9 @@ view Page() {
           <SizeChart filter={session.filter}/>
         </section>
       </div>
+      <div class="pile asks"><Appeal filter={session.filter}/></div>
     </tabs.Panel>
   </main>
+  <toasts.ToastList/>
   <tooltips.Tooltips/>
 }

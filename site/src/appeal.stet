@@ -1,0 +1,68 @@
+// The appeal for whoever is waiting in the filter, ready to copy or to download.
+import browser
+import icons { Icon }
+import widgets/toasts
+import ./clothes { Garment }
+import ./filter { Filter }
+import ./letter { Letter }
+import ./session
+
+pub view Appeal(filter: Filter) {
+  var has_every_garment = false
+  live garments: List<Garment> = if @has_every_garment { Garment.all } else { [filter.garment] }
+  live written = letter.write(session.plan, filter, @garments)
+
+  <section class="panel appeal" id="appeal">
+    <div class="heading">
+      <h2>"The appeal"</h2>
+      <label>
+        <input type="checkbox" role="switch" checked={edit @has_every_garment}/>"Every garment"
+      </label>
+    </div>
+    if @written is some(found) {
+      <Sheet sheet={found}/>
+      <div class="row">
+        <button class="primary" on.click={copy_text(found.as_text())}>
+          <Icon name={icons.clipboard}/>"Copy the appeal"
+        </button>
+        <button on.click={Files.download(File([found.as_text()], "appeal.txt"))}>
+          <Icon name={icons.download}/>"Download"
+        </button>
+      </div>
+    } else {
+      <p class="all-met">
+        <Icon name={icons.circle_check}/>"Nobody here is waiting, so there's nothing to ask for."
+      </p>
+    }
+  </section>
+}
+
+view Sheet(sheet: Letter) {
+  <article>
+    <h3>{sheet.title}</h3>
+    <p>{sheet.opening}</p>
+    for section in sheet.sections {
+      if sheet.sections.size > 1 { <h4>{section.garment.title}</h4> }
+      <ul>
+        for need in section.needs {
+          <li>
+            <strong>"{need.quantity}"</strong>
+            " × {letter.describe(need)} "
+            if need.urgent > 0 { <span class="badge danger">"{need.urgent} urgent"</span> }
+          </li>
+        }
+      </ul>
+    }
+    for at, paragraph in sheet.closing key at { <p>{paragraph}</p> }
+  </article>
+}
+
+action copy_text(text: Text) {
+  skip if running
+
+  if await Clipboard.write(text) {
+    toasts.show("The appeal is copied.", kind: :success)
+  } else {
+    toasts.show("This browser wouldn't copy it. Download it instead.", kind: :error)
+  }
+}

@@ -1,0 +1,59 @@
+import test_tabs { BrowserTab, css, open_tab }
+import ./clothes { AgeGroup }
+import ./drive { District }
+
+with test_tabs
+
+fn asked_for(tab: BrowserTab) -> Int {
+  tab.texts(css(".appeal li strong"))
+    .sum(text => text.to_int() else panic("a quantity is a number"))
+}
+
+test "the appeal lists each shortage, and what there's enough of" {
+  tab = open_tab("/")
+  expect tab.texts(css(".appeal h3")) == ["Wanted: 105 coats"]
+  expect tab.texts(css(".appeal li strong")).join(" ") == "10 15 12 11 10 22 11 6 7 1"
+  expect tab.has_text(css(".appeal"), "10 × size 134, for −40 °C 1 urgent")
+  expect tab.is_visible("We have enough coats in sizes 86, L and XL, thank you.")
+}
+
+test "under every depot and age group, the appeal asks for as many as are waiting" {
+  tab = open_tab("/")
+  for depot in District.all {
+    tab.click(depot.title)
+    for age in AgeGroup.all {
+      tab.click(age.title)
+      expect "{asked_for(tab)}" == tab.texts(css(".totals .figure"))[2]
+    }
+  }
+}
+
+test "what's copied and downloaded is the appeal that's showing" {
+  tab = open_tab("/")
+  tab.click("Bayanzürkh")
+  tab.click("Size 122, −40 °C")
+  tab.click("Copy the appeal")
+  expect tab.is_visible("The appeal is copied.")
+  copied = tab.copied() else panic("it was copied")
+  expect copied.starts_with("Wanted: 6 coats\n")
+  expect copied.contains("Coats:\n- 6 × size 122, for −40 °C\n\n")
+  tab.click("Download")
+  expect tab.downloads().map(file => file.text()) == [copied]
+}
+
+test "an appeal can be for every garment" {
+  tab = open_tab("/")
+  tab.click("Every garment")
+
+  // 225 of the first drive's requests are unmet.
+  expect tab.texts(css(".appeal h3"))
+    == ["Wanted: 105 coats, 77 pairs of snow trousers and 43 deels"]
+  expect asked_for(tab) == 225
+}
+
+test "there's nothing to copy if nobody is waiting" {
+  tab = open_tab("/")
+  tab.click("15 and over")
+  expect tab.is_visible("Nobody here is waiting, so there's nothing to ask for.")
+  expect not tab.is_visible("Copy the appeal")
+}

@@ -1,0 +1,51 @@
+import ./examples
+import ./invent
+import ./matching
+
+const small = matching.best_plan(examples.small_drive())
+
+test "a letter for every garment" {
+  expect write(small, Filter {}, Garment.all)?.as_text() == """
+    Wanted: 4 coats and 1 deel
+
+    We can't meet 5 requests for children in Ulaanbaatar, because nothing left on our shelves fits. 1 of them is urgent.
+
+    Coats:
+    - 1 × size 110, for −25 °C
+    - 2 × size 122, for −40 °C (1 urgent)
+    - 1 × size 122, for −25 °C
+
+    Deels:
+    - 1 × size 122, for −25 °C
+
+    One size larger, or a warmer one, will do as well. Please bring what you can to any of our depots.
+
+    We have enough coats in size XL, thank you.
+
+    """
+}
+
+test "a depot's letter names its district, and the age of those who wait there" {
+  letter = write(small, Filter { depot: :chingeltei }, [:coat]) else panic("two are waiting")
+  expect letter.title == "Wanted: 2 coats"
+  expect letter.opening.contains("2 requests for children aged 5 to 9 in Chingeltei")
+  expect letter.closing[0].ends_with("to the Chingeltei depot.")
+}
+
+test "there's no letter if nobody is waiting" {
+  expect write(small, Filter { age: :adult }, Garment.all) is none
+}
+
+test "more of the sizes that a letter turns away would help nobody" {
+  var drive = invent.drive(each(1..=3))
+  before = matching.best_plan(drive)
+  expect not spare_sizes(before, :coat).is_empty()
+  for size in spare_sizes(before, :coat) {
+    drive.donations.grow_by(50, examples.gives(size, warmth: :deep))
+  }
+
+  expect tally.demand(matching.best_plan(drive), Filter {}).waiting
+    == tally.demand(before, Filter {}).waiting
+}
+
+expect in_words(["86", "L", "XL"]) == "86, L and XL"
