@@ -7,15 +7,15 @@ import ./tally
 
 pub data Need { key kind: Kind, quantity: Int, urgent: Int }
 
-// Returns a need for each kind that someone in the filter is waiting for, from the smallest size
-// up.
+// Returns what the people in the filter are waiting for, from the smallest size up.
 pub fn of(plan: Plan, filter: Filter) -> List<Need> {
   // The quantities equal the unmet requests, both in all and kind by kind.
   claim result.sum(need => need.quantity) == tally.count_unmet(plan, filter)
   claim every kind: Kind {
-    result.sum(need => quantity_of(need, kind)) == range_list(0, plan.requests.size)
-      .count(at => tally.is_unmet(plan, filter, at) and plan.requests[at].kind == kind)
+    result.sum(need => quantity_of(need, kind)) == count_unmet_of(plan, filter, kind)
   }
+
+  claim every need in result { need.quantity > 0 }
 
   gather(unmet(plan, filter)).sorted_by(need => (Int(need.kind.size), -need.kind.warmth.frost))
 }
@@ -24,11 +24,15 @@ spec fn quantity_of(need: Need, kind: Kind) -> Int {
   if need.kind == kind { need.quantity } else { 0 }
 }
 
+spec fn count_unmet_of(plan: Plan, filter: Filter, kind: Kind) -> Int {
+  range_list(0, plan.requests.size)
+    .count(at => tally.is_unmet(plan, filter, at) and plan.requests[at].kind == kind)
+}
+
 pub fn unmet(plan: Plan, filter: Filter) -> List<Request> {
   claim result.size == tally.count_unmet(plan, filter)
   claim every kind: Kind {
-    result.count(request => request.kind == kind) == range_list(0, plan.requests.size)
-      .count(at => tally.is_unmet(plan, filter, at) and plan.requests[at].kind == kind)
+    result.count(request => request.kind == kind) == count_unmet_of(plan, filter, kind)
   }
 
   var waiting = List<Request>()
@@ -40,6 +44,7 @@ pub fn unmet(plan: Plan, filter: Filter) -> List<Request> {
 }
 
 fn gather(requests: [Request]) -> List<Need> {
+  claim every need in result { need.quantity > 0 }
   claim result.sum(need => need.quantity) == requests.size
   claim every kind: Kind {
     result.sum(need => quantity_of(need, kind)) == requests.count(request => request.kind == kind)
