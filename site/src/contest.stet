@@ -1,0 +1,73 @@
+// Works out who competes with the people who are waiting in a filter: what stock in the whole city
+// would fit them, who was promised it, and who else is waiting for it.
+import ./clothes { ClothingSize, Kind, Warmth }
+import ./drive { District, Request }
+import ./filter { Filter }
+import ./needs
+import ./plan { Plan }
+
+// A size, which is split by warmth only when the filter is narrow enough to leave room for that.
+pub data Group { size: ClothingSize, warmth: Warmth? }
+
+pub fn Group.title(self) -> Text { @size.title(warmth: @warmth) }
+pub fn Group.order(self) -> (Int, Int) { (Int(@size), -(@warmth?.frost else 0)) }
+
+// A request for the contested stock. It's "ours" if it's in the filter.
+pub data Bid { request: Request, need: Group, is_ours: Bool, won: Group? }
+
+pub data Contest { bids: List<Bid> }
+
+pub fn of(plan: Plan, filter: Filter) -> Contest {
+  lacking = needs.of(plan, filter).map(need => need.kind)
+  contested =
+    Set.of(plan.donations.map(donation => donation.kind).filter(kind => fits_any(kind, lacking)))
+
+  var bids = List<Bid>()
+  for at, request in plan.requests {
+    is_ours = filter.has_request(request)
+    won = plan.promised[at].map(donation => plan.donations[donation].kind)
+    is_bidding = if won is some(kind) {
+      contested.has(kind)
+    } else {
+      is_ours or contested.any(kind => kind.fits(request.kind))
+    }
+
+    if is_bidding {
+      bids.push(Bid {
+        request,
+        need: group(request.kind, filter),
+        is_ours,
+        won: won.map(kind => group(kind, filter)),
+      })
+    }
+  }
+
+  Contest { bids }
+}
+
+fn fits_any(offered: Kind, lacking: [Kind]) -> Bool { lacking.any(kind => offered.fits(kind)) }
+
+fn group(kind: Kind, filter: Filter) -> Group {
+  Group { size: kind.size, warmth: if filter.size is none { none } else { kind.warmth } }
+}
+
+pub fn Contest.promised(self, is_ours: Bool) -> Int {
+  @bids.count(bid => bid.won is not none and bid.is_ours == is_ours)
+}
+
+pub fn Contest.waiting(self, is_ours: Bool) -> Int {
+  @bids.count(bid => bid.won is none and bid.is_ours == is_ours)
+}
+
+pub fn Contest.urgent_promised(self) -> Int {
+  @bids.count(bid => bid.won is not none and bid.request.is_urgent)
+}
+
+// How much of the stock went to others in each district, with the most first.
+pub fn Contest.rival_districts(self) -> List<(District, Int)> {
+  rivals = @bids.filter(bid => bid.won is not none and not bid.is_ours)
+  District.all
+    .map(district => (district, rivals.count(bid => bid.request.district == district)))
+    .filter(((_, count)) => count > 0)
+    .sorted_by(((_, count)) => -count)
+}
