@@ -4,6 +4,7 @@ import widgets/toasts
 import widgets/tooltips
 import ./appeal { Appeal }
 import ./clothes { Garment }
+import ./competition { Competition }
 import ./groups { AgeGroups, Depots }
 import ./headline { Headline }
 import ./session
@@ -45,6 +46,7 @@ view Page() {
           <ShortageGrid filter={session.filter}/>
           <SizeChart filter={session.filter}/>
         </section>
+        <Competition filter={session.filter}/>
       </div>
       <div class="pile asks"><Appeal filter={session.filter}/></div>
     </tabs.Panel>

@@ -10,7 +10,10 @@ import ./plan { Plan }
 pub data Group { size: ClothingSize, warmth: Warmth? }
 
 pub fn Group.title(self) -> Text { @size.title(warmth: @warmth) }
-pub fn Group.order(self) -> (Int, Int) { (Int(@size), -(@warmth?.frost else 0)) }
+
+// Most stock goes to requests of its own warmth, so few ribbons cross if each warmth stays
+// together.
+pub fn Group.order(self) -> (Int, Int) { (-(@warmth?.frost else 0), Int(@size)) }
 
 // A request for the contested stock. It's "ours" if it's in the filter.
 pub data Bid { request: Request, need: Group, is_ours: Bool, won: Group? }

@@ -1,4 +1,5 @@
 .shortages { margin-block: 0.4rem 0.9rem; align-items: center }
+a { margin-inline-start: auto }
 .lacking { --fill: var(--red) }
 .level { color: var(--muted-foreground); font-size: 0.75rem; white-space: nowrap }
 .size { font-size: 0.8rem; font-weight: 600; text-align: center }

@@ -9,6 +9,7 @@ pub view ShortageGrid(filter: Filter) {
     <strong>"Shortages"</strong>
     <span class="key lacking">"People waiting"</span>
     <span class="key spare">"+ Spare on the shelves"</span>
+    <a href="#competition">"Who's competing ↓"</a>
   </p>
   <div class="by-size shortages" role="group" aria-label="Shortages by size and warmth">
     for warmth in reverse Warmth.all {

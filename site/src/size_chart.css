@@ -14,7 +14,8 @@ button[aria-pressed="true"] .size { background: var(--foreground); color: var(--
 
 .axis { align-items: center; color: var(--muted-foreground); font-size: 0.75rem }
 .size { align-self: center; margin-inline: -10%; border-radius: 4px; font-size: 0.8rem; font-weight: 600; line-height: 1.25rem }
-.count { font-size: 0.75rem; line-height: var(--label) }
+.count { align-self: center; margin: 2px 0; padding: 0 3px; border-radius: 3px; background: var(--card); font-size: 0.75rem; line-height: 1.2 }
+.count:empty { display: none }
 
 .half { position: relative; display: flex; flex-direction: column }
 .above { flex-direction: column-reverse }

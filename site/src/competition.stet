@@ -1,0 +1,109 @@
+// Shows where the stock went that would have fitted those who are waiting.
+import icons { Icon }
+import ./contest { Contest }
+import ./filter { Filter }
+import ./ribbons { Bar, Diagram, Ribbon }
+import ./session
+
+pub view Competition(filter: Filter) {
+  live found = contest.of(session.plan, filter)
+
+  <section class="panel competition" id="competition">
+    <h2>"Who's competing for the same stock"</h2>
+    if @found.bids.is_empty() {
+      <p class="all-met">
+        <Icon name={icons.circle_check}/>"Nobody here is waiting, so they've lost out to no one."
+      </p>
+    } else {
+      <p class="story">{story(@found, filter)}</p>
+      <Flows diagram={ribbons.lay_out(@found)}/>
+      <p class="legend">
+        <span class="key matched">
+          if filter.is_narrowed() { "Promised to these requests" } else { "Promised" }
+        </span>
+        if @found.promised(false) > 0 { <span class="key elsewhere">"Promised to others"</span> }
+        <span class="key waiting">"Waiting"</span>
+        if @found.waiting(false) > 0 { <span class="key also-waiting">"Others waiting"</span> }
+      </p>
+      if not @found.rival_districts().is_empty() {
+        <p class="hint districts">
+          "Promised to others in: "
+          {@found.rival_districts()
+            .map(((district, count)) => "{district.title} {count}")
+            .join(", ")}
+        </p>
+      }
+    }
+  </section>
+}
+
+fn story(found: Contest, filter: Filter) -> Text {
+  (ours, others) = (found.promised(true), found.promised(false))
+  who = "the {found.waiting(true).with_noun("person", "people")} waiting here"
+  if ours + others == 0 { return "Nothing in the whole city would fit {who}." }
+
+  var text = "The city has {filter.garment.counted(ours + others)} that would fit someone among {who}, and none is spare. "
+  if filter.is_narrowed() {
+    text += "These requests got {ours}, and others got {others}. "
+  }
+
+  text += "Urgent requests were served first, and took {found.urgent_promised()}."
+  if found.waiting(false) > 0 {
+    text += " The same stock would fit {found.waiting(false).with_noun("other person who is", "other people who are")} waiting."
+  }
+
+  text
+}
+
+view Flows(diagram: Diagram) {
+  <div class="sides" aria-hidden="true">
+    <strong>"Stock that would fit"</strong><strong>"Who needs it"</strong>
+  </div>
+  <div class="flows" style.height="{diagram.height}px" style.--unit="{diagram.unit}px">
+    <ul class="stock" aria-label="Stock that would fit">
+      for bar in diagram.stock {
+        <li style.top="{bar.top}px">
+          <span class="name">"{bar.group.title()} "<small>"{bar.total()} donated"</small></span>
+          <Parts bar={bar}/>
+        </li>
+      }
+    </ul>
+    <svg viewBox="0 0 100 {diagram.height}" preserveAspectRatio="none" aria-hidden="true">
+      for ribbon in diagram.ribbons { <Band ribbon={ribbon} unit={diagram.unit}/> }
+    </svg>
+    <ul class="needs" aria-label="Who needs it">
+      for bar in diagram.needs {
+        <li style.top="{bar.top}px">
+          <Parts bar={bar}/>
+          <span class="name">
+            "{bar.group.title()} "
+            <small>
+              "got {bar.promised()}"
+              if bar.waiting() > 0 { " · " <span class="short">"{bar.waiting()} waiting"</span> }
+            </small>
+          </span>
+        </li>
+      }
+    </ul>
+  </div>
+}
+
+view Parts(bar: Bar) {
+  <span class="parts">
+    <span class="matched" style.--count="{bar.ours}"></span>
+    <span class="elsewhere" style.--count="{bar.others}"></span>
+    <span class="waiting" style.--count="{bar.ours_waiting}"></span>
+    <span class="also-waiting" style.--count="{bar.others_waiting}"></span>
+  </span>
+}
+
+view Band(ribbon: Ribbon, unit: F64) {
+  (left, right, flow) = (ribbon.left, ribbon.right, ribbon.flow)
+  thickness = F64(ribbon.count) * unit
+
+  <path
+    class={if flow.is_ours { "matched" } else { "elsewhere" }}
+    d="M0 {left}C50 {left} 50 {right} 100 {right}v{thickness}C50 {right + thickness} 50 {left + thickness} 0 {left + thickness}Z"
+    data-tip="{ribbon.count} × {flow.stock.title()} → {flow.need.title()}"
+  />
+}

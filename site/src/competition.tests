@@ -1,0 +1,52 @@
+import test_tabs { css, open_tab }
+
+with test_tabs
+
+test "a shortage shows the stock that would fit, and who has it" {
+  tab = open_tab("/")
+  tab.click("Size 122, −25 °C")
+  expect tab.texts(css(".story")) == [
+    "The city has 50 coats that would fit someone among the 11 people waiting here, and none is spare. "
+      + "These requests got 16, and others got 34. Urgent requests were served first, and took 24. "
+      + "The same stock would fit 69 other people who are waiting.",
+  ]
+  expect tab.texts(css(".stock .name")) == [
+    "Size 122, −40 °C 14 donated",
+    "Size 134, −40 °C 2 donated",
+    "Size 122, −25 °C 24 donated",
+    "Size 134, −25 °C 10 donated",
+  ]
+  expect tab.texts(css(".needs .name")) == [
+    "Size 110, −40 °C got 3 · 10 waiting",
+    "Size 122, −40 °C got 11 · 12 waiting",
+    "Size 134, −40 °C got 2 · 10 waiting",
+    "Size 110, −25 °C got 8 · 15 waiting",
+    "Size 122, −25 °C got 16 · 11 waiting",
+    "Size 134, −25 °C got 10 · 22 waiting",
+  ]
+  expect tab.has_text(
+    css(".districts"),
+    "Songinokhairkhan 11, Bayanzürkh 8, Chingeltei 7, Bayangol 5",
+  )
+}
+
+test "a ribbon is drawn for each flow, in the color of whoever got it" {
+  tab = open_tab("/?size=cm122&warmth=winter")
+  expect tab.attribute(css("path.matched"), "data-tip")
+    == "16 × Size 122, −25 °C → Size 122, −25 °C"
+  expect tab.count(css("path.elsewhere")) == 5
+}
+
+test "there's no competition if nobody is waiting" {
+  tab = open_tab("/")
+  tab.click("Size XL")
+  expect tab.is_visible("Nobody here is waiting, so they've lost out to no one.")
+  expect tab.count(css(".flows")) == 0
+}
+
+test "the link to the competition keeps the filter" {
+  tab = open_tab("/")
+  tab.click("Bayangol")
+  tab.click("Who's competing ↓")
+  expect tab.has_text(css(".story"), "the 7 people waiting here")
+}
