@@ -11,6 +11,7 @@ import ./session
 import ./shortage_grid { ShortageGrid }
 import ./size_chart { SizeChart }
 import ./summary { Summary }
+import ./trial_form { TrialForm }
 
 view Page() {
   <header class="masthead">
@@ -48,7 +49,10 @@ view Page() {
         </section>
         <Competition filter={session.filter}/>
       </div>
-      <div class="pile asks"><Appeal filter={session.filter}/></div>
+      <div class="pile asks">
+        <Appeal filter={session.filter}/>
+        <TrialForm filter={session.filter}/>
+      </div>
     </tabs.Panel>
   </main>
   <toasts.ToastList/>

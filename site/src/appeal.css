@@ -1,4 +1,4 @@
-.appeal { display: grid; grid-template-columns: minmax(0, 1fr); gap: 0.75rem; scroll-margin-top: 1rem }
+.appeal { display: grid; grid-template-columns: minmax(0, 1fr); gap: 0.75rem; outline: none; scroll-margin-top: 1rem }
 .heading { display: flex; flex-wrap: wrap; gap: 0.25rem 1rem; align-items: center; justify-content: space-between; min-height: 2rem }
 label { font-size: 0.8rem }
 

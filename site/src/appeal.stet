@@ -6,19 +6,22 @@ import ./clothes { Garment }
 import ./filter { Filter }
 import ./letter { Letter }
 import ./session
+import ./trial
+import ./trial_form { TrialNotice, try_out }
 
 pub view Appeal(filter: Filter) {
   var has_every_garment = false
   live garments: List<Garment> = if @has_every_garment { Garment.all } else { [filter.garment] }
   live written = letter.write(session.plan, filter, @garments)
 
-  <section class="panel appeal" id="appeal">
+  <section class="panel appeal" id="appeal" tabindex="-1">
     <div class="heading">
       <h2>"The appeal"</h2>
       <label>
         <input type="checkbox" role="switch" checked={edit @has_every_garment}/>"Every garment"
       </label>
     </div>
+    <TrialNotice/>
     if @written is some(found) {
       <Sheet sheet={found}/>
       <div class="row">
@@ -27,6 +30,9 @@ pub view Appeal(filter: Filter) {
         </button>
         <button on.click={Files.download(File([found.as_text()], "appeal.txt"))}>
           <Icon name={icons.download}/>"Download"
+        </button>
+        <button on.click={try_out(trial.answering(found.needs(), filter.depot))}>
+          <Icon name={icons.sparkles}/>"Suppose it's answered"
         </button>
       </div>
     } else {

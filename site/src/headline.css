@@ -8,7 +8,8 @@
 
 h1 { margin: 0; color: inherit; font-size: clamp(1.6rem, 2.5vw, 2.3rem); font-weight: 600; line-height: 1.15 }
 em { display: block; color: var(--ember); font-style: normal }
-p { margin: 0.75rem 0 0; color: var(--night-muted) }
+hgroup { display: grid; gap: 0.75rem; justify-items: start }
+p { margin: 0; color: var(--night-muted) }
 
 @media (max-width: 52rem) {
   .headline { grid-template-columns: minmax(0, 1fr) }

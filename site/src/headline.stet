@@ -4,6 +4,7 @@ import ./filter { Filter }
 import ./rail { Rail }
 import ./session
 import ./tally
+import ./trial_form { TrialNotice }
 
 pub view Headline(garment: Garment) {
   live demand = tally.demand(session.plan, Filter { garment })
@@ -31,6 +32,7 @@ pub view Headline(garment: Garment) {
           "Every request is met, with {@supply.spare} to spare."
         }
       </p>
+      <TrialNotice/>
     </hgroup>
     <Rail garment={garment}/>
   </div>

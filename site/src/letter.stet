@@ -36,6 +36,8 @@ pub fn describe(need: Need) -> Text {
   "size {need.kind.size.label}, for {need.kind.warmth.rating()}"
 }
 
+pub fn Letter.needs(self) -> List<Need> { @sections.flat_map(section => section.needs) }
+
 pub fn Letter.as_text(self) -> Text {
   var paragraphs: List<Text> = [@title, @opening]
   for section in @sections {

@@ -1,0 +1,66 @@
+import test_tabs { BrowserTab, css, open_tab }
+
+with test_tabs
+
+fn try_donation(tab: BrowserTab, quantity: Str, size: Str, warmth: Str) {
+  tab.type("How many", quantity)
+  tab.type("In size", size)
+  tab.type("Warmth", warmth)
+  tab.click("Try this donation")
+}
+
+fn totals(tab: BrowserTab) -> Text { tab.texts(css(".totals .figure")).join(" ") }
+
+test "fifty adult coats help nobody, and ten in a child's size help ten" {
+  tab = open_tab("/")
+  tab.click("Try this donation")
+  expect totals(tab) == "670 565 105 309"
+  try_donation(tab, "10", "122", "−40 °C")
+  expect totals(tab) == "670 575 95 309"
+  expect tab.texts(css(".trials li")) == [
+    "50 coats, size L, −25 °C Meets no more requests",
+    "10 coats, size 122, −40 °C Meets 10 more requests",
+  ]
+  expect tab.has_text(css(".appeal"), "This counts 60 trial garments as donated.")
+  expect tab.texts(css(".appeal h3")) == ["Wanted: 95 coats"]
+
+  tab.click("Undo the last")
+  expect totals(tab) == "670 565 105 309"
+  tab.click(css(".appeal .trial-notice button"))
+  expect totals(tab) == "670 565 105 259"
+  expect tab.count(css(".trial-notice")) == 0
+}
+
+test "a quantity that's blank or out of range adds nothing" {
+  tab = open_tab("/")
+  try_donation(tab, each("", "0", "-3", "501", "2.5", "lots"), "122", "−40 °C")
+  expect totals(tab) == "670 565 105 259"
+}
+
+test "if the whole appeal is answered, nobody is left waiting" {
+  tab = open_tab("/")
+  tab.click("Suppose it's answered")
+  expect tab.is_visible("That meets 105 more requests.")
+  expect tab.texts(css("h1")) == ["929 coats for 670 requests. Every child has one that fits."]
+  expect tab.is_visible("Every request is met, with 259 to spare.")
+}
+
+test "the answer to one depot's appeal is shared with those ahead in line, and the page says so" {
+  tab = open_tab("/")
+  tab.click("Chingeltei")
+  tab.click("Suppose it's answered")
+  left = tab.texts(css(".totals .figure"))[2].to_int() else panic("it's a number")
+  expect left > 0
+  expect tab.is_visible(
+    "That meets 15 more requests: {15 - left} here, and {left} outside this filter."
+  )
+}
+
+test "trials stay with the drive that they were tried on" {
+  tab = open_tab("/")
+  tab.click("Try this donation")
+  tab.click("Invent another drive")
+  expect tab.has_text(css("h1"), "768 coats") and tab.count(css(".trials li")) == 0
+  tab.back()
+  expect tab.has_text(css("h1"), "874 coats") and tab.count(css(".trials li")) == 1
+}
