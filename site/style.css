@@ -67,6 +67,7 @@ html, body { margin: 0; background: var(--paper) }
   padding: 1rem var(--gutter) 2rem;
 }
 
+.ledger { display: grid; grid-column: 1 / -1; grid-template-columns: minmax(0, 1fr); gap: 0.6rem }
 .pile { display: grid; grid-template-columns: minmax(0, 1fr); gap: 1rem }
 
 .panel { min-width: 0; padding: 0.9rem 1.1rem; border: 1px solid var(--border); border-radius: 12px; background: var(--card) }

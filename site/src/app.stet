@@ -7,6 +7,7 @@ import ./clothes { Garment }
 import ./competition { Competition }
 import ./groups { AgeGroups, Depots }
 import ./headline { Headline }
+import ./ledger { Ledger }
 import ./session
 import ./shortage_grid { ShortageGrid }
 import ./size_chart { SizeChart }
@@ -53,6 +54,7 @@ view Page() {
         <Appeal filter={session.filter}/>
         <TrialForm filter={session.filter}/>
       </div>
+      <Ledger filter={session.filter}/>
     </tabs.Panel>
   </main>
   <toasts.ToastList/>

@@ -32,7 +32,7 @@ pub view TrialForm(filter: Filter) {
         </select>
       </label>
       <label>
-        "Warmth"
+        "Made for"
         <select value={edit @warmth}>
           for choice in Warmth.all { <option value={choice.name}>{choice.rating()}</option> }
         </select>

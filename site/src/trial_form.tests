@@ -5,7 +5,7 @@ with test_tabs
 fn try_donation(tab: BrowserTab, quantity: Str, size: Str, warmth: Str) {
   tab.type("How many", quantity)
   tab.type("In size", size)
-  tab.type("Warmth", warmth)
+  tab.type("Made for", warmth)
   tab.click("Try this donation")
 }
 

@@ -1,0 +1,105 @@
+// Every request in the filter beside what it was promised, so that any total can be checked.
+import fields
+import extra/data_table { DataTable, Query }
+import ./clothes { ClothingSize, Warmth }
+import ./filter { Filter }
+import ./plan { Plan }
+import ./session
+
+table Status | label: Str  | tone: Literal {
+  waiting    | "Waiting"   | "danger"
+  size_up    | "A size up" | "primary"
+  matched    | "Matched"   | "success"
+}
+
+data Entry {
+  request: Text,
+  size: ClothingSize,
+  warmth: Warmth,
+  district: Text,
+  priority: Text,
+  status: Status,
+  garment: Text = "",
+  depot: Text = "",
+}
+
+Entry is fields.Fields
+
+pub view Ledger(filter: Filter) {
+  var query = Query { page_size: 10 }
+  live entries = entries_of(session.plan, filter)
+  live table = data_table.table(
+    @entries,
+    entry => entry.request,
+    columns(),
+    @query,
+    default_sort: "request",
+    on.query: @query = value,
+  )
+
+  // Another filter has other rows, so it starts from their first page.
+  task first_page {
+    restart on filter
+
+    @query.page = 1
+  }
+
+  <section class="panel ledger">
+    <h2>"Request by request"</h2>
+    <DataTable table={@table} label="Requests">
+      view cell(entry, field) {
+        match field {
+          "size" => "{entry.size.label}"
+          "warmth" => "{entry.warmth.rating()}"
+          "status" => <span class="status {entry.status.tone}">{entry.status.label}</span>
+          else => "{@table.cell_text(entry, field)}"
+        }
+      }
+    </DataTable>
+  </section>
+}
+
+fn columns() -> List<data_table.Column> {
+  statuses =
+    Status.all.map(status => data_table.FilterOption { value: status.name, label: status.label })
+  [
+    data_table.column("request", "Request"),
+    data_table.column("size", "Size"),
+    data_table.column("warmth", "Warmth", searchable: false),
+    data_table.column("district", "District"),
+    data_table.column("priority", "Priority", filter: true),
+    data_table.column("status", "Status", filter: true, options: statuses),
+    data_table.column("garment", "Garment promised"),
+    data_table.column("depot", "From depot"),
+  ]
+}
+
+fn entries_of(plan: Plan, filter: Filter) -> List<Entry> {
+  var entries = List<Entry>()
+  for at, request in plan.requests {
+    if filter.has_request(request) { entries.push(entry_for(plan, at)) }
+  }
+
+  entries
+}
+
+fn entry_for(plan: Plan, at: Size) -> Entry {
+  request = plan.requests[at]
+  waiting = Entry {
+    request: "R{(at + 1).zero_pad(4)}",
+    size: request.kind.size,
+    warmth: request.kind.warmth,
+    district: request.district.title,
+    priority: if request.is_urgent { "Urgent" } else { "Ordinary" },
+    status: :waiting,
+  }
+
+  promised = plan.promised[at] else return waiting
+  (kind, depot) = (plan.donations[promised].kind, plan.donations[promised].depot)
+  Entry {
+    ..waiting,
+    status: if kind.size == request.kind.size { :matched } else { :size_up },
+    garment: "G{(promised + 1).zero_pad(4)}: {kind.size.label}, {kind.warmth.rating()}",
+    depot: depot.title,
+  }
+}

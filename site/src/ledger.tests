@@ -1,0 +1,32 @@
+import test_tabs { css, open_tab, wait }
+
+with test_tabs
+
+test "the ledger has each request in the filter, and what it was promised" {
+  tab = open_tab("/?size=cm122&warmth=deep&depot=chingeltei")
+  expect tab.texts(css("tbody tr")) == [
+    "R0335 122 −40 °C Chingeltei Urgent Matched G0321: 122, −40 °C Bayangol",
+    "R0359 122 −40 °C Chingeltei Urgent Matched G0809: 122, −40 °C Bayangol",
+    "R0651 122 −40 °C Chingeltei Ordinary Waiting",
+    "R0685 122 −40 °C Chingeltei Ordinary Waiting",
+  ]
+}
+
+test "a request has the same garment whatever the filter" {
+  tab = open_tab("/")
+  tab.type("Search", "R0022")
+  for choice in ["Ages 5–9", "Songinokhairkhan", "Size 134, −25 °C", "Clear filters"] {
+    tab.click(choice)
+    wait(1s)
+    expect tab.texts(css("tbody tr"))
+      == ["R0022 134 −25 °C Songinokhairkhan Ordinary A size up G0961: 146, −25 °C Bayangol"]
+  }
+}
+
+test "another filter starts from its first page" {
+  tab = open_tab("/")
+  tab.click("Next page")
+  expect tab.is_visible("11–20 of 670")
+  tab.click("Bayangol")
+  expect tab.is_visible("1–10 of 66")
+}
