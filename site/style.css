@@ -1,6 +1,6 @@
 @import "stet/look";
 
-@palette { color: #24569b }
+@palette { color: #24569b; gray: cool }
 
 :root {
   --font-heading: "Iowan Old Style", "Palatino Linotype", Georgia, "Liberation Serif", serif;
@@ -8,6 +8,7 @@
   --gutter: max(1rem, 2vw, (100vw - 90rem) / 2);
 
   --paper: #f4f2ed;
+  --sheet: #fcf4e6;
   --wash: #12233f0d;
   --faint-line: #12233f40;
   --blue: #24569b;
@@ -28,6 +29,9 @@
 @media (prefers-color-scheme: dark) {
   :root {
     --paper: #0c1320;
+    --card: #151e2e;
+    --background: #151e2e;
+    --sheet: #202c42;
     --wash: #ffffff12;
     --faint-line: #ffffff38;
     --blue: #4379c7;
@@ -90,3 +94,33 @@ html, body { margin: 0; background: var(--paper) }
 
 .all-met { display: flex; gap: 0.5rem; margin: 0; padding: 1rem; border-radius: 8px; background: var(--pale-sage) }
 .all-met svg { flex: none; margin-top: 0.2rem }
+
+.method { display: grid; grid-template-columns: repeat(auto-fit, minmax(16rem, 1fr)); gap: 1rem 2.5rem; padding: 0 var(--gutter) 2.5rem }
+.method h2 { margin: 0; font-size: 0.95rem }
+.method p { margin: 0.2rem 0 0; color: var(--muted-foreground); font-size: 0.87rem }
+
+/* In the other corner, a toast would cover the buttons that bring it up. */
+.toasts { --toasts-inset: auto auto 1rem 1rem }
+
+/* The filters stay in reach beside the competition, if the window is tall enough for them. */
+@media (min-width: 52.01rem) and (min-height: 44rem) {
+  .groups { position: sticky; top: 1rem }
+}
+
+@media (max-width: 74rem) {
+  .dashboard { grid-template-columns: 14.5rem minmax(0, 1fr) }
+  .asks { grid-column: 1 / -1; grid-template-columns: minmax(0, 3fr) minmax(0, 2fr); align-items: start }
+}
+
+@media (max-width: 52rem) {
+  .dashboard, .asks { grid-template-columns: minmax(0, 1fr) }
+  .wordmark { flex-direction: column }
+  .top-bar [role="tablist"] { order: 1; flex-basis: 100% }
+}
+
+@media (max-width: 34rem) {
+  :root { --gutter: 0.6rem }
+  .masthead, .method { padding-inline: 1rem }
+  .panel { padding-inline: 0.7rem }
+  .by-size { grid-template-columns: 2.6rem repeat(11, minmax(0, 1fr)); gap: 2px 1px }
+}

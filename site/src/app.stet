@@ -57,6 +57,30 @@ view Page() {
       <Ledger filter={session.filter}/>
     </tabs.Panel>
   </main>
+  <Method/>
   <toasts.ToastList/>
   <tooltips.Tooltips/>
+}
+
+view Method() {
+  <footer class="method">
+    <section>
+      <h2>"What fits"</h2>
+      <p>
+        "A garment fits if it's the size that was asked for or one larger, and at least as warm. A deel is the long, lined Mongolian robe."
+      </p>
+    </section>
+    <section>
+      <h2>"Who's served first"</h2>
+      <p>
+        "Urgent requests come first, and then the rest in order of arrival. People move up a size when that makes room for someone else, so no other plan could meet more requests."
+      </p>
+    </section>
+    <section>
+      <h2>"What's real"</h2>
+      <p>
+        "Only the districts are. Every request and donation is invented by this page, so please don't send these appeals out as real ones."
+      </p>
+    </section>
+  </footer>
 }

@@ -34,3 +34,12 @@ test "an address that makes no sense shows the first drive's coats" {
   tab = open_tab("/?drive=-4&garment=hat&size=9&warmth=deep")
   expect tab.has_text(css("h1"), "824 coats")
 }
+
+test "the page fits a phone, a tablet and a laptop" {
+  set_time_limit(2m)
+  tab = open_tab("/?depot=songinokhairkhan&size=cm122&warmth=winter")
+  for width in [360, 700, 900, 1280] {
+    tab.resize(width, 800)
+    expect not tab.overflows_horizontally(css("html"))
+  }
+}

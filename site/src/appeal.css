@@ -2,13 +2,13 @@
 .heading { display: flex; flex-wrap: wrap; gap: 0.25rem 1rem; align-items: center; justify-content: space-between; min-height: 2rem }
 label { font-size: 0.8rem }
 
-/* The sheet is a notice to pin up, with a woven band along its top. */
+/* The sheet is a notice to pin up, with a striped band along its top. */
 article {
   padding: 1.4rem 1rem 0.9rem;
   border-radius: 4px;
   background:
     repeating-linear-gradient(120deg, var(--red) 0 9px, transparent 9px 13px, var(--blue) 13px 22px, transparent 22px 26px) top / 100% 6px no-repeat,
-    color-mix(in srgb, var(--amber) 12%, var(--card));
+    var(--sheet);
   font-size: 0.87rem;
   line-height: 1.4;
 }
@@ -19,4 +19,5 @@ article p { margin: 0.6rem 0 0 }
 ul { margin: 0.5rem 0 0; padding: 0; list-style: none }
 li { margin: 0; padding-block: 0.15rem; border-bottom: 1px dotted var(--faint-line) }
 li strong { display: inline-block; min-width: 1.3rem; color: var(--red-text); text-align: end }
+.badge { font-size: 0.72rem }
 .row button { flex: 1 1 auto }

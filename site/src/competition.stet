@@ -44,7 +44,7 @@ fn story(found: Contest, filter: Filter) -> Text {
 
   var text = "The city has {filter.garment.counted(ours + others)} that would fit someone among {who}, and none is spare. "
   if filter.is_narrowed() {
-    text += "These requests got {ours}, and others got {others}. "
+    text += "Requests in this filter got {ours}, and others got {others}. "
   }
 
   text += "Urgent requests were served first, and took {found.urgent_promised()}."
@@ -63,7 +63,7 @@ view Flows(diagram: Diagram) {
     <ul class="stock" aria-label="Stock that would fit">
       for bar in diagram.stock {
         <li style.top="{bar.top}px">
-          <span class="name">"{bar.group.title()} "<small>"{bar.total()} donated"</small></span>
+          <span class="name">"{bar.group.title()} "<small>"{bar.total()} would fit"</small></span>
           <Parts bar={bar}/>
         </li>
       }

@@ -7,14 +7,14 @@ test "a shortage shows the stock that would fit, and who has it" {
   tab.click("Size 122, −25 °C")
   expect tab.texts(css(".story")) == [
     "The city has 50 coats that would fit someone among the 11 people waiting here, and none is spare. "
-      + "These requests got 16, and others got 34. Urgent requests were served first, and took 24. "
+      + "Requests in this filter got 16, and others got 34. Urgent requests were served first, and took 24. "
       + "The same stock would fit 69 other people who are waiting.",
   ]
   expect tab.texts(css(".stock .name")) == [
-    "Size 122, −40 °C 14 donated",
-    "Size 134, −40 °C 2 donated",
-    "Size 122, −25 °C 24 donated",
-    "Size 134, −25 °C 10 donated",
+    "Size 122, −40 °C 14 would fit",
+    "Size 134, −40 °C 2 would fit",
+    "Size 122, −25 °C 24 would fit",
+    "Size 134, −25 °C 10 would fit",
   ]
   expect tab.texts(css(".needs .name")) == [
     "Size 110, −40 °C got 3 · 10 waiting",

@@ -1,4 +1,5 @@
 .panel { display: flex; flex-direction: column; gap: 2px; padding-inline: 0.5rem }
+.panel h2 { margin-bottom: 0.2rem }
 h2, .hint { padding: 0 0.6rem }
 .hint { margin-top: 0.3rem }
 
@@ -14,4 +15,10 @@ small { min-width: 6.2rem; color: var(--muted-foreground); font-size: 0.75rem; t
 
 @media (prefers-reduced-motion: reduce) {
   .bars > span { transition: none }
+}
+
+/* Above the charts on a narrow screen, the buttons go side by side to leave the charts in sight. */
+@media (max-width: 52rem) {
+  .panel { display: grid; grid-template-columns: repeat(auto-fill, minmax(9.5rem, 1fr)); padding-block: 0.6rem }
+  h2, .hint { grid-column: 1 / -1 }
 }

@@ -14,7 +14,7 @@ test "a depot's stock that's promised to other districts isn't offered to its ow
   tab = open_tab("/")
   tab.click("Khan-Uul")
   expect tab.texts(css(".totals dd")).join("|")
-    == "60|248 in stock|48|13 a size up|12|0 urgent|104|96 promised to others"
+    == "60|248 at this depot|48|13 a size up|12|0 urgent|104|96 promised to others"
   expect tab.is_visible("Stock at Khan-Uul")
 }
 

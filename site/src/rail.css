@@ -9,7 +9,7 @@ ol {
   list-style: none;
 }
 
-li { display: flex; flex: 1 1 0; flex-direction: column; align-items: center; min-width: 0; margin: 0 }
+li { display: flex; flex: 1 1 0.6rem; flex-direction: column; align-items: center; min-width: 0; margin: 0 }
 li > svg { width: 100%; margin-bottom: auto }
 span { margin-top: 0.4rem; color: var(--night-muted); font-size: 0.75rem }
 strong, small { color: inherit; font-size: clamp(0.7rem, 1.1vw, 0.85rem); line-height: 1.5 }

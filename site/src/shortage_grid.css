@@ -28,3 +28,9 @@ button {
 .left-out.has-waiting { background: var(--pale-red); color: var(--red-text) }
 button:hover { box-shadow: inset 0 0 0 2px var(--faint-line) }
 button[aria-pressed="true"] { position: relative; box-shadow: 0 0 0 2px var(--card), 0 0 0 4px var(--foreground) }
+
+@media (max-width: 34rem) {
+  button, .level, .size { font-size: 0.68rem }
+  .has-waiting { font-size: 0.85rem }
+  a { margin-inline-start: 0 }
+}

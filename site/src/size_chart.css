@@ -28,3 +28,8 @@ button[aria-pressed="true"] .size { background: var(--foreground); color: var(--
 @media (prefers-reduced-motion: reduce) {
   .bar, .outline { transition: none }
 }
+
+@media (max-width: 34rem) {
+  .axis, .size, .count { font-size: 0.68rem }
+  .count { padding: 0 1px }
+}

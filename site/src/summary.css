@@ -15,3 +15,8 @@
 dt { color: var(--muted-foreground); font-size: 0.8rem }
 dd { margin: 0 }
 .figure { font-size: 1.6rem; font-weight: 600; line-height: 1.15 }
+
+@media (max-width: 34rem) {
+  .chosen h2 { flex-basis: 100% }
+  .totals { gap: 0.4rem }
+}

@@ -24,11 +24,13 @@ pub view Summary(filter: Filter) {
         "Clear filters"
       </button>
     } else {
-      <p class="hint">"Click a shortage, a depot or an age group."</p>
+      <p class="hint">"Choose a shortage, a depot or an age group."</p>
     }
   </div>
   <dl class="totals">
-    <Total title="Requests" count={@demand.total()}>"{@supply.total()} in stock"</Total>
+    <Total title="Requests" count={@demand.total()}>
+      "{@supply.total()} {if filter.depot is none { "in stock" } else { "at this depot" }}"
+    </Total>
     <Total title="Matched" count={@demand.matched()}>"{@demand.size_up} a size up"</Total>
     <Total title="Waiting" count={@demand.waiting} is_short={@demand.waiting > 0}>
       "{@demand.urgent_waiting} urgent"
