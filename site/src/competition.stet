@@ -39,10 +39,17 @@ pub view Competition(filter: Filter) {
 
 fn story(found: Contest, filter: Filter) -> Text {
   (ours, others) = (found.promised(true), found.promised(false))
-  who = "the {found.waiting(true).with_noun("person", "people")} waiting here"
-  if ours + others == 0 { return "Nothing in the whole city would fit {who}." }
+  who = match found.waiting(true) {
+    1 => "the one person waiting here"
+    count => "one of the {count} people waiting here"
+  }
 
-  var text = "The city has {filter.garment.counted(ours + others)} that would fit someone among {who}, and none is spare. "
+  if ours + others == 0 {
+    return "Nothing in the whole city would fit anyone waiting here."
+  }
+
+  var text =
+    "The city has {filter.garment.counted(ours + others)} that would fit {who}, and none is spare. "
   if filter.is_narrowed() {
     text += "Requests in this filter got {ours}, and others got {others}. "
   }

@@ -1,4 +1,6 @@
 import test_tabs { css, open_tab }
+import ./examples
+import ./matching
 
 with test_tabs
 
@@ -6,7 +8,7 @@ test "a shortage shows the stock that would fit, and who has it" {
   tab = open_tab("/")
   tab.click("Size 122, −25 °C")
   expect tab.texts(css(".story")) == [
-    "The city has 50 coats that would fit someone among the 11 people waiting here, and none is spare. "
+    "The city has 50 coats that would fit one of the 11 people waiting here, and none is spare. "
       + "Requests in this filter got 16, and others got 34. Urgent requests were served first, and took 24. "
       + "The same stock would fit 69 other people who are waiting.",
   ]
@@ -49,4 +51,10 @@ test "the link to the competition keeps the filter" {
   tab.click("Bayangol")
   tab.click("Who's competing ↓")
   expect tab.has_text(css(".story"), "the 7 people waiting here")
+}
+
+test "the story says so if nothing that was donated would fit" {
+  filter = Filter { garment: :deel }
+  found = contest.of(matching.best_plan(examples.small_drive()), filter)
+  expect story(found, filter) == "Nothing in the whole city would fit anyone waiting here."
 }

@@ -23,6 +23,9 @@ pub fn Filter.has_kind(self, kind: Kind) -> Bool {
 }
 
 pub fn Filter.has_request(self, request: Request) -> Bool {
+  // With nothing chosen, nobody who asked for this garment is left out.
+  claim if not @is_narrowed() { result == (request.kind.garment == @garment) }
+
   @has_kind(request.kind) and (@depot is none or @depot == request.district)
 }
 
