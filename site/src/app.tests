@@ -55,3 +55,9 @@ test "whatever is clicked or typed, the page doesn't break" {
   set_time_limit(3m)
   open_tab("/").run_random_steps(60)
 }
+
+test "a garment on the rail is filled from its hem, as far as its size is met" {
+  tab = open_tab("/")
+  level = (tab.attribute(css("figure li:nth-child(3) svg svg"), "y") else "").to_float() else 0.0
+  expect ((70.0 - level) / 67.0).to_fixed(2) == "0.68"
+}

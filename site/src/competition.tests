@@ -1,6 +1,7 @@
 import test_tabs { css, open_tab }
 import ./examples
 import ./matching
+import ./reading { bar_count, styled }
 
 with test_tabs
 
@@ -37,6 +38,23 @@ test "a ribbon is drawn for each flow, in the color of whoever got it" {
   expect tab.attribute(css("path.matched"), "data-tip")
     == "16 × Size 122, −25 °C → Size 122, −25 °C"
   expect tab.count(css("path.elsewhere")) == 5
+
+  // It runs from the top of the third bar of stock to the top of the fifth bar of requests.
+  numbers = (tab.attribute(css("path.matched"), "d") else "")
+    .replace("C", " ")
+    .replace("v", " ")
+    .words()
+    .list()
+  expect pixel(numbers[1]) == pixel(styled(tab, ".stock li:nth-child(3)") else "")
+  expect pixel(numbers[7]) == pixel(styled(tab, ".needs li:nth-child(5)") else "")
+}
+
+test "a bar tells the filter's requests from the others" {
+  tab = open_tab("/?size=cm122&warmth=winter")
+  parts = [".matched", ".elsewhere", ".waiting", ".also-waiting"]
+  expect parts.map(part => bar_count(tab, ".needs li:nth-child(1) {part}")) == [0, 3, 0, 10]
+  expect parts.map(part => bar_count(tab, ".needs li:nth-child(5) {part}")) == [16, 0, 11, 0]
+  expect parts.map(part => bar_count(tab, ".stock li:nth-child(3) {part}")) == [16, 8, 0, 0]
 }
 
 test "there's no competition if nobody is waiting" {
@@ -58,3 +76,6 @@ test "the story says so if nothing that was donated would fit" {
   found = contest.of(matching.best_plan(examples.small_drive()), filter)
   expect story(found, filter) == "Nothing in the whole city would fit anyone waiting here."
 }
+
+// The browser rounds the numbers in a style, and not those in a path.
+fn pixel(text: Str) -> Text { (text.to_float() else panic("it's a number")).to_fixed(1) }

@@ -1,4 +1,5 @@
 import test_tabs { css, open_tab }
+import ./reading { bar_count }
 
 with test_tabs
 
@@ -8,6 +9,8 @@ test "each age group and depot says how many of its requests are waiting" {
     == ["25 of 163 waiting", "55 of 134 waiting", "25 of 138 waiting", "0 of 235 waiting"]
   expect tab.texts(css(".depots strong")) == ["38", "15", "9", "24", "7", "12"]
   expect tab.has_text(css("[aria-label='Khan-Uul']"), "12 of 60 waiting")
+  expect bar_count(tab, "[aria-label='Khan-Uul'] .matched") == 48
+  expect bar_count(tab, "[aria-label='Khan-Uul'] .waiting") == 12
 }
 
 test "a depot's stock that's promised to other districts isn't offered to its own" {

@@ -27,3 +27,9 @@ test "a chosen shortage is still chosen after a reload" {
   tab.reload()
   expect tab.texts(css(".totals .short")) == ["22"]
 }
+
+test "a depot's grid has its own district's shortages, and its own shelves" {
+  tab = open_tab("/?depot=songinokhairkhan")
+  expect tab.texts(css(".shortages button")).join(" ")
+    == "· · 4 2 4 7 1 · · · · +1 · 4 5 8 3 · · · · · · · · · · · · · +2 · +3"
+}

@@ -1,11 +1,10 @@
 import test_tabs { BrowserTab, css, open_tab }
+import ./reading
 
 with test_tabs
 
-// Reads back how many a bar is drawn for.
 fn drawn(tab: BrowserTab, size: Str, bar: Str) -> Int? {
-  style = try tab.attribute(css("[aria-label='Size {size}'] {bar}"), "style")
-  (try style.cut(':').1).replace(";", "").trim().to_int()
+  reading.bar_count(tab, "[aria-label='Size {size}'] {bar}")
 }
 
 test "the charts have each size's requests and stock" {

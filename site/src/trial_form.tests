@@ -64,3 +64,11 @@ test "trials stay with the drive that they were tried on" {
   tab.back()
   expect tab.has_text(css("h1"), "874 coats") and tab.count(css(".trials li")) == 1
 }
+
+test "a trial is of the chosen garment, and is left at the chosen depot" {
+  tab = open_tab("/?garment=deel&depot=chingeltei")
+  expect tab.is_visible("20 at this depot")
+  try_donation(tab, "7", "XL", "−10 °C")
+  expect tab.has_text(css("h1"), "192 deels")
+  expect tab.is_visible("27 at this depot")
+}
