@@ -30,6 +30,8 @@ pub fn best_plan(drive: Drive) -> Plan {
 
   var plan = copy matcher.plan
   travel.shorten(edit plan)
+
+  // Neither the second round nor the exchanges leave anyone without, so both counts stay the best.
   proof optimal.stays_best(after_urgent, plan, true)
   proof optimal.stays_best(matcher.plan, plan, false)
   plan

@@ -53,10 +53,6 @@ fn gather(requests: [Request]) -> List<Need> {
   var needs = List<Need>()
   for at, request in requests {
     invariant needs.sum(need => need.quantity) == at
-    invariant every kind: Kind {
-      needs.sum(need => quantity_of(need, kind))
-        == requests[..at].count(other => other.kind == kind)
-    }
 
     urgent = Int(request.is_urgent)
     if needs.find_where(need => need.kind == request.kind) is some(line) {

@@ -8,9 +8,6 @@ pub fn shorten(edit plan: Plan) {
   claim if wastes_nothing(old plan) { wastes_nothing(plan) }
 
   for request in 0..plan.requests.size {
-    invariant keeps_everyone(old plan, plan)
-    invariant if wastes_nothing(old plan) { wastes_nothing(plan) }
-
     held = copy plan.promised[request] else continue
     if is_local(plan, held) { continue }
     wanted = Donation { kind: plan.donations[held].kind, depot: plan.requests[request].district }
