@@ -47,7 +47,7 @@ test "the page fits a phone, a tablet and a laptop" {
 test "adults who are waiting aren't counted as children" {
   tab = open_tab("/?drive=8&garment=trousers")
   expect tab.texts(css("h1 em")) == ["66 children still have none that fits."]
-  expect tab.has_text(css("hgroup"), "7 older people are waiting too.")
+  expect tab.has_text(css("hgroup"), "7 adults are waiting too.")
   expect tab.has_text(css(".appeal"), "73 requests for children and adults")
 }
 

@@ -24,7 +24,7 @@ pub view Headline(garment: Garment) {
       </h1>
       <p>
         if @adults > 0 {
-          "{@adults.with_noun("older person is", "older people are")} waiting too. "
+          "{@adults.with_noun("adult is", "adults are")} waiting too. "
         }
         if @demand.waiting > 0 {
           "The {@supply.spare} left on the shelves are the wrong size, or not warm enough."

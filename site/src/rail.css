@@ -16,7 +16,7 @@ strong, small { color: inherit; font-size: clamp(0.7rem, 1.1vw, 0.85rem); line-h
 strong { color: var(--ember) }
 figcaption { margin-top: 0.5rem; color: var(--night-muted); font-size: 0.75rem; text-align: end }
 
-.hook { stroke: #8fa7c9; stroke-width: 1.5 }
+.hook { fill: none; stroke: #8fa7c9; stroke-width: 1.5 }
 .unmet { fill: var(--ember) }
 .met { fill: #dbe8f8 }
 .seams { fill: none; stroke: var(--night); stroke-linecap: round; stroke-opacity: 0.45; stroke-width: 1.2 }

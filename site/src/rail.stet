@@ -16,6 +16,11 @@ table seams(garment: Garment) -> Literal {
   :deel     => "M24 8Q30 13 36 8M30 11V16H22L21 33M18 33H42M18 38H42M21 38 17 70"
 }
 
+table hook(garment: Garment) -> Literal {
+  :trousers => "M30 -8V-1M19 4 30 -1 41 4"
+  else      => "M30 -8V4"
+}
+
 pub view Rail(garment: Garment) {
   <figure>
     <ol>
@@ -35,7 +40,7 @@ view Hanger(garment: Garment, size: ClothingSize) {
 
   <li style.flex-grow="{size.height}">
     <svg viewBox="0 -8 60 80" aria-hidden="true">
-      <path class="hook" d="M30 4V-8"/>
+      <path class="hook" d={hook(garment)}/>
       <path class="unmet" d={outline(garment)}/>
       <svg y="{@level}" width="60" height="70" viewBox="0 {@level} 60 70">
         <path class="met" d={outline(garment)}/>
