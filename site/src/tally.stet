@@ -11,6 +11,9 @@ pub fn Demand.total(self) -> Int { @matched() + @waiting }
 
 // It's rounded down, so that 100% means that nobody is waiting.
 pub fn Demand.percent_met(self) -> Int? {
+  claim if @own_size >= 0 and @size_up >= 0 and @waiting > 0 { result is some(met) and met < 100 }
+  claim if @own_size + @size_up > 0 and @waiting == 0 { result == 100 }
+
   if @total() > 0 { 100 * @matched() / @total() } else { none }
 }
 
@@ -29,8 +32,18 @@ pub spec fn count_unmet(plan: Plan, filter: Filter) -> Int {
   range_list(0, plan.requests.size).count(request => is_unmet(plan, filter, request))
 }
 
+spec fn has_larger_size(plan: Plan, filter: Filter, request: Int) -> Bool {
+  plan.promised.get(request) is some(some(donation))
+    and filter.has_request(plan.requests[request])
+    and plan.donations[donation].kind.size.height > plan.requests[request].kind.size.height
+}
+
 pub fn demand(plan: Plan, filter: Filter) -> Demand {
+  spec everyone = range_list(0, plan.requests.size)
   claim result.waiting == count_unmet(plan, filter)
+  claim result.urgent_waiting
+    == everyone.count(at => is_unmet(plan, filter, at) and plan.requests[at].is_urgent)
+  claim result.size_up == everyone.count(at => has_larger_size(plan, filter, at))
   claim result.own_size + result.size_up + result.waiting
     == plan.requests.count(request => filter.has_request(request))
 
@@ -55,7 +68,17 @@ pub fn demand(plan: Plan, filter: Filter) -> Demand {
 // The part of the stock in view to count, such as one column of a chart.
 pub data Shelf { size: ClothingSize? = none, warmth: Warmth? = none }
 
+// The claims count by this, and not by `is_on_shelf`, so that a slip in that can't change them too.
+spec fn is_counted(plan: Plan, filter: Filter, shelf: Shelf, donation: Int) -> Bool {
+  0 <= donation < plan.donations.size
+    and filter.has_donation(plan.donations[donation])
+    and (if shelf.size is some(size) { plan.donations[donation].kind.size == size })
+    and (if shelf.warmth is some(warmth) { plan.donations[donation].kind.warmth == warmth })
+}
+
 fn is_on_shelf(plan: Plan, filter: Filter, shelf: Shelf, donation: Int) -> Bool {
+  claim result == is_counted(plan, filter, shelf, donation)
+
   plan.donations.get(donation) is some(found)
     and (shelf.size is none or shelf.size == found.kind.size)
     and (shelf.warmth is none or shelf.warmth == found.kind.warmth)
@@ -67,12 +90,17 @@ pub fn supply(plan: Plan, filter: Filter, shelf: Shelf = Shelf {}) -> Supply {
 
   // A garment is spare only if no request at all is promised it, whether or not that one's in view.
   claim result.spare
-    == everything.count(at => is_on_shelf(plan, filter, shelf, at) and is_unpromised(plan, at))
+    == everything.count(at => is_counted(plan, filter, shelf, at) and is_unpromised(plan, at))
+  claim result.here
+    == everything.count(at => is_counted(plan, filter, shelf, at) and is_for(plan, filter, at))
   claim result.here + result.elsewhere + result.spare
-    == everything.count(at => is_on_shelf(plan, filter, shelf, at))
+    == everything.count(at => is_counted(plan, filter, shelf, at))
 
   var tally = Supply {}
   for at in 0..plan.donations.size {
+    invariant tally.here + tally.elsewhere + tally.spare
+      == range_list(0, at).count(done => is_counted(plan, filter, shelf, done))
+
     if not is_on_shelf(plan, filter, shelf, at) { continue }
     match plan.holders[at] {
       none => tally.spare += 1
@@ -86,6 +114,12 @@ pub fn supply(plan: Plan, filter: Filter, shelf: Shelf = Shelf {}) -> Supply {
 
 spec fn is_unpromised(plan: Plan, donation: Int) -> Bool {
   every promise in plan.promised { promise is not some(given) or given != donation }
+}
+
+spec fn is_for(plan: Plan, filter: Filter, donation: Int) -> Bool {
+  any request, promise in plan.promised {
+    promise is some(given) and given == donation and filter.has_request(plan.requests[request])
+  }
 }
 
 // No filter makes more look spare than there is with no filter.
