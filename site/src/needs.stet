@@ -15,24 +15,45 @@ pub fn of(plan: Plan, filter: Filter) -> List<Need> {
     result.sum(need => quantity_of(need, kind)) == count_unmet_of(plan, filter, kind)
   }
 
+  // Each kind has one line, which asks for all who wait for it and says how many are urgent.
+  claim result.all_distinct(need => need.kind)
+  claim every need in result { is_exact(need, plan, filter) }
   claim every need in result { need.quantity > 0 }
 
   gather(unmet(plan, filter)).sorted_by(need => (Int(need.kind.size), -need.kind.warmth.frost))
 }
 
-spec fn quantity_of(need: Need, kind: Kind) -> Int {
+pub spec fn is_exact(need: Need, plan: Plan, filter: Filter) -> Bool {
+  need.quantity == count_unmet_of(plan, filter, need.kind)
+    and need.urgent == count_urgent_of(plan, filter, need.kind)
+}
+
+pub spec fn quantity_of(need: Need, kind: Kind) -> Int {
   if need.kind == kind { need.quantity } else { 0 }
 }
 
-spec fn count_unmet_of(plan: Plan, filter: Filter, kind: Kind) -> Int {
+pub spec fn count_unmet_of(plan: Plan, filter: Filter, kind: Kind) -> Int {
   range_list(0, plan.requests.size)
     .count(at => tally.is_unmet(plan, filter, at) and plan.requests[at].kind == kind)
+}
+
+pub spec fn count_urgent_of(plan: Plan, filter: Filter, kind: Kind) -> Int {
+  range_list(0, plan.requests.size).count(at => {
+    tally.is_unmet(plan, filter, at)
+      and plan.requests[at].kind == kind
+      and plan.requests[at].is_urgent
+  })
 }
 
 pub fn unmet(plan: Plan, filter: Filter) -> List<Request> {
   claim result.size == tally.count_unmet(plan, filter)
   claim every kind: Kind {
     result.count(request => request.kind == kind) == count_unmet_of(plan, filter, kind)
+  }
+
+  claim every kind: Kind {
+    result.count(request => request.kind == kind and request.is_urgent)
+      == count_urgent_of(plan, filter, kind)
   }
 
   var waiting = List<Request>()
@@ -50,9 +71,17 @@ fn gather(requests: [Request]) -> List<Need> {
     result.sum(need => quantity_of(need, kind)) == requests.count(request => request.kind == kind)
   }
 
+  claim result.all_distinct(need => need.kind)
+  claim every need in result { counts_all(need, requests) }
+
   var needs = List<Need>()
   for at, request in requests {
     invariant needs.sum(need => need.quantity) == at
+    invariant needs.all_distinct(need => need.kind)
+    invariant every need in needs { counts_all(need, requests[..at]) }
+    invariant every done in requests[..at] {
+      any need in needs { need.kind == done.kind }
+    }
 
     urgent = Int(request.is_urgent)
     if needs.find_where(need => need.kind == request.kind) is some(line) {
@@ -64,4 +93,9 @@ fn gather(requests: [Request]) -> List<Need> {
   }
 
   needs
+}
+
+spec fn counts_all(need: Need, requests: [Request]) -> Bool {
+  need.quantity == requests.count(request => request.kind == need.kind)
+    and need.urgent == requests.count(request => request.kind == need.kind and request.is_urgent)
 }
