@@ -2,7 +2,6 @@
 import browser
 import icons { Icon }
 import widgets/toasts
-import ./clothes { Garment }
 import ./filter { Filter }
 import ./letter { Letter }
 import ./session
@@ -11,8 +10,7 @@ import ./trial_form { TrialNotice, try_out }
 
 pub view Appeal(filter: Filter) {
   var has_every_garment = false
-  live garments: List<Garment> = if @has_every_garment { Garment.all } else { [filter.garment] }
-  live written = letter.write(session.plan, filter, @garments)
+  live written = letter.write(session.plan, filter, has_every_garment: @has_every_garment)
 
   <section class="panel appeal" id="appeal" tabindex="-1">
     <div class="heading">

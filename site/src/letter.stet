@@ -1,5 +1,5 @@
 // Puts an appeal into words.
-import ./clothes { ClothingSize, Garment }
+import ./clothes { ClothingSize, Garment, Kind }
 import ./filter { Filter }
 import ./needs { Need }
 import ./plan { Plan }
@@ -7,14 +7,63 @@ import ./tally { Shelf }
 
 pub data Section { key garment: Garment, needs: List<Need> }
 
-pub data Letter { title: Text, opening: Text, sections: List<Section>, closing: List<Text> }
+// Only `write` can make a letter, and nothing can change one, so its claims hold wherever one goes.
+pub type Letter {
+  pub readonly title: Text,
+  pub readonly opening: Text,
+  pub readonly sections: List<Section>,
+  pub readonly closing: List<Text>,
+}
 
-// Asks for each of these garments, for the people in the filter. There's no letter if none of them
-// is waiting.
-pub fn write(plan: Plan, filter: Filter, garments: [Garment]) -> Letter? {
-  sections = garments
-    .map(garment => Section { garment, needs: needs.of(plan, Filter { ..filter, garment }) })
-    .filter(section => not section.needs.is_empty())
+// Whether a letter has to ask for this request. Whatever else is chosen holds for each garment.
+spec fn is_wanted(plan: Plan, filter: Filter, garments: [Garment], request: Int) -> Bool {
+  plan.requests.get(request) is some(found)
+    and plan.promised[request] is none
+    and garments.has(found.kind.garment)
+    and Filter { ..filter, garment: found.kind.garment }.has_request(found)
+}
+
+spec fn count_wanted(plan: Plan, filter: Filter, garments: [Garment]) -> Int {
+  range_list(0, plan.requests.size).count(at => is_wanted(plan, filter, garments, at))
+}
+
+spec fn count_wanted_of(plan: Plan, filter: Filter, garments: [Garment], kind: Kind) -> Int {
+  range_list(0, plan.requests.size)
+    .count(at => is_wanted(plan, filter, garments, at) and plan.requests[at].kind == kind)
+}
+
+pub spec fn lines_of(sections: [Section]) -> [Need] { sections.flat_map(section => section.needs) }
+
+// The quantities equal the unmet requests, both in all and kind by kind.
+spec fn adds_up(lines: [Need], plan: Plan, filter: Filter, garments: [Garment]) -> Bool {
+  lines.sum(need => need.quantity) == count_wanted(plan, filter, garments) and every kind: Kind {
+    lines.sum(need => needs.quantity_of(need, kind))
+      == count_wanted_of(plan, filter, garments, kind)
+  }
+}
+
+// Each line is under its own garment's heading, and has all who wait for its kind.
+spec fn is_exact(section: Section, plan: Plan, filter: Filter) -> Bool {
+  section.needs.size > 0 and every need in section.needs {
+    need.kind.garment == section.garment
+      and need.quantity > 0
+      and needs.is_exact(need, plan, Filter { ..filter, garment: section.garment })
+  }
+}
+
+// Asks for the filter's garment or for all of them, for the people in the filter. There's no letter
+// if none of them is waiting.
+pub fn write(plan: Plan, filter: Filter, has_every_garment: Bool = false) -> Letter? {
+  spec asked = if has_every_garment { Garment.all[..] } else { [filter.garment] }
+  claim (result is none) == (count_wanted(plan, filter, asked) == 0)
+  claim if result is some(letter) {
+    adds_up(lines_of(letter.sections), plan, filter, asked)
+      and every section in letter.sections { is_exact(section, plan, filter) }
+  }
+
+  garments: List<Garment> = if has_every_garment { Garment.all } else { [filter.garment] }
+  prove garments == asked
+  sections = sections_for(plan, filter, garments)
   if sections.is_empty() { return none }
 
   var closing: List<Text> = [
@@ -32,11 +81,49 @@ pub fn write(plan: Plan, filter: Filter, garments: [Garment]) -> Letter? {
   }
 }
 
+fn sections_for(plan: Plan, filter: Filter, garments: [Garment]) -> List<Section> {
+  proved require garments.all_distinct(garment => garment)
+  claim adds_up(lines_of(result), plan, filter, garments)
+  claim every section in result { is_exact(section, plan, filter) }
+  claim result.is_empty() == (count_wanted(plan, filter, garments) == 0)
+
+  var sections = List<Section>()
+  for at, garment in garments {
+    invariant adds_up(lines_of(sections), plan, filter, garments[..at])
+    invariant every section in sections { is_exact(section, plan, filter) }
+    invariant sections.is_empty() == (count_wanted(plan, filter, garments[..at]) == 0)
+
+    lines = needs.of(plan, Filter { ..filter, garment })
+    proof one_more_garment(plan, filter, garments[..at], garment)
+    prove garments[..at + 1] == garments[..at] + [garment]
+    spec expected = lines_of(sections) + lines
+    if not lines.is_empty() { sections.push(Section { garment, needs: lines }) }
+    prove lines_of(sections) == expected
+  }
+
+  sections
+}
+
+proof fn one_more_garment(plan: Plan, filter: Filter, done: [Garment], garment: Garment) {
+  require not done.has(garment)
+  claim count_wanted(plan, filter, done + [garment])
+    == count_wanted(plan, filter, done) + tally.count_unmet(plan, Filter { ..filter, garment })
+  claim every kind: Kind {
+    count_wanted_of(plan, filter, done + [garment], kind)
+      == count_wanted_of(plan, filter, done, kind)
+        + needs.count_unmet_of(plan, Filter { ..filter, garment }, kind)
+  }
+}
+
 pub fn describe(need: Need) -> Text {
   "size {need.kind.size.label}, for {need.kind.warmth.rating()}"
 }
 
-pub fn Letter.needs(self) -> List<Need> { @sections.flat_map(section => section.needs) }
+pub fn Letter.needs(self) -> List<Need> {
+  claim result == lines_of(@sections)
+
+  @sections.flat_map(section => section.needs)
+}
 
 pub fn Letter.as_text(self) -> Text {
   var paragraphs: List<Text> = [@title, @opening]

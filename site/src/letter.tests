@@ -5,7 +5,7 @@ import ./matching
 const small = matching.best_plan(examples.small_drive())
 
 test "a letter for every garment" {
-  expect write(small, Filter {}, Garment.all)?.as_text() == """
+  expect write(small, Filter {}, has_every_garment: true)?.as_text() == """
     Wanted: 4 coats and 1 deel
 
     We can't meet 5 requests for children in Ulaanbaatar, because nothing left on our shelves fits. 1 of them is urgent.
@@ -26,14 +26,21 @@ test "a letter for every garment" {
 }
 
 test "a depot's letter names its district, and the age of those who wait there" {
-  letter = write(small, Filter { depot: :chingeltei }, [:coat]) else panic("two are waiting")
+  letter = write(small, Filter { depot: :chingeltei }) else panic("two are waiting")
   expect letter.title == "Wanted: 2 coats"
   expect letter.opening.contains("2 requests for children aged 5 to 9 in Chingeltei")
   expect letter.closing[0].ends_with("to the Chingeltei depot.")
 }
 
+test "with every garment, a chosen shortage holds for the other garments too" {
+  shortage = Filter { size: :cm122, warmth: :deep }
+  expect write(small, shortage, has_every_garment: true)?.title == "Wanted: 2 coats"
+  expect write(small, Filter { ..shortage, warmth: :winter }, has_every_garment: true)?.title
+    == "Wanted: 1 coat and 1 deel"
+}
+
 test "there's no letter if nobody is waiting" {
-  expect write(small, Filter { age: :adult }, Garment.all) is none
+  expect write(small, Filter { age: :adult }, has_every_garment: true) is none
 }
 
 test "more of the sizes that a letter turns away would help nobody" {

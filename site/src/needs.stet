@@ -19,6 +19,7 @@ pub fn of(plan: Plan, filter: Filter) -> List<Need> {
   claim result.all_distinct(need => need.kind)
   claim every need in result { is_exact(need, plan, filter) }
   claim every need in result { need.quantity > 0 }
+  claim every need in result { need.kind.garment == filter.garment }
 
   gather(unmet(plan, filter)).sorted_by(need => (Int(need.kind.size), -need.kind.warmth.frost))
 }
