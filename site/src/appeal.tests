@@ -1,6 +1,10 @@
 import test_tabs { BrowserTab, css, open_tab }
-import ./clothes { AgeGroup }
+import ./address
+import ./clothes { AgeGroup, Garment }
 import ./drive { District }
+import ./invent
+import ./matching
+import ./plain
 
 with test_tabs
 
@@ -39,6 +43,34 @@ test "what's copied and downloaded is the appeal that's showing" {
   expect copied.contains("Coats:\n- 6 × size 122, for −40 °C\n\n")
   tab.click("Download")
   expect tab.downloads().map(file => file.text()) == [copied]
+}
+
+test "every line that's shown, copied and downloaded is as a plain count has it" {
+  filter = plain.filters[each(0..plain.filters.size)]
+  tab = open_tab("/{address.write(1, filter)}")
+  var garments: List<Garment> = [filter.garment]
+  if each(false, true) {
+    tab.click("Every garment")
+    garments = Garment.all
+  }
+
+  plan = matching.best_plan(invent.drive(1))
+  lines = garments.flat_map(garment => plain.appeal_lines(plan, Filter { ..filter, garment }))
+  expect tab.texts(css(".appeal li"))
+    == lines.map(line => line[2..].replace("(", "").replace(")", ""))
+
+  tab.click("Copy the appeal")
+  copied = tab.copied() else panic("it was copied")
+  expect copied.lines().filter(line => line.starts_with("- ")).map(line => Text(line)) == lines
+  tab.click("Download")
+  expect tab.downloads().map(file => file.text()) == [copied]
+
+  // The page has the same title, opening, headings and closing as the text.
+  shown = tab.texts(css(".appeal article > :not(ul, h4)"))
+  paragraphs = copied.trim().split_text("\n\n").list().map(paragraph => Text(paragraph))
+  expect paragraphs.filter(paragraph => not paragraph.contains("\n- ")) == shown
+  headings = paragraphs.filter(it => it.contains("\n- ")).map(it => Text(it.cut(':').0))
+  expect tab.texts(css(".appeal h4")) == if headings.size > 1 { headings } else { [] }
 }
 
 test "an appeal can be for every garment" {

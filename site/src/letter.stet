@@ -44,11 +44,14 @@ spec fn adds_up(lines: [Need], plan: Plan, filter: Filter, garments: [Garment]) 
 
 // Each line is under its own garment's heading, and has all who wait for its kind.
 spec fn is_exact(section: Section, plan: Plan, filter: Filter) -> Bool {
-  section.needs.size > 0 and every need in section.needs {
-    need.kind.garment == section.garment
-      and need.quantity > 0
-      and needs.is_exact(need, plan, Filter { ..filter, garment: section.garment })
-  }
+  section.needs.size > 0
+    and section.needs.sum(need => need.quantity)
+      == tally.count_unmet(plan, Filter { ..filter, garment: section.garment })
+    and every need in section.needs {
+      need.kind.garment == section.garment
+        and need.quantity > 0
+        and needs.is_exact(need, plan, Filter { ..filter, garment: section.garment })
+    }
 }
 
 // Asks for the filter's garment or for all of them, for the people in the filter. There's no letter
@@ -59,6 +62,24 @@ pub fn write(plan: Plan, filter: Filter, has_every_garment: Bool = false) -> Let
   claim if result is some(letter) {
     adds_up(lines_of(letter.sections), plan, filter, asked)
       and every section in letter.sections { is_exact(section, plan, filter) }
+  }
+
+  // The title and the opening give the same numbers.
+  claim if result is some(letter) {
+    letter.title
+      == "Wanted: "
+        + listed(
+          letter.sections.map(section => counted(section.garment, tally.count_unmet(plan, Filter {
+            ..filter,
+            garment: section.garment,
+          })))
+        )
+  }
+
+  claim if result is some(letter) {
+    letter.opening.starts_with(
+      "We can't meet " + decimal_with_commas(count_wanted(plan, filter, asked)) + " request"
+    )
   }
 
   garments: List<Garment> = if has_every_garment { Garment.all } else { [filter.garment] }
@@ -85,6 +106,7 @@ fn sections_for(plan: Plan, filter: Filter, garments: [Garment]) -> List<Section
   proved require garments.all_distinct(garment => garment)
   claim adds_up(lines_of(result), plan, filter, garments)
   claim every section in result { is_exact(section, plan, filter) }
+  claim result.size <= garments.size
   claim result.is_empty() == (count_wanted(plan, filter, garments) == 0)
 
   var sections = List<Section>()
@@ -116,6 +138,8 @@ proof fn one_more_garment(plan: Plan, filter: Filter, done: [Garment], garment: 
 }
 
 pub fn describe(need: Need) -> Text {
+  claim result == "size {need.kind.size.label}, for −{need.kind.warmth.frost} °C"
+
   "size {need.kind.size.label}, for {need.kind.warmth.rating()}"
 }
 
@@ -125,25 +149,64 @@ pub fn Letter.needs(self) -> List<Need> {
   @sections.flat_map(section => section.needs)
 }
 
-pub fn Letter.as_text(self) -> Text {
-  var paragraphs: List<Text> = [@title, @opening]
-  for section in @sections {
-    lines = section.needs.map(need => {
-      urgent = if need.urgent > 0 { " ({need.urgent} urgent)" } else { "" }
-      "- {need.quantity} × {describe(need)}{urgent}"
-    })
+spec fn line_bytes(need: Need) -> [u8] {
+  "\n- "
+    + signed_decimal(need.quantity)
+    + " × size "
+    + need.kind.size.label
+    + ", for −"
+    + signed_decimal(need.kind.warmth.frost)
+    + " °C"
+    + if need.urgent > 0 { " (" + signed_decimal(need.urgent) + " urgent)" } else { "" }
+}
 
-    paragraphs.push("{section.garment.title}:\n{lines.join("\n")}")
+spec fn section_bytes(section: Section) -> [u8] {
+  "\n\n" + section.garment.title + ":" + section.needs.flat_map(need => line_bytes(need))
+}
+
+pub fn Letter.as_text(self) -> Text {
+  // The text has every line of every section, once and with its own figures, and no other.
+  claim result
+    == @title
+      + "\n\n"
+      + @opening
+      + @sections.flat_map(section => section_bytes(section))
+      + @closing.flat_map(paragraph => "\n\n{paragraph}".bytes)
+      + "\n"
+
+  var text = "{@title}\n\n{@opening}"
+  for section in @sections { text.add(section_text(section)) }
+  for paragraph in @closing { text.add("\n\n{paragraph}") }
+  text + "\n"
+}
+
+fn section_text(section: Section) -> Text {
+  claim result == section_bytes(section)
+
+  var text = "\n\n{section.garment.title}:"
+  for need in section.needs {
+    urgent = if need.urgent > 0 { " ({need.urgent} urgent)" } else { "" }
+    text.add("\n- {need.quantity} × {describe(need)}{urgent}")
   }
 
-  (paragraphs + @closing).join("\n\n") + "\n"
+  text
+}
+
+spec fn counted(garment: Garment, count: Int) -> [u8] {
+  decimal_with_commas(count) + " " + if count == 1 { garment.singular } else { garment.plural }
 }
 
 fn wanted(section: Section) -> Text {
+  claim result == counted(section.garment, section.needs.sum(need => need.quantity))
+
   section.garment.counted(section.needs.sum(need => need.quantity))
 }
 
 fn opening(filter: Filter, asked: [Need]) -> Text {
+  claim result.starts_with(
+    "We can't meet " + decimal_with_commas(asked.sum(need => need.quantity)) + " request"
+  )
+
   place = filter.depot?.title else "Ulaanbaatar"
   (total, urgent) = (asked.sum(need => need.quantity), asked.sum(need => need.urgent))
   urgency = match urgent {
@@ -184,8 +247,20 @@ fn plenty(plan: Plan, garment: Garment) -> Text? {
   "We have enough {garment.title.lower_ascii()} in {if labels.size == 1 { "size" } else { "sizes" }} {in_words(labels)}, thank you."
 }
 
+// A title has at most three garments.
+spec fn listed(items: [[u8]]) -> [u8] {
+  match items {
+    [only] => only
+    [first, second] => first + " and " + second
+    [first, second, third] => first + ", " + second + " and " + third
+    else => []
+  }
+}
+
 // Joins a list as a sentence would, as in "86, L and XL".
 fn in_words(items: [Text]) -> Text {
+  claim if items.size <= 3 { result == listed(items.map(item => item.bytes)) }
+
   if items.size < 2 { return items.join("") }
   "{items[..items.size - 1].join(", ")} and {items[items.size - 1]}"
 }
