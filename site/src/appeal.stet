@@ -29,7 +29,7 @@ pub view Appeal(filter: Filter) {
         <button on.click={Files.download(File([found.as_text()], "appeal.txt"))}>
           <Icon name={icons.download}/>"Download"
         </button>
-        <button on.click={try_out(trial.answering(found.needs(), filter.depot))}>
+        <button on.click={try_out(trial.answering(found))}>
           <Icon name={icons.sparkles}/>"Suppose it's answered"
         </button>
       </div>

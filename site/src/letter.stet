@@ -1,5 +1,6 @@
 // Puts an appeal into words.
 import ./clothes { ClothingSize, Garment, Kind }
+import ./drive { District }
 import ./filter { Filter }
 import ./needs { Need }
 import ./plan { Plan }
@@ -13,6 +14,8 @@ pub type Letter {
   pub readonly opening: Text,
   pub readonly sections: List<Section>,
   pub readonly closing: List<Text>,
+  // Where it asks people to bring things, if it names one place.
+  pub readonly depot: District?,
 }
 
 // Whether a letter has to ask for this request. Whatever else is chosen holds for each garment.
@@ -82,6 +85,14 @@ pub fn write(plan: Plan, filter: Filter, has_every_garment: Bool = false) -> Let
     )
   }
 
+  // A depot's letter sends people to that depot.
+  claim if result is some(letter) {
+    letter.depot == filter.depot
+      and if letter.depot is some(depot) {
+        letter.closing.first() is some(first) and first.ends_with("to the {depot.title} depot.")
+      }
+  }
+
   garments: List<Garment> = if has_every_garment { Garment.all } else { [filter.garment] }
   prove garments == asked
   sections = sections_for(plan, filter, garments)
@@ -99,6 +110,7 @@ pub fn write(plan: Plan, filter: Filter, has_every_garment: Bool = false) -> Let
     opening: opening(filter, sections.flat_map(section => section.needs)),
     sections,
     closing,
+    depot: filter.depot,
   }
 }
 

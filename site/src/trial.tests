@@ -20,7 +20,8 @@ test "a donation never leaves someone waiting who had been matched" {
 test "each garment of an answered appeal meets one more request" {
   drive = invent.drive(1)
   before = matching.best_plan(drive)
-  answer = answering(needs.of(before, Filter { depot: :chingeltei }), :chingeltei)
+  appeal = letter.write(before, Filter { depot: :chingeltei }) else panic("fifteen are waiting")
+  answer = answering(appeal)
   after = matching.best_plan(added_to(drive, [answer]))
   expect answer.donations.size == 15
   expect after.promised.count(it => it is none) == before.promised.count(it => it is none) - 15

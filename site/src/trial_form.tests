@@ -56,6 +56,22 @@ test "the answer to one depot's appeal is shared with those ahead in line, and t
   )
 }
 
+test "the answer to a depot's appeal is left at that depot, and at no other" {
+  tab = open_tab("/?depot=khan_uul")
+  expect tab.is_visible("248 at this depot") and tab.is_visible("Wanted: 12 coats")
+  tab.click("Suppose it's answered")
+  expect tab.is_visible("260 at this depot")
+  expect tab.has_text(css("h1"), "836 coats")
+}
+
+test "if the appeal for every garment is answered, nobody waits for any" {
+  tab = open_tab("/")
+  tab.click("Every garment")
+  tab.click("Suppose it's answered")
+  expect tab.is_visible("That meets 225 more requests.")
+  expect tab.is_visible("Nobody here is waiting, so there's nothing to ask for.")
+}
+
 test "trials stay with the drive that they were tried on" {
   tab = open_tab("/")
   tab.click("Try this donation")
