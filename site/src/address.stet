@@ -6,7 +6,13 @@ import ./filter { Filter }
 
 pub type DriveNumber = Int where 1 <= it <= 9999
 
-pub fn read_number(text: Str) -> DriveNumber { DriveNumber.of(text.to_int() else 1) else 1 }
+pub fn read_number(text: Str) -> DriveNumber {
+  claim every number: DriveNumber {
+    if text == "{number}" { result == number }
+  }
+
+  DriveNumber.of(text.to_int() else 1) else 1
+}
 
 pub fn number_after(number: DriveNumber) -> DriveNumber { DriveNumber.of(number + 1) else 1 }
 
@@ -23,6 +29,9 @@ pub fn read_filter(part: fn(Str) -> Text) -> Filter {
 }
 
 pub fn write(number: DriveNumber, filter: Filter) -> Href {
+  // Whatever the filter, the drive's number comes first, which is the one that's read back.
+  claim result.starts_with("?drive={number}&")
+
   var query = "?drive={number}&garment={filter.garment.name}"
   if filter.age is some(age) { query += "&age={age.name}" }
   if filter.depot is some(depot) { query += "&depot={depot.name}" }

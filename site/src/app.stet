@@ -13,6 +13,12 @@ import ./shortage_grid { ShortageGrid }
 import ./size_chart { SizeChart }
 import ./summary { Summary }
 import ./trial_form { TrialForm }
+import ./plan
+
+// The page has just one plan. No view can make another for a filter, or change a copy of that one.
+claim never uses plan.Plan.new except [session.match_drive]
+claim never uses plan.Plan.promise except [session.match_drive]
+claim never uses plan.Plan.exchange except [session.match_drive]
 
 view Page() {
   <header class="masthead">

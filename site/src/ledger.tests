@@ -23,6 +23,16 @@ test "a request has the same garment whatever the filter" {
   }
 }
 
+test "on another drive, no filter takes back a garment that a trial gave" {
+  tab = open_tab("/?drive=2")
+  tab.click("Suppose it's answered")
+  for choice in ["Ages 5–9", "Chingeltei", "Size 122, −40 °C", "Size 134", "Clear filters"] {
+    tab.click(choice)
+    expect tab.texts(css("h1")) == ["887 coats for 610 requests. Every child has one that fits."]
+    expect tab.count(css("tbody .status")) > 0 and tab.count(css("tbody .status.danger")) == 0
+  }
+}
+
 test "another filter starts from its first page" {
   tab = open_tab("/")
   tab.click("Next page")

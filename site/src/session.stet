@@ -1,25 +1,46 @@
 // What the page is showing. The plan follows the drive and its trials, so no filter can change it.
 import router
-import ./address
+import ./address { DriveNumber }
 import ./filter { Filter }
 import ./invent
+import ./kept_trials
 import ./matching
+import ./plan { Plan }
 import ./trial { Trial }
 
-pub live number = address.read_number(router.query("drive") else "")
+pub live number = number_in_address()
 pub live filter = address.read_filter(name => router.query(name) else "")
-
-// Each drive has trials of its own, so that Back never carries them into another.
-var trials_by_drive = Map<Int, List<Trial>>()
-pub live trials = @trials_by_drive.get(@number) else []
+pub live trials = kept_trials.of(@number)
 
 live invented = invent.drive(@number)
 live drive = trial.added_to(@invented, @trials)
-pub live plan = matching.best_plan(@drive)
+pub live plan = match_drive()
 live unmet = @plan.promised.count(promise => promise is none)
 
+fn number_in_address() -> DriveNumber {
+  claim before router.query(name) { name == "drive" }
+
+  address.read_number(router.query("drive") else "")
+}
+
+// The filter is only in the address, and the plan reads nothing of that but the drive's number.
+// These claims also cover the live values that it reads, and those that they read.
+fn match_drive() -> Plan {
+  claim never uses router.query except [number_in_address]
+  claim never uses router.url except [number_in_address]
+  claim never uses router.Screens except [number_in_address]
+
+  matching.best_plan(@drive)
+}
+
+// Choosing a filter changes neither of the two things that the plan follows.
 pub fn choose(chosen: Filter) {
-  if chosen != @filter { router.step(address.write(@number, chosen)) }
+  claim never uses kept_trials.keep
+  claim before router.step(to) {
+    last number_in_address returned current and to.starts_with("?drive={current}&")
+  }
+
+  if chosen != @filter { router.step(address.write(number_in_address(), chosen)) }
 }
 
 pub fn invent_another() {
@@ -29,12 +50,16 @@ pub fn invent_another() {
 // Returns how many more requests are met.
 pub fn add_trial(tried: Trial) -> Int {
   (earlier, unmet_before) = (copy @trials, copy @unmet)
-  @trials_by_drive[@number] = earlier + [tried]
+  kept_trials.keep(@number, earlier + [tried])
   helped = unmet_before - @unmet
-  @trials_by_drive[@number] = earlier + [Trial { ..tried, helped }]
+  kept_trials.keep(@number, earlier + [Trial { ..tried, helped }])
   helped
 }
 
-pub fn undo_trial() { _ = @trials_by_drive.get_or_insert(@number, []).pop() }
+pub fn undo_trial() {
+  var earlier = copy @trials
+  _ = earlier.pop()
+  kept_trials.keep(@number, earlier)
+}
 
-pub fn clear_trials() { @trials_by_drive[@number] = [] }
+pub fn clear_trials() { kept_trials.keep(@number, []) }
