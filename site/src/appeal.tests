@@ -46,6 +46,7 @@ test "what's copied and downloaded is the appeal that's showing" {
 }
 
 test "every line that's shown, copied and downloaded is as a plain count has it" {
+  set_time_limit(2m)
   filter = plain.filters[each(0..plain.filters.size)]
   tab = open_tab("/{address.write(1, filter)}")
   var garments: List<Garment> = [filter.garment]
@@ -57,7 +58,7 @@ test "every line that's shown, copied and downloaded is as a plain count has it"
   plan = matching.best_plan(invent.drive(1))
   lines = garments.flat_map(garment => plain.appeal_lines(plan, Filter { ..filter, garment }))
   expect tab.texts(css(".appeal li"))
-    == lines.map(line => line[2..].replace("(", "").replace(")", ""))
+    == lines.map(plain.as_shown)
 
   tab.click("Copy the appeal")
   copied = tab.copied() else panic("it was copied")

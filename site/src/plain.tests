@@ -1,7 +1,7 @@
 // A slow and plain account of what a filter shows, written from the brief. It calls none of the
 // page's own filters or tallies, so that a slip in those can't be in both.
 import ./clothes { ClothingSize, Garment, Kind, Warmth }
-import ./drive { Request }
+import ./drive { Donation, Request }
 import ./filter { Filter }
 import ./plan { Plan }
 
@@ -13,7 +13,76 @@ pub fn is_chosen(filter: Filter, request: Request) -> Bool {
     and request.kind.warmth == (filter.warmth else request.kind.warmth)
 }
 
-pub fn waiting(plan: Plan, filter: Filter) -> List<Request> {
+// Stock is in view if it's at the chosen depot, and someone in a chosen size could wear it.
+fn is_in_stock(filter: Filter, donation: Donation) -> Bool {
+  (size, warmth) = (donation.kind.size, donation.kind.warmth)
+  wearers = [size, ClothingSize.all[max(Int(size) - 1, 0)]]
+  donation.kind.garment == filter.garment
+    and donation.depot == (filter.depot else donation.depot)
+    and warmth.frost >= (filter.warmth else warmth).frost
+    and wearers.any(it => it == (filter.size else it) and it.age == (filter.age else it.age))
+}
+
+pub data Counts {
+  asked: Int = 0,
+  size_up: Int = 0,
+  waiting: Int = 0,
+  urgent: Int = 0,
+  stock: Int = 0,
+  to_others: Int = 0,
+  spare: Int = 0,
+}
+
+// Counts the filter's requests and stock of just those kinds that pass a test.
+pub fn count(plan: Plan, filter: Filter, is_counted: fn(Kind) -> Bool) -> Counts {
+  var counts = Counts {}, takers = Map<Size, Request>()
+  for at, request in plan.requests {
+    if plan.promised[at] is some(given) { takers[given] = request }
+    if not (is_chosen(filter, request) and is_counted(request.kind)) { continue }
+    counts.asked += 1
+    if plan.promised[at] is some(given) {
+      counts.size_up += Int(plan.donations[given].kind.size != request.kind.size)
+    } else {
+      counts.waiting += 1
+      counts.urgent += Int(request.is_urgent)
+    }
+  }
+
+  for at, donation in plan.donations {
+    if not (is_in_stock(filter, donation) and is_counted(donation.kind)) { continue }
+    counts.stock += 1
+    if takers.get(at) is some(taker) {
+      counts.to_others += Int(not is_chosen(filter, taker))
+    } else {
+      counts.spare += 1
+    }
+  }
+
+  counts
+}
+
+// Each request in the filter, as its row of the table should read.
+pub fn rows(plan: Plan, filter: Filter) -> List<Text> {
+  var found = List<Text>()
+  for at, request in plan.requests {
+    if not is_chosen(filter, request) { continue }
+    outcome = if plan.promised[at] is some(given) {
+      (kind, depot) = (plan.donations[given].kind, plan.donations[given].depot)
+      status = if kind.size == request.kind.size { "Matched" } else { "A size up" }
+      "{status} G{(given + 1).zero_pad(4)}: {kind.size.label}, −{kind.warmth.frost} °C {depot.title}"
+    } else {
+      "Waiting"
+    }
+
+    priority = if request.is_urgent { "Urgent" } else { "Ordinary" }
+    asked = "{request.kind.size.label} −{request.kind.warmth.frost} °C {request.district.title}"
+    found.push("R{(at + 1).zero_pad(4)} {asked} {priority} {outcome}")
+  }
+
+  found
+}
+
+fn waiting(plan: Plan, filter: Filter) -> List<Request> {
   var found = List<Request>()
   for at, request in plan.requests {
     if is_chosen(filter, request) and plan.promised[at] is none { found.push(request) }
@@ -38,6 +107,8 @@ pub fn appeal_lines(plan: Plan, filter: Filter) -> List<Text> {
 
   lines
 }
+
+pub fn as_shown(line: Text) -> Text { line[2..].replace("(", "").replace(")", "") }
 
 // One of each sort of choice, alone and together, where somebody in the first drive is waiting.
 pub const filters: List<Filter> = [

@@ -1,0 +1,157 @@
+// The plan here is made once, before anything is chosen. So if a filter changed the page's plan, or
+// a view counted by the wrong filter, what's shown would stop agreeing with it.
+import random { Rng }
+import test_tabs { BrowserTab, css, open_tab }
+import ./clothes { AgeGroup, ClothingSize, Garment, Kind, Warmth }
+import ./drive { District, Donation }
+import ./plain
+
+with test_tabs
+
+type Choice =
+  | garment(Garment)
+  | age(AgeGroup)
+  | depot(District)
+  | size(ClothingSize)
+  | shortage(ClothingSize, Warmth)
+
+// Returns the filter that the click should lead to.
+fn click(tab: BrowserTab, before: Filter, choice: Choice) -> Filter {
+  (label, after) = match choice {
+    :garment(garment) => (Text(garment.title), before.with_garment(garment))
+    :age(age) => (Text(age.title), before.toggle_age(age))
+    :depot(depot) => (Text(depot.title), before.toggle_depot(depot))
+    :size(size) => (size.title(), before.toggle_size(size))
+    :shortage(size, warmth) =>
+      (size.title(warmth: warmth), before.toggle_size(size, warmth: warmth))
+  }
+
+  tab.click(label)
+  after
+}
+
+fn expect_totals(tab: BrowserTab, whole: Plan, chosen: Filter) {
+  all = plain.count(whole, chosen, _ => true)
+  expect tab.texts(css(".totals dd")) == [
+    "{all.asked}",
+    "{all.stock} {if chosen.depot is none { "in stock" } else { "at this depot" }}",
+    "{all.asked - all.waiting}",
+    "{all.size_up} a size up",
+    "{all.waiting}",
+    "{all.urgent} urgent",
+    "{all.spare}",
+    if chosen == Filter { garment: chosen.garment } {
+      "on the shelves"
+    } else {
+      "{all.to_others} promised to others"
+    },
+  ]
+}
+
+fn expect_groups(tab: BrowserTab, whole: Plan, chosen: Filter) {
+  ages = AgeGroup.all.map(age => Filter { garment: chosen.garment, depot: chosen.depot, age })
+  depots = District.all.map(depot => Filter { ..chosen, depot })
+  expect tab.texts(css(".groups small")) == (ages + depots).map(group => {
+    counts = plain.count(whole, group, _ => true)
+    "{counts.waiting} of {counts.asked} waiting"
+  })
+}
+
+fn expect_grid(tab: BrowserTab, whole: Plan, chosen: Filter) {
+  var cells = List<Text>()
+  for warmth in [Warmth.deep, :winter, :light] {
+    for size in ClothingSize.all {
+      at_depot = Filter { garment: chosen.garment, depot: chosen.depot }
+      cell = plain.count(whole, at_depot, kind => kind.size == size and kind.warmth == warmth)
+      expect cell.waiting == 0 or cell.spare == 0
+      cells.push(
+        if cell.waiting > 0 {
+          "{cell.waiting}"
+        } else if cell.spare > 0 {
+          "+{cell.spare}"
+        } else {
+          "·"
+        }
+      )
+    }
+  }
+
+  expect tab.texts(css(".shortages button")) == cells
+}
+
+fn expect_size_chart(tab: BrowserTab, whole: Plan, chosen: Filter) {
+  for size in ClothingSize.all {
+    it = plain.count(whole, chosen, kind => kind.size == size)
+    others = if it.to_others > 0 { ", {it.to_others} to others" } else { "" }
+    expect tab.attribute(css("[aria-label='Size {size.label}']"), "data-tip")
+      == "Requests: {it.asked - it.size_up - it.waiting} matched, {it.size_up} a size up, {it.waiting} waiting. "
+        + "Stock: {it.stock - it.to_others - it.spare} promised{others}, {it.spare} spare."
+  }
+}
+
+fn expect_page(tab: BrowserTab, whole: Plan, chosen: Filter) {
+  expect_totals(tab, whole, chosen)
+  expect_groups(tab, whole, chosen)
+  expect_grid(tab, whole, chosen)
+  expect_size_chart(tab, whole, chosen)
+
+  rows = plain.rows(whole, chosen)
+  expect tab.texts(css("tbody tr:has(.status)")) == rows[..min(rows.size, 10)]
+  expect tab.texts(css(".appeal li")) == plain.appeal_lines(whole, chosen).map(plain.as_shown)
+}
+
+// Each drive has a trial too, since a filter mustn't drop that or move it.
+fn expect_one_plan(number: DriveNumber, choices: [Choice]) {
+  var given = invent.drive(number)
+  kind = Kind { garment: :coat, size: :cm122, warmth: :winter }
+  given.donations.grow_by(9, Donation { kind, depot: :sukhbaatar })
+  whole = matching.best_plan(given)
+
+  tab = open_tab("/?drive={number}")
+  tab.type("How many", "9")
+  tab.type("In size", "122")
+  tab.click("Try this donation")
+
+  var chosen = Filter {}
+  expect_page(tab, whole, chosen)
+  for choice in choices {
+    chosen = click(tab, chosen, choice)
+    expect_page(tab, whole, chosen)
+  }
+}
+
+test "through each sort of choice, the figures and garments are those of one plan" {
+  set_time_limit(2m)
+  expect_one_plan(8, [
+    :depot(:songinokhairkhan),
+    :age(:primary),
+    :shortage(:cm122, :winter),
+    :depot(:songinokhairkhan),
+    :size(:cm146),
+    :garment(:trousers),
+    :age(:adult),
+    :shortage(:xl, :deep),
+    :depot(:khan_uul),
+    :shortage(:cm86, :light),
+  ])
+}
+
+fn any_choice(edit rng: Rng) -> Choice {
+  size = ClothingSize.all[rng.below(ClothingSize.all.size)]
+  match rng.below(5) {
+    0 => :garment(Garment.all[rng.below(Garment.all.size)])
+    1 => :age(size.age)
+    2 => :depot(District.all[rng.below(District.all.size)])
+    3 => :size(size)
+    else => :shortage(size, Warmth.all[rng.below(Warmth.all.size)])
+  }
+}
+
+// The choices are drawn from the drive's number, since 200 generated runs would take five minutes.
+test "through random choices on other drives, the figures and garments are those of one plan" {
+  set_time_limit(2m)
+  seed: DriveNumber = each(1, 2, 37, 9999)
+  var rng = random.new(seed), choices = List<Choice>()
+  for _ in 0..10 { choices.push(any_choice(edit rng)) }
+  expect_one_plan(seed, choices)
+}
