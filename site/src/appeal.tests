@@ -57,8 +57,7 @@ test "every line that's shown, copied and downloaded is as a plain count has it"
 
   plan = matching.best_plan(invent.drive(1))
   lines = garments.flat_map(garment => plain.appeal_lines(plan, Filter { ..filter, garment }))
-  expect tab.texts(css(".appeal li"))
-    == lines.map(plain.as_shown)
+  expect tab.texts(css(".appeal li")) == lines.map(plain.as_shown)
 
   tab.click("Copy the appeal")
   copied = tab.copied() else panic("it was copied")

@@ -5,6 +5,7 @@ import ./drive { District, Request }
 import ./filter { Filter }
 import ./needs
 import ./plan { Plan }
+import ./tally
 
 // A size, which is split by warmth only when the filter is narrow enough to leave room for that.
 pub data Group { size: ClothingSize, warmth: Warmth? }
@@ -20,13 +21,58 @@ pub data Bid { request: Request, need: Group, is_ours: Bool, won: Group? }
 
 pub data Contest { bids: List<Bid> }
 
+spec fn is_contested(plan: Plan, filter: Filter, offered: Kind) -> Bool {
+  any at, request in plan.requests {
+    tally.is_unmet(plan, filter, at) and offered.fits(request.kind)
+  }
+}
+
+spec fn is_competing(plan: Plan, filter: Filter, at: Int) -> Bool {
+  0 <= at < plan.requests.size
+    and if plan.promised[at] is some(held) {
+      is_contested(plan, filter, plan.donations[held].kind)
+    } else {
+      filter.has_request(plan.requests[at]) or any donation in plan.donations {
+        is_contested(plan, filter, donation.kind) and donation.kind.fits(plan.requests[at].kind)
+      }
+    }
+}
+
 pub fn of(plan: Plan, filter: Filter) -> Contest {
+  // All who wait in the filter are shown waiting, and no one else is shown as one of them.
+  claim result.bids.count(bid => bid.is_ours and bid.won is none) == tally.count_unmet(plan, filter)
+  claim every bid in result.bids { bid.is_ours == filter.has_request(bid.request) }
+
+  // The rest are those who hold, or wait for, a donation that would fit someone who waits here.
+  claim result.bids.map(bid => bid.request)
+    == range_list(0, plan.requests.size)
+      .filter(at => is_competing(plan, filter, at))
+      .map(at => plan.requests[at])
+
   lacking = needs.of(plan, filter).map(need => need.kind)
   contested =
     Set.of(plan.donations.map(donation => donation.kind).filter(kind => fits_any(kind, lacking)))
 
+  prove every at, request in plan.requests {
+    if tally.is_unmet(plan, filter, at) { lacking.has(request.kind) }
+  }
+
+  prove every kind: Kind { fits_any(kind, lacking) == is_contested(plan, filter, kind) }
+  prove every donation in plan.donations {
+    contested.has(donation.kind) == is_contested(plan, filter, donation.kind)
+  }
+
+  prove every kind in contested {
+    any donation in plan.donations { donation.kind == kind }
+  }
+
   var bids = List<Bid>()
   for at, request in plan.requests {
+    invariant bids.map(bid => bid.request)
+      == range_list(0, at)
+        .filter(done => is_competing(plan, filter, done))
+        .map(done => plan.requests[done])
+
     is_ours = filter.has_request(request)
     won = plan.promised[at].map(donation => plan.donations[donation].kind)
     is_bidding = if won is some(kind) {
@@ -35,6 +81,7 @@ pub fn of(plan: Plan, filter: Filter) -> Contest {
       is_ours or contested.any(kind => kind.fits(request.kind))
     }
 
+    prove is_bidding == is_competing(plan, filter, at)
     if is_bidding {
       bids.push(Bid {
         request,

@@ -3,6 +3,7 @@ import ./clothes { ClothingSize, Garment, Kind }
 import ./drive { District }
 import ./filter { Filter }
 import ./needs { Need }
+import ./optimal { wastes_nothing }
 import ./plan { Plan }
 import ./tally { Shelf }
 
@@ -248,9 +249,27 @@ fn where_to_bring(filter: Filter) -> Text {
 
 // If even the warmest of a size is spare, one more of that size can't help anyone.
 fn spare_sizes(plan: Plan, garment: Garment) -> List<ClothingSize> {
-  ClothingSize.all.filter(size => {
-    tally.supply(plan, Filter { garment }, shelf: Shelf { size, warmth: :deep }).spare > 0
-  })
+  // No size is turned away while someone is waiting who could wear it.
+  claim if wastes_nothing(plan) {
+    every size in result {
+      every at, request in plan.requests {
+        plan.promised[at] is not none
+          or not Kind { garment, size, warmth: :deep }.fits(request.kind)
+      }
+    }
+  }
+
+  ClothingSize.all.filter(size => has_enough(plan, garment, size))
+}
+
+fn has_enough(plan: Plan, garment: Garment, size: ClothingSize) -> Bool {
+  claim if result {
+    any at, donation in plan.donations {
+      donation.kind == Kind { garment, size, warmth: :deep } and plan.holders[at] is none
+    }
+  }
+
+  tally.supply(plan, Filter { garment }, shelf: Shelf { size, warmth: :deep }).spare > 0
 }
 
 fn plenty(plan: Plan, garment: Garment) -> Text? {

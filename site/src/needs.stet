@@ -21,6 +21,13 @@ pub fn of(plan: Plan, filter: Filter) -> List<Need> {
   claim every need in result { need.quantity > 0 }
   claim every need in result { need.kind.garment == filter.garment }
 
+  // Nobody who waits is left off.
+  claim every at, request in plan.requests {
+    if tally.is_unmet(plan, filter, at) {
+      any need in result { need.kind == request.kind }
+    }
+  }
+
   gather(unmet(plan, filter)).sorted_by(need => (Int(need.kind.size), -need.kind.warmth.frost))
 }
 
