@@ -17,6 +17,9 @@ pub fn best_plan(drive: Drive) -> Plan {
   // Nobody waits while something that fits them is spare.
   claim wastes_nothing(result)
 
+  claim terminates
+  claim never panics
+
   var choices = List<List<Size>>()
   for request in drive.requests { choices.push(choices_for(request, drive.donations)) }
   var matcher = Matcher { plan: Plan(drive), choices }

@@ -29,7 +29,9 @@ pub data Search {
 pub fn find_spare(plan: Plan, choices: Choices, locked: Set<Size>, newcomer: Size) -> Search {
   proved require are_choices_for(choices, plan)
   proved require newcomer < plan.requests.size and plan.promised[newcomer] is none
+  claim terminates
   claim result.newcomer == newcomer and result.is_chained(plan)
+  claim result.leads_back(plan, result.takers.size)
   claim every donation, _ in result.takers { not locked.has(donation) }
   claim if result.spare is some(spare) {
     result.takers.has(spare) and plan.holders[spare] is none
@@ -40,6 +42,10 @@ pub fn find_spare(plan: Plan, choices: Choices, locked: Set<Size>, newcomer: Siz
 
   var search = Search { newcomer, line: [newcomer] }, next: Size = 0
   while next < search.line.size {
+    decreases plan.donations.size + 1 - next
+    invariant search.line.size == search.takers.size + 1
+      and search.takers.size <= plan.donations.size
+    invariant search.leads_back(plan, search.takers.size)
     invariant search.newcomer == newcomer and search.is_in_order(plan, locked)
     invariant every at in 0..next { search.has_tried(choices[search.line[at]], locked) }
 
@@ -47,11 +53,24 @@ pub fn find_spare(plan: Plan, choices: Choices, locked: Set<Size>, newcomer: Siz
     for tried, donation in choices[request] {
       invariant search.newcomer == newcomer and search.is_in_order(plan, locked)
       invariant search.line.get(next) == request
+      invariant search.line.size == search.takers.size + 1
+        and search.takers.size <= plan.donations.size
+      invariant search.leads_back(plan, search.takers.size)
       invariant every at in 0..next { search.has_tried(choices[search.line[at]], locked) }
       invariant search.has_tried(choices[request][..tried], locked)
 
       if locked.has(donation) or search.takers.has(donation) { continue }
+      spec before = search
       search.takers[donation] = request
+      proof pigeonhole_in_range(
+        search.takers.keys(),
+        reached => Int(reached),
+        0,
+        plan.donations.size,
+      )
+      prove search.takers.keys() == before.takers.keys() + [donation]
+      prove every reached, _ in before.takers { search.rank(reached) == before.rank(reached) }
+      prove search.rank(donation) == before.takers.size
       holder = plan.holders[donation] else return Search { ..search, spare: donation }
       search.line.push(holder)
     }
@@ -66,11 +85,15 @@ pub fn find_spare(plan: Plan, choices: Choices, locked: Set<Size>, newcomer: Siz
 pub fn Search.pass_along(self, edit plan: Plan, spare: Size) {
   proved require @newcomer < plan.requests.size and plan.promised[@newcomer] is none
   proved require @is_chained(plan) and @takers.has(spare) and plan.holders[spare] is none
+  proved require @leads_back(plan, @takers.size)
+  claim terminates
   claim changes_only(old plan, plan, @newcomer) and plan.promised[@newcomer] is not none
   claim @leaves_the_rest(old plan, plan)
 
   var donation = spare
   loop {
+    decreases @rank(donation)
+    invariant @leads_back(plan, @rank(donation))
     invariant changes_only(old plan, plan, @newcomer) and plan.promised[@newcomer] is none
     invariant @is_chained(plan) and @takers.has(donation) and plan.holders[donation] is none
     invariant @leaves_the_rest(old plan, plan)
@@ -109,6 +132,23 @@ pub spec fn Search.is_chained(self, plan: Plan) -> Bool {
     donation < plan.donations.size
       and @is_link(plan, taker)
       and plan.donations[donation].kind.fits(plan.requests[taker].kind)
+  }
+}
+
+// How many donations were reached before this one.
+pub spec fn Search.rank(self, donation: Size) -> Int {
+  claim 0 <= result <= @takers.size
+  claim @takers.has(donation) == (result < @takers.size)
+
+  @takers.keys().find(donation) else @takers.size
+}
+
+// Up to this rank, what a taker would give back was reached earlier, so no chain goes in a circle.
+pub spec fn Search.leads_back(self, plan: Plan, last: Int) -> Bool {
+  every donation, taker in @takers {
+    if @rank(donation) <= last and plan.promised.get(taker) is some(some(held)) {
+      @rank(held) < @rank(donation)
+    }
   }
 }
 
