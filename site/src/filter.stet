@@ -14,14 +14,6 @@ pub data Filter {
 
 pub fn Filter.is_narrowed(self) -> Bool { self != Filter { garment: @garment } }
 
-pub fn Filter.has_size(self, size: ClothingSize) -> Bool {
-  (@age is none or @age == size.age) and (@size is none or @size == size)
-}
-
-pub fn Filter.has_kind(self, kind: Kind) -> Bool {
-  kind.garment == @garment and @has_size(kind.size) and (@warmth is none or @warmth == kind.warmth)
-}
-
 // The age groups are stated by height, so that this also checks the table of sizes.
 spec fn age_by_height(height: Int) -> AgeGroup {
   match height {
@@ -30,6 +22,18 @@ spec fn age_by_height(height: Int) -> AgeGroup {
     135..=158 => :secondary
     else => :adult
   }
+}
+
+pub fn Filter.has_size(self, size: ClothingSize) -> Bool {
+  claim result
+    == ((if @age is some(age) { age_by_height(size.height) == age })
+      and (if @size is some(chosen) { size == chosen }))
+
+  (@age is none or @age == size.age) and (@size is none or @size == size)
+}
+
+pub fn Filter.has_kind(self, kind: Kind) -> Bool {
+  kind.garment == @garment and @has_size(kind.size) and (@warmth is none or @warmth == kind.warmth)
 }
 
 pub fn Filter.has_request(self, request: Request) -> Bool {
@@ -57,15 +61,26 @@ pub fn Filter.has_donation(self, donation: Donation) -> Bool {
   // With nothing chosen, none of this garment's stock is left out.
   claim if not @is_narrowed() { result == (donation.kind.garment == @garment) }
 
+  // For each size in view, the least demanding request that the filter could have is the witness.
   prove every size: ClothingSize {
+    if @has_size(size)
+        and donation.kind.fits(Kind { garment: @garment, size, warmth: @warmth else :light }) {
+      any request: Request { @has_request(request) and donation.kind.fits(request.kind) }
+    }
+  } by {
     kind = Kind { garment: @garment, size, warmth: @warmth else :light }
-    @has_request(Request { kind, district: @depot else :bayangol }) == @has_size(size)
+    could_be_worn(self, donation.kind, Request { kind, district: @depot else :bayangol })
   }
 
   offered = donation.kind
   (@depot is none or @depot == donation.depot) and ClothingSize.all.any(size => {
     @has_size(size) and offered.fits(Kind { garment: @garment, size, warmth: @warmth else :light })
   })
+}
+
+proof fn could_be_worn(filter: Filter, offered: Kind, witness: Request) {
+  require filter.has_request(witness) and offered.fits(witness.kind)
+  claim any request: Request { filter.has_request(request) and offered.fits(request.kind) }
 }
 
 // Nobody drops out of sight between the depots, the age groups or the shortages, and nobody is
