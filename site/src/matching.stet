@@ -2,6 +2,8 @@
 //
 // Requests are taken one at a time. If all that fits one is taken, people who were served earlier
 // may change to something else that fits them, to make room. Nobody who has been served loses out.
+must only panic explicitly
+
 import ./drive { Donation, Drive, Request }
 import ./optimal { counts, is_best, is_deadlocked, is_stuck, keeps_everyone, wastes_nothing }
 import ./plan { Plan }
@@ -18,7 +20,6 @@ pub fn best_plan(drive: Drive) -> Plan {
   claim wastes_nothing(result)
 
   claim terminates
-  claim never panics
 
   var choices = List<List<Size>>()
   for request in drive.requests { choices.push(choices_for(request, drive.donations)) }

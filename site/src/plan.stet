@@ -1,5 +1,7 @@
 // A plan says which donation is promised to which request. Only this file can change one, so its
 // claims hold whatever the matching and the page do.
+must only panic explicitly
+
 import ./drive { Donation, Drive, Request }
 
 pub type Plan {

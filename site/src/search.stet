@@ -1,5 +1,7 @@
 // Makes room for one more request, the newcomer. If all that fits them is taken, someone who holds
 // it may change to something else, whose holder may change too, until the chain ends at a spare.
+must only panic explicitly
+
 import ./optimal { is_for_same_drive }
 import ./plan { Plan }
 
@@ -98,7 +100,7 @@ pub fn Search.pass_along(self, edit plan: Plan, spare: Size) {
     invariant @is_chained(plan) and @takers.has(donation) and plan.holders[donation] is none
     invariant @leaves_the_rest(old plan, plan)
 
-    taker = @takers.get(donation) else panic("the search reached every donation in the chain")
+    taker = @takers[donation]
     donation = plan.promise(taker, donation) else return
   }
 }

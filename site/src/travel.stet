@@ -1,4 +1,6 @@
 // Saves carrying a garment across the city when one just like it is at the right depot already.
+must only panic explicitly
+
 import ./drive { Donation }
 import ./optimal { keeps_everyone, wastes_nothing }
 import ./plan { Plan }
@@ -22,6 +24,8 @@ pub fn shorten(edit plan: Plan) {
 
 // Whether this donation is promised to someone in its depot's own district.
 fn is_local(plan: Plan, donation: Size) -> Bool {
+  proved require donation < plan.donations.size
+
   plan.holders[donation] is some(holder)
     and plan.requests[holder].district == plan.donations[donation].depot
 }
