@@ -1,4 +1,5 @@
-import ./examples
+import ./drive { Drive, Request }
+import ./examples { asks }
 import ./invent
 import ./matching
 
@@ -37,6 +38,24 @@ test "with every garment, a chosen shortage holds for the other garments too" {
   expect write(small, shortage, has_every_garment: true)?.title == "Wanted: 2 coats"
   expect write(small, Filter { ..shortage, warmth: :winter }, has_every_garment: true)?.title
     == "Wanted: 1 coat and 1 deel"
+}
+
+fn opening_for(requests: List<Request>) -> Text? {
+  write(matching.best_plan(Drive { requests, donations: [] }), Filter {})?.opening
+}
+
+test "the opening counts urgent requests, and not the lines that have them" {
+  urgent = asks(:cm122, is_urgent: true)
+  expect opening_for([urgent, urgent, asks(:cm122)])?.ends_with("fits. 2 of them are urgent.")
+    == true
+  expect opening_for([urgent])?.ends_with("fits. It is urgent.") == true
+  expect opening_for([asks(:cm122)])?.ends_with("fits.") == true
+}
+
+test "the opening only speaks of adults if one is waiting" {
+  expect opening_for([asks(:cm86), asks(:cm158)])?.contains("for children in") == true
+  expect opening_for([asks(:cm86), asks(:s)])?.contains("for children and adults in") == true
+  expect opening_for([asks(:s), asks(:xl)])?.contains("for people aged 15 and over in") == true
 }
 
 test "there's no letter if nobody is waiting" {

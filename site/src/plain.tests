@@ -82,7 +82,7 @@ pub fn rows(plan: Plan, filter: Filter) -> List<Text> {
   found
 }
 
-fn waiting(plan: Plan, filter: Filter) -> List<Request> {
+pub fn waiting(plan: Plan, filter: Filter) -> List<Request> {
   var found = List<Request>()
   for at, request in plan.requests {
     if is_chosen(filter, request) and plan.promised[at] is none { found.push(request) }

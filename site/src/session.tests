@@ -89,11 +89,47 @@ fn expect_size_chart(tab: BrowserTab, whole: Plan, chosen: Filter) {
   }
 }
 
+// The top of the page is about the whole city, whatever else is chosen.
+fn expect_headline(tab: BrowserTab, whole: Plan, garment: Garment) {
+  city = plain.count(whole, Filter { garment }, _ => true)
+  children = plain.count(whole, Filter { garment }, kind => kind.size.height <= 158).waiting
+  expect tab.texts(css("h1")) == [
+    "{city.stock} {garment.plural} for {city.asked} requests. {children} children still have none that fits.",
+  ]
+  expect tab.has_text(css("hgroup"), "The {city.spare} left on the shelves")
+  expect tab.texts(css("figure li > :last-child")) == ClothingSize.all.map(size => {
+    it = plain.count(whole, Filter { garment }, kind => kind.size == size)
+    if it.asked == 0 {
+      "–"
+    } else if it.waiting == 0 {
+      "all"
+    } else {
+      "{100 * (it.asked - it.waiting) / it.asked}%"
+    }
+  })
+}
+
+fn expect_competition(tab: BrowserTab, whole: Plan, chosen: Filter) {
+  waiting = plain.waiting(whole, chosen)
+  fitting = whole.donations.count(gift => waiting.any(request => gift.kind.fits(request.kind)))
+  expect tab.texts(css(".stock small"))
+      .sum(text => text.cut(' ').0.to_int() else panic("it's a number"))
+    == fitting
+  expect tab.has_text(css(".competition"), match (waiting.size, fitting) {
+    (0, _) => "Nobody here is waiting"
+    (_, 0) => "Nothing in the whole city"
+    (1, _) => "the one person waiting here"
+    else => "the {waiting.size} people waiting here"
+  })
+}
+
 fn expect_page(tab: BrowserTab, whole: Plan, chosen: Filter) {
+  expect_headline(tab, whole, chosen.garment)
   expect_totals(tab, whole, chosen)
   expect_groups(tab, whole, chosen)
   expect_grid(tab, whole, chosen)
   expect_size_chart(tab, whole, chosen)
+  expect_competition(tab, whole, chosen)
 
   rows = plain.rows(whole, chosen)
   expect tab.texts(css("tbody tr:has(.status)")) == rows[..min(rows.size, 10)]

@@ -11,6 +11,10 @@ fn try_donation(tab: BrowserTab, quantity: Str, size: Str, warmth: Str) {
 
 fn totals(tab: BrowserTab) -> Text { tab.texts(css(".totals .figure")).join(" ") }
 
+fn still_wanted(tab: BrowserTab) -> Int {
+  tab.texts(css(".appeal li strong")).sum(text => text.to_int() else panic("it's a number"))
+}
+
 test "fifty adult coats help nobody, and ten in a child's size help ten" {
   tab = open_tab("/")
   tab.click("Try this donation")
@@ -70,6 +74,18 @@ test "if the appeal for every garment is answered, nobody waits for any" {
   tab.click("Suppose it's answered")
   expect tab.is_visible("That meets 225 more requests.")
   expect tab.is_visible("Nobody here is waiting, so there's nothing to ask for.")
+}
+
+test "with a shortage chosen, only those who waited for it count as helped here" {
+  tab = open_tab("/?size=cm134&warmth=winter")
+  tab.click("Every garment")
+  before = still_wanted(tab)
+  tab.click("Suppose it's answered")
+  left = still_wanted(tab)
+  expect 0 < left < before
+  expect tab.is_visible(
+    "That meets {before} more requests: {before - left} here, and {left} outside this filter."
+  )
 }
 
 test "trials stay with the drive that they were tried on" {
