@@ -9,7 +9,7 @@ import ./tally { Shelf }
 
 pub data Section { key garment: Garment, needs: List<Need> }
 
-// Only `write` can make a letter, and nothing can change one, so its claims hold wherever one goes.
+// No other file can make or change a letter, so what `write` claims holds wherever one goes.
 pub type Letter {
   pub readonly title: Text,
   pub readonly opening: Text,
@@ -58,6 +58,11 @@ spec fn is_exact(section: Section, plan: Plan, filter: Filter) -> Bool {
     }
 }
 
+// What the title should say of a section, as in "105 coats".
+spec fn total_of(section: Section, plan: Plan, filter: Filter) -> [u8] {
+  counted(section.garment, tally.count_unmet(plan, Filter { ..filter, garment: section.garment }))
+}
+
 // Asks for the filter's garment or for all of them, for the people in the filter. There's no letter
 // if none of them is waiting.
 pub fn write(plan: Plan, filter: Filter, has_every_garment: Bool = false) -> Letter? {
@@ -70,14 +75,7 @@ pub fn write(plan: Plan, filter: Filter, has_every_garment: Bool = false) -> Let
 
   // The title and the opening give the same numbers.
   claim if result is some(letter) {
-    letter.title
-      == "Wanted: "
-        + listed(
-          letter.sections.map(section => counted(section.garment, tally.count_unmet(plan, Filter {
-            ..filter,
-            garment: section.garment,
-          })))
-        )
+    letter.title == "Wanted: " + listed(letter.sections.map(it => total_of(it, plan, filter)))
   }
 
   claim if result is some(letter) {
@@ -139,6 +137,7 @@ fn sections_for(plan: Plan, filter: Filter, garments: [Garment]) -> List<Section
   sections
 }
 
+// No request is for two garments, so their counts add up.
 proof fn one_more_garment(plan: Plan, filter: Filter, done: [Garment], garment: Garment) {
   require not done.has(garment)
   claim count_wanted(plan, filter, done + [garment])
@@ -162,6 +161,7 @@ pub fn Letter.needs(self) -> List<Need> {
   @sections.flat_map(section => section.needs)
 }
 
+// These two spell out the text apart from the code that writes it.
 spec fn line_bytes(need: Need) -> [u8] {
   "\n- "
     + signed_decimal(need.quantity)
