@@ -28,25 +28,42 @@ It doesn't hold trial donations, which last until the page is reloaded.
 
 These are proved, for any drive:
 
-| Rule | Where |
-|-|-|
-| No garment is promised twice. | `plan.stet` |
-| A promised garment is of the sort that was asked for, in that size or the next one up, and at least as warm. | `plan.stet`, `clothes.stet` |
-| No plan that keeps those two rules meets more requests, or more urgent ones. Nobody waits while something that fits them is spare. | `matching.stet`, `optimal.stet` |
-| Under any filter, a garment is counted as spare only if no request in the whole city is promised it. | `tally.stet` |
-| The appeal's quantities equal the filter's unmet requests, in all and for each size and warmth. With nothing chosen, that's every unmet request for the garment. | `needs.stet`, `filter.stet` |
+| Rule | Where | Where the proof stops |
+|-|-|-|
+| No garment is promised twice. | `plan` | It holds of every plan. The table that shows it is only tested. |
+| A promised garment is of the sort that was asked for, in that size or the next one up, and at least as warm. | `plan`, `clothes` | The same. |
+| No plan that keeps those two rules meets more requests, or more urgent ones. Nobody waits while something that fits them is spare. | `matching`, `optimal` | Which of the equally good plans is chosen is only tested. |
+| The matching always ends, and none of its own indexes or lookups can fail. | `matching`, `search`, `plan`, `travel` | It says nothing of time or memory. |
+| Choosing a filter leaves the page's plan as it was, and so each request's garment. | `session`, `address`, `app` | See below. |
+| A filter takes in just the requests that agree with all that's chosen, and just the stock that would fit such a request, at the chosen depot if there is one. Each request is under one depot, one age group and one shortage. | `filter` | Reading the filter from the address is only tested. |
+| Under any filter, a garment is counted as spare just when it's in view and no request in the whole city is promised it. The counts of requests, and of those matched, a size up, waiting and urgent, are exact, and so is the split between stock "promised to these requests" and "to others". | `tally` | Which filter each view counts by is only tested. |
+| The appeal's quantities equal the filter's unmet requests, in all and for each size and warmth, for one garment or for all three. So do its title, the total in its opening, and each line's urgent count. There's an appeal just when one of those people is waiting. | `needs`, `letter` | The rest of its wording is only tested, including the urgent count in the opening. |
+| The text to copy or download has each of the appeal's lines once, with its own figures. | `letter` | That the buttons send this text, and that the page shows the same lines, is only tested. |
+| No size is picked to be turned away while someone is waiting who could wear it. | `letter` | That any is picked, and the sentence that names them, are only tested. |
+| An answered appeal adds just what it asked for, at its depot if it has one. A trial changes no request and no real donation. | `trial`, `letter` | How many a trial helps is only tested. |
+| The competition takes in just those who wait in the filter, and whoever holds or waits for stock that would fit them. | `contest` | What each is shown to have won, and the grouping, are only tested. |
 
-The proofs are about calls that return. These are only tested:
+That a filter leaves the plan alone is shown in parts, since no claim can compare the page before and
+after a click:
 
-- That the matching ends, and that it goes by order of arrival among equally urgent requests. It's
-  compared with a brute-force search on small drives.
+- The plan reads nothing of the address but `drive`, and no other code on the page can make or edit
+  a plan. The compiler checks both.
+- `session.choose` never changes the trials, and the address that it goes to begins with the same
+  drive's number, which reads back as that number. Only `session` may call the router to move.
+- This trusts Stet's router to return what's in the address, and its experimental model of pages. A
+  handler that chose a filter and also took out a trial would only be caught by the tests.
+
+The other proofs are about calls that return. No rule is left to a check at run time, apart from the
+limits on a trial's quantity and a drive's number. These are only tested:
+
+- That the matching goes by order of arrival among equally urgent requests. It's compared with a
+  brute-force search on small drives.
 - That it prefers the right size, then the least spare warmth, then the district's own depot.
-- Which requests and stock a narrowed filter takes in, the split between "promised to these
-  requests" and "promised to others", and the counts of urgent and size-up requests.
-- The competition, the appeal's wording, trial donations, and that invented drives have both a
-  surplus and a shortage.
-- All that's drawn. Page tests read the figures, bars and ribbons back, and compare them with counts
-  that were made separately from the drive's requests.
+- That invented drives have both a surplus and a shortage.
+- All that's drawn. Page tests click through filters on five drives, each with a trial. After each
+  click they compare the headline, the totals, the charts' figures, the appeal's lines and the
+  table's first page with a plain count (`plain.tests`) of a plan that was made before any click.
+  Others read the bars and ribbons back, and compare them with counts that were made separately.
 
 ## What the brief left open
 
@@ -67,9 +84,9 @@ It's all in site/src.
 
 | Part | Files |
 |-|-|
-| The rules, with no vars or views | `clothes`, `drive`, `plan`, `matching`, `search`, `travel`, `optimal`, `filter`, `tally`, `needs` |
-| Other plain functions | `invent`, `contest`, `ribbons`, `letter`, `trial`, `address` |
-| The state | `session` |
+| The rules, with no vars or views | `clothes`, `drive`, `plan`, `matching`, `search`, `travel`, `optimal`, `filter`, `tally`, `needs`, `letter`, `trial`, `contest`, `address` |
+| Other plain functions | `invent`, `ribbons` |
+| The state | `session`, `kept_trials` |
 | The views | `app`, `headline`, `rail`, `groups`, `summary`, `shortage_grid`, `size_chart`, `competition`, `appeal`, `trial_form`, `ledger` |
 
 It uses Stet's look, data table, tabs, toasts, tooltips and icons. The charts are drawn by hand, since
