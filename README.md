@@ -37,7 +37,7 @@ These are proved, for any drive:
 | Choosing a filter leaves the page's plan as it was, and so each request's garment. | `session`, `address`, `app` | See below. |
 | A filter takes in just the requests that agree with all that's chosen, and just the stock that would fit such a request, at the chosen depot if there is one. Each request is under one depot, one age group and one shortage. | `filter` | Reading the filter from the address is only tested. |
 | Under any filter, a garment is counted as spare just when it's in view and no request in the whole city is promised it. The counts of requests, and of those matched, a size up, waiting and urgent, are exact, and so is the split between stock "promised to these requests" and "to others". | `tally` | Which filter each view counts by is only tested. |
-| The appeal's quantities equal the filter's unmet requests, in all and for each size and warmth, for one garment or for all three. So do its title, the total in its opening, and each line's urgent count. There's an appeal just when one of those people is waiting. | `needs`, `letter` | The rest of its wording is only tested, including the urgent count in the opening. |
+| The appeal's quantities equal the filter's unmet requests, in all and for each size and warmth, for one garment or for all three. So do its title and the total in its opening, and each line's urgent count is exact. There's an appeal just when one of those people is waiting. | `needs`, `letter` | The rest of its wording is only tested, including the urgent count in the opening. |
 | The text to copy or download has each of the appeal's lines once, with its own figures. | `letter` | That the buttons send this text, and that the page shows the same lines, is only tested. |
 | No size is picked to be turned away while someone is waiting who could wear it. | `letter` | That any is picked, and the sentence that names them, are only tested. |
 | An answered appeal adds just what it asked for, at its depot if it has one. A trial changes no request and no real donation. | `trial`, `letter` | How many a trial helps is only tested. |
