@@ -61,3 +61,13 @@ test "a garment on the rail is filled from its hem, as far as its size is met" {
   level = (tab.attribute(css("figure li:nth-child(3) svg svg"), "y") else "").to_float() else 0.0
   expect ((70.0 - level) / 67.0).to_fixed(2) == "0.68"
 }
+
+test "on a tablet, the appeal can be copied after scrolling down to it" {
+  set_time_limit(2m)
+  tab = open_tab("/")
+  tab.resize(1024, 768)
+  tab.focus("Copy the appeal")
+  expect not tab.bounding_box(css(".groups")).overlaps(tab.bounding_box(css(".appeal")))
+  tab.click("Copy the appeal")
+  expect tab.is_visible("The appeal is copied.")
+}
