@@ -71,3 +71,26 @@ test "on a tablet, the appeal can be copied after scrolling down to it" {
   tab.click("Copy the appeal")
   expect tab.is_visible("The appeal is copied.")
 }
+
+// Each width has a layout of its own, and the window is tall enough for the filters to follow it.
+test "however far the page is scrolled, no panel covers another" {
+  set_time_limit(2m)
+  tab = open_tab(each("/", "/?age=adult"))
+  for width in [390, 1024, 1400] {
+    tab.resize(width, 768)
+    for control in ["Coats", "Size 122", "Every garment", "Search", "Next page"] {
+      tab.focus(control)
+      panels = tab.bounding_boxes(css(".panel"))
+      for at, panel in panels { expect not panels[..at].any(other => other.overlaps(panel)) }
+    }
+  }
+}
+
+test "the filters stay in reach beside the competition" {
+  set_time_limit(2m)
+  tab = open_tab("/")
+  tab.resize(1400, 768)
+  tab.click("Size 122")
+  tab.scroll_by("Size 122", 0.0, 500.0)
+  expect tab.bounding_box(css("h1")).y < 0.0 and tab.bounding_box(css(".ages")).y >= 0.0
+}
