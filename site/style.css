@@ -102,8 +102,10 @@ html, body { margin: 0; background: var(--paper) }
 /* In the other corner, a toast would cover the buttons that bring it up. */
 .toasts { --toasts-inset: auto auto 1rem 1rem }
 
-/* The filters stay in reach beside the competition, if the window is tall enough for them. */
+/* The filters stay in reach beside the competition, if the window is tall enough for them.
+   Their track is as tall as their row, and stops them from sliding on over the rows below. */
 @media (min-width: 52.01rem) and (min-height: 44rem) {
+  .track { align-self: stretch }
   .groups { position: sticky; top: 1rem }
 }
 

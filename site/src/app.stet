@@ -44,9 +44,11 @@ view Page() {
   </header>
   <main>
     <tabs.Panel id="garments" class="dashboard">
-      <div class="pile groups">
-        <AgeGroups filter={session.filter}/>
-        <Depots filter={session.filter}/>
+      <div class="track">
+        <div class="pile groups">
+          <AgeGroups filter={session.filter}/>
+          <Depots filter={session.filter}/>
+        </div>
       </div>
       <div class="pile charts">
         <section class="panel">
