@@ -89,3 +89,15 @@ test "there's nothing to copy if nobody is waiting" {
   expect tab.is_visible("Nobody here is waiting, so there's nothing to ask for.")
   expect not tab.is_visible("Copy the appeal")
 }
+
+test "an appeal that's copied during a trial says so" {
+  tab = open_tab("/")
+  tab.type("How many", "200")
+  tab.type("In size", "122")
+  tab.type("Made for", "−40 °C")
+  tab.click("Try this donation")
+  tab.click("Copy the appeal")
+  copied = tab.copied() else panic("it was copied")
+  expect copied.starts_with("Wanted: 57 coats\n")
+  expect copied.contains("This is only a trial, which counts 200 garments that nobody has given.")
+}
