@@ -14,8 +14,8 @@ pub table District | title: Str {
 // One person's request for one garment. Nothing in it says who they are.
 pub data Request { kind: Kind, district: District, is_urgent: Bool = false }
 
-// One garment, and the depot where it was left.
-pub data Donation { kind: Kind, depot: District }
+// One garment, and the depot where it was left. A trial's garments are only supposed to be there.
+pub data Donation { kind: Kind, depot: District, is_trial: Bool = false }
 
 // A request or a donation is known by its position here. The requests are in order of arrival.
 pub data Drive { requests: List<Request>, donations: List<Donation> }

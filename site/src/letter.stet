@@ -84,6 +84,17 @@ pub fn write(plan: Plan, filter: Filter, has_every_garment: Bool = false) -> Let
     )
   }
 
+  // Trial garments make a letter ask for too little, so one that counts any says how many.
+  spec tried = plan.donations.count(it => it.is_trial and asked.has(it.kind.garment))
+  claim if tried > 0 and result is some(letter) {
+    letter.opening.ends_with(
+      " This is only a trial, which counts "
+        + decimal_with_commas(tried)
+        + (if tried == 1 { " garment" } else { " garments" })
+        + " that nobody has given."
+    )
+  }
+
   // A depot's letter sends people to that depot.
   claim if result is some(letter) {
     letter.depot == filter.depot

@@ -52,7 +52,7 @@ pub fn add_trial(tried: Trial) -> Int {
   (earlier, unmet_before) = (copy @trials, copy @unmet)
   kept_trials.keep(@number, earlier + [tried])
   helped = unmet_before - @unmet
-  kept_trials.keep(@number, earlier + [Trial { ..tried, helped }])
+  kept_trials.keep(@number, earlier + [tried.having_helped(helped)])
   helped
 }
 

@@ -1,7 +1,6 @@
 // Saves carrying a garment across the city when one just like it is at the right depot already.
 must only panic explicitly
 
-import ./drive { Donation }
 import ./optimal { keeps_everyone, wastes_nothing }
 import ./plan { Plan }
 
@@ -12,9 +11,11 @@ pub fn shorten(edit plan: Plan) {
   for request in 0..plan.requests.size {
     held = copy plan.promised[request] else continue
     if is_local(plan, held) { continue }
-    wanted = Donation { kind: plan.donations[held].kind, depot: plan.requests[request].district }
+    (kind, district) = (copy plan.donations[held].kind, copy plan.requests[request].district)
     for nearer in 0..plan.donations.size {
-      if plan.donations[nearer] == wanted and not is_local(plan, nearer) {
+      if plan.donations[nearer].kind == kind
+          and plan.donations[nearer].depot == district
+          and not is_local(plan, nearer) {
         plan.exchange(held, nearer)
         break
       }

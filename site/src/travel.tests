@@ -1,4 +1,4 @@
-import ./drive { Drive }
+import ./drive { Donation, Drive }
 import ./examples { asks, gives }
 import ./invent
 import ./matching
@@ -7,6 +7,12 @@ test "two like coats don't cross the city in opposite directions" {
   requests = [asks(:m, district: :chingeltei), asks(:m, district: :khan_uul)]
   donations = [gives(:m, depot: :khan_uul), gives(:m, depot: :chingeltei)]
   expect matching.best_plan(Drive { requests, donations }).promised == [1, 0]
+}
+
+test "a trial's garment stays in its district too" {
+  requests = [asks(:m, district: :chingeltei)]
+  donations = [gives(:m), Donation { ..gives(:m, depot: :chingeltei), is_trial: true }]
+  expect matching.best_plan(Drive { requests, donations }).promised == [1]
 }
 
 test "no depot sends away, or leaves spare, a kind of garment that it also has to fetch" {

@@ -7,7 +7,14 @@ import ./needs
 pub type Quantity = Int where 1 <= it <= 500, "Try from 1 to 500."
 
 // `helped` is how many more requests were met once it had been added.
-pub data Trial { title: Text, donations: List<Donation>, helped: Int = 0 }
+pub type Trial {
+  pub readonly title: Text,
+  pub readonly donations: List<Donation>,
+  pub readonly helped: Int = 0,
+}
+  claim every donation in @donations { donation.is_trial }
+
+pub fn Trial.having_helped(self, helped: Int) -> Trial { Trial { ..self, helped } }
 
 // A trial is left at the chosen depot, or else at the one in the middle of the city.
 const central_depot = District.sukhbaatar
@@ -18,7 +25,11 @@ pub fn of_kind(kind: Kind, quantity: Quantity, depot: District?) -> Trial {
 
   Trial {
     title: "{kind.garment.counted(quantity)}, size {kind.size.label}, {kind.warmth.rating()}",
-    donations: List.filled(quantity, Donation { kind, depot: depot else central_depot }),
+    donations: List.filled(quantity, Donation {
+      kind,
+      depot: depot else central_depot,
+      is_trial: true,
+    }),
   }
 }
 
@@ -34,8 +45,9 @@ pub fn answering(appeal: Letter) -> Trial {
       == letter.lines_of(appeal.sections).sum(need => needs.quantity_of(need, kind))
   }
 
+  depot = appeal.depot else central_depot
   donations = appeal.needs().flat_map(need => {
-    List.filled(need.quantity, Donation { kind: need.kind, depot: appeal.depot else central_depot })
+    List.filled(need.quantity, Donation { kind: need.kind, depot, is_trial: true })
   })
 
   Trial { title: "An appeal for {donations.size}, answered", donations }
