@@ -117,7 +117,8 @@ pub fn write(plan: Plan, filter: Filter, has_every_garment: Bool = false) -> Let
 
   Letter {
     title: "Wanted: {in_words(sections.map(wanted))}",
-    opening: opening(filter, sections.flat_map(section => section.needs)),
+    opening: opening(filter, sections.flat_map(section => section.needs))
+      + caveat(tally.trial_stock(plan, garments)),
     sections,
     closing,
     depot: filter.depot,
@@ -241,6 +242,11 @@ fn opening(filter: Filter, asked: [Need]) -> Text {
 
   "We can't meet {total.with_noun("request", "requests")} for {people(asked)} in {place}, "
     + "because nothing left on our shelves fits.{urgency}"
+}
+
+fn caveat(tried: Int) -> Text {
+  if tried == 0 { return "" }
+  " This is only a trial, which counts {tried.with_noun("garment", "garments")} that nobody has given."
 }
 
 // Names those who are waiting as narrowly as is true.

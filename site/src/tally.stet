@@ -1,5 +1,5 @@
 // Counts what a filter shows of a plan.
-import ./clothes { ClothingSize, Warmth }
+import ./clothes { ClothingSize, Garment, Warmth }
 import ./filter { Filter }
 import ./plan { Plan }
 
@@ -63,6 +63,11 @@ pub fn demand(plan: Plan, filter: Filter) -> Demand {
   }
 
   tally
+}
+
+// How much of these garments' stock is only a trial's, in the whole city.
+pub fn trial_stock(plan: Plan, garments: [Garment]) -> Int {
+  plan.donations.count(donation => donation.is_trial and garments.has(donation.kind.garment))
 }
 
 // The part of the stock in view to count, such as one column of a chart.
