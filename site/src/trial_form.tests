@@ -104,3 +104,12 @@ test "a trial is of the chosen garment, and is left at the chosen depot" {
   expect tab.has_text(css("h1"), "192 deels")
   expect tab.is_visible("27 at this depot")
 }
+
+test "a trial of deels isn't said to be among the coats" {
+  tab = open_tab("/?garment=deel")
+  tab.click("Try this donation")
+  expect tab.has_text(css("hgroup"), "This counts 50 trial garments as donated.")
+  tab.click("Coats")
+  expect tab.has_text(css("h1"), "824 coats")
+  expect tab.count(css(".trial-notice")) == 0
+}
