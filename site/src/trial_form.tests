@@ -1,4 +1,6 @@
 import test_tabs { BrowserTab, css, open_tab }
+import ./clothes { Garment }
+import ./invent
 
 with test_tabs
 
@@ -112,4 +114,31 @@ test "a trial of deels isn't said to be among the coats" {
   tab.click("Coats")
   expect tab.has_text(css("h1"), "824 coats")
   expect tab.count(css(".trial-notice")) == 0
+}
+
+fn expect_notice(tab: BrowserTab, place: Str, added: Int) {
+  notices = tab.texts(css("{place} .trial-notice")).map(text => Text(text.cut('.').0))
+  expect notices == if added == 0 { [] } else { ["This counts {added} trial garments as donated"] }
+}
+
+test "whatever is tried, a notice counts just what its figures have beyond the real donations" {
+  set_time_limit(2m)
+  tab = open_tab("/")
+  tab.click(Garment.all[each(0..Garment.all.size)].title)
+  tab.click("Try this donation")
+  tab.click("Every garment")
+  if each(false, true) { tab.click("Suppose it's answered") }
+
+  given = invent.drive(1).donations
+  var added = List<Int>()
+  for garment in Garment.all {
+    tab.click(garment.title)
+    shown = tab.texts(css("h1"))[0].cut(' ').0.to_int() else panic("it's a number")
+    added.push(shown - given.count(donation => donation.kind.garment == garment))
+    expect_notice(tab, "hgroup", added[Int(garment)])
+  }
+
+  expect_notice(tab, ".appeal", added.sum())
+  tab.click("Every garment")
+  expect_notice(tab, ".appeal", added[Int(Garment.deel)])
 }
