@@ -2,6 +2,7 @@
 import browser
 import icons { Icon }
 import widgets/toasts
+import ./clothes { Garment }
 import ./filter { Filter }
 import ./letter { Letter }
 import ./session
@@ -19,7 +20,7 @@ pub view Appeal(filter: Filter) {
         <input type="checkbox" role="switch" checked={edit @has_every_garment}/>"Every garment"
       </label>
     </div>
-    <TrialNotice/>
+    <TrialNotice garments={if @has_every_garment { Garment.all } else { [filter.garment] }}/>
     if @written is some(found) {
       <Sheet sheet={found}/>
       <div class="row">

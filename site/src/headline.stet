@@ -32,7 +32,7 @@ pub view Headline(garment: Garment) {
           "Every request is met, with {@supply.spare} to spare."
         }
       </p>
-      <TrialNotice/>
+      <TrialNotice garments={[garment]}/>
     </hgroup>
     <Rail garment={garment}/>
   </div>

@@ -55,14 +55,14 @@ pub view TrialForm(filter: Filter) {
   </section>
 }
 
-// Says that the figures nearby count donations that were only tried.
-pub view TrialNotice() {
-  live count = session.trials.sum(tried => tried.donations.size)
+// Says that the figures nearby, which are for these garments, count donations that were only tried.
+pub view TrialNotice(garments: List<Garment>) {
+  live count = tally.trial_stock(session.plan, garments)
 
   if @count > 0 {
     <p class="trial-notice">
       "This counts {@count.with_noun("trial garment", "trial garments")} as donated. "
-      <button class="link" on.click={session.clear_trials()}>"Take them out"</button>
+      <button class="link" on.click={session.clear_trials()}>"Undo all trials"</button>
     </p>
   }
 }
