@@ -40,3 +40,10 @@ test "another filter starts from its first page" {
   tab.click("Bayangol")
   expect tab.is_visible("1–10 of 66")
 }
+
+test "a search for a warmth finds those who are waiting for it" {
+  tab = open_tab("/?size=cm122&warmth=deep&depot=chingeltei")
+  tab.type("Search", "122 −40")
+  wait(1s)
+  expect tab.texts(css("tbody .status")) == ["Matched", "Matched", "Waiting", "Waiting"]
+}
