@@ -1,4 +1,7 @@
 import test_tabs { css, open_tab, wait }
+import ./invent
+import ./matching
+import ./plain
 
 with test_tabs
 
@@ -46,4 +49,22 @@ test "a search for a warmth finds those who are waiting for it" {
   tab.type("Search", "122 −40")
   wait(1s)
   expect tab.texts(css("tbody .status")) == ["Matched", "Matched", "Waiting", "Waiting"]
+}
+
+// One row of each size, warmth and status is tried, since a promised garment repeats some words.
+test "a search for all that a row shows finds that row" {
+  set_time_limit(2m)
+  var samples = Map<(Text, Text, Bool, Bool), Text>()
+  for row in plain.rows(matching.best_plan(invent.drive(1)), Filter {}) {
+    words = row.words().list()
+    samples[(Text(words[1]), Text(words[2]), row.contains("Waiting"), row.contains("size up"))] =
+      row
+  }
+
+  tab = open_tab("/")
+  for _, row in samples {
+    tab.type("Search", row)
+    wait(1s)
+    expect tab.texts(css("tbody tr")) == [row]
+  }
 }
