@@ -1,7 +1,7 @@
 // Every request in the filter beside what it was promised, so that any total can be checked.
 import fields
 import extra/data_table { DataTable, Query }
-import ./clothes { ClothingSize, Warmth }
+import ./clothes { ClothingSize }
 import ./filter { Filter }
 import ./plan { Plan }
 import ./session
@@ -15,7 +15,7 @@ table Status | label: Str  | tone: Literal {
 data Entry {
   request: Text,
   size: ClothingSize,
-  warmth: Warmth,
+  warmth: Text,
   district: Text,
   priority: Text,
   status: Status,
@@ -50,7 +50,6 @@ pub view Ledger(filter: Filter) {
       view cell(entry, field) {
         match field {
           "size" => "{entry.size.label}"
-          "warmth" => "{entry.warmth.rating()}"
           "status" => <span class="status {entry.status.tone}">{entry.status.label}</span>
           else => "{@table.cell_text(entry, field)}"
         }
@@ -65,7 +64,7 @@ fn columns() -> List<data_table.Column> {
   [
     data_table.column("request", "Request"),
     data_table.column("size", "Size"),
-    data_table.column("warmth", "Warmth", searchable: false),
+    data_table.column("warmth", "Warmth"),
     data_table.column("district", "District"),
     data_table.column("priority", "Priority", filter: true),
     data_table.column("status", "Status", filter: true, options: statuses),
@@ -88,7 +87,7 @@ fn entry_for(plan: Plan, at: Size) -> Entry {
   waiting = Entry {
     request: "R{(at + 1).zero_pad(4)}",
     size: request.kind.size,
-    warmth: request.kind.warmth,
+    warmth: request.kind.warmth.rating(),
     district: request.district.title,
     priority: if request.is_urgent { "Urgent" } else { "Ordinary" },
     status: :waiting,

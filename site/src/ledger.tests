@@ -68,3 +68,11 @@ test "a search for all that a row shows finds that row" {
     expect tab.texts(css("tbody tr")) == [row]
   }
 }
+
+test "the warmths sort from the lightest to the warmest" {
+  tab = open_tab("/")
+  tab.click("Warmth")
+  expect tab.texts(css("tbody tr"))[0].starts_with("R0015 134 −10 °C")
+  tab.click("Warmth")
+  expect tab.texts(css("tbody tr"))[0].starts_with("R0002 98 −40 °C")
+}
