@@ -1,4 +1,4 @@
-import test_tabs { css, open_tab }
+import test_tabs { css, open_tab, role, wait }
 import ./examples
 import ./matching
 import ./reading { bar_count, styled }
@@ -47,6 +47,13 @@ test "a ribbon is drawn for each flow, in the color of whoever got it" {
     .list()
   expect pixel(numbers[1]) == pixel(styled(tab, ".stock li:nth-child(3)") else "")
   expect pixel(numbers[7]) == pixel(styled(tab, ".needs li:nth-child(5)") else "")
+}
+
+test "the keyboard can find out how many a ribbon stands for" {
+  tab = open_tab("/?size=cm122&warmth=winter")
+  tab.press_in("Size XL", "tab")
+  wait(1s)
+  expect tab.texts(role(:tooltip)) == ["16 × Size 122, −25 °C → Size 122, −25 °C"]
 }
 
 test "a bar tells the filter's requests from the others" {
