@@ -94,3 +94,9 @@ test "the filters stay in reach beside the competition" {
   tab.scroll_by("Size 122", 0.0, 500.0)
   expect tab.bounding_box(css("h1")).y < 0.0 and tab.bounding_box(css(".ages")).y >= 0.0
 }
+
+test "whatever has a tooltip can be reached by the keyboard" {
+  tab = open_tab(each("/", "/?depot=bayangol&size=cm122"))
+  expect tab.count(css("[data-tip]")) > 0
+  expect tab.count(css("[data-tip]:not(button, a[href], [tabindex='0'])")) == 0
+}
