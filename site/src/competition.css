@@ -18,7 +18,11 @@ small { color: var(--muted-foreground); font-size: 0.75rem; font-weight: 400 }
 
 .flows svg { width: 100%; height: 100% }
 path { fill: var(--fill); opacity: 0.4 }
-path:hover { opacity: 0.75 }
+path:hover, path:focus-visible { opacity: 0.75 }
+
+/* An outline would be a box round several ribbons, so the focused one gets an edge of its own. */
+path:focus { outline: none }
+path:focus-visible { stroke: var(--foreground); stroke-width: 2px; vector-effect: non-scaling-stroke }
 
 @media (max-width: 34rem) {
   .flows { grid-template-columns: 6.9rem minmax(0, 1fr) 8.6rem }

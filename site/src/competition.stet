@@ -75,7 +75,12 @@ view Flows(diagram: Diagram) {
         </li>
       }
     </ul>
-    <svg viewBox="0 0 100 {diagram.height}" preserveAspectRatio="none" aria-hidden="true">
+    <svg
+      viewBox="0 0 100 {diagram.height}"
+      preserveAspectRatio="none"
+      role="group"
+      aria-label="Where the stock went"
+    >
       for ribbon in diagram.ribbons { <Band ribbon={ribbon} unit={diagram.unit}/> }
     </svg>
     <ul class="needs" aria-label="Who needs it">
@@ -107,10 +112,14 @@ view Parts(bar: Bar) {
 view Band(ribbon: Ribbon, unit: F64) {
   (left, right, flow) = (ribbon.left, ribbon.right, ribbon.flow)
   thickness = F64(ribbon.count) * unit
+  description = "{ribbon.count} × {flow.stock.title()} → {flow.need.title()}"
 
   <path
     class={if flow.is_ours { "matched" } else { "elsewhere" }}
     d="M0 {left}C50 {left} 50 {right} 100 {right}v{thickness}C50 {right + thickness} 50 {left + thickness} 0 {left + thickness}Z"
-    data-tip="{ribbon.count} × {flow.stock.title()} → {flow.need.title()}"
+    tabindex="0"
+    role="img"
+    aria-label={description}
+    data-tip={description}
   />
 }

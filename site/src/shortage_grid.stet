@@ -13,7 +13,7 @@ pub view ShortageGrid(filter: Filter) {
   </p>
   <div class="by-size shortages" role="group" aria-label="Shortages by size and warmth">
     for warmth in reverse Warmth.all {
-      <span class="level" data-tip={warmth.title}>{warmth.rating()}</span>
+      <span class="level" tabindex="0" data-tip={warmth.title}>{warmth.rating()}</span>
       for size in ClothingSize.all { <Cell size={size} warmth={warmth} filter={filter}/> }
     }
     <span class="level">"Size"</span>
