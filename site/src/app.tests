@@ -1,5 +1,5 @@
 // These figures were counted from the drives' requests one by one, apart from the page's tallies.
-import test_tabs { css, open_tab }
+import test_tabs { BrowserTab, css, open_tab }
 
 with test_tabs
 
@@ -49,6 +49,20 @@ test "adults who are waiting aren't counted as children" {
   expect tab.texts(css("h1 em")) == ["66 children still have none that fits."]
   expect tab.has_text(css("hgroup"), "7 adults are waiting too.")
   expect tab.has_text(css(".appeal"), "73 requests for children and adults")
+}
+
+fn try_warmest(tab: BrowserTab, sizes: [Str]) {
+  tab.type("Made for", "−40 °C")
+  for size in sizes {
+    tab.type("In size", size)
+    tab.click("Try this donation")
+  }
+}
+
+test "an adult who is the only one waiting isn't said to be waiting too" {
+  tab = open_tab("/?drive=17&garment=deel")
+  try_warmest(tab, ["86", "98", "110", "122", "134"])
+  expect tab.has_text(css("hgroup"), "Every child has one that fits. 1 adult is still waiting.")
 }
 
 test "whatever is clicked or typed, the page doesn't break" {
