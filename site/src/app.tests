@@ -65,6 +65,20 @@ test "an adult who is the only one waiting isn't said to be waiting too" {
   expect tab.has_text(css("hgroup"), "Every child has one that fits. 1 adult is still waiting.")
 }
 
+test "the headline has the right words, whether children wait, or adults, or both, or nobody" {
+  (children_wait, adults_wait) = (each(true, false), each(true, false))
+  tab = open_tab("/?drive=17&garment=deel")
+  if not children_wait { try_warmest(tab, ["86", "98", "110", "122", "134"]) }
+  if not adults_wait { try_warmest(tab, ["S", "M", "L", "XL"]) }
+  expect tab.has_text(css("h1"), "children still have none") == children_wait
+  expect tab.texts(css("hgroup > p"))[0].starts_with(match (children_wait, adults_wait) {
+    (true, true) => "1 adult is waiting too. The "
+    (true, false) => "The "
+    (false, true) => "1 adult is still waiting. The "
+    (false, false) => "Every request is met"
+  })
+}
+
 test "whatever is clicked or typed, the page doesn't break" {
   set_time_limit(3m)
   open_tab("/").run_random_steps(60)
