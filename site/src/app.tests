@@ -62,7 +62,8 @@ fn try_warmest(tab: BrowserTab, sizes: [Str]) {
 test "an adult who is the only one waiting isn't said to be waiting too" {
   tab = open_tab("/?drive=17&garment=deel")
   try_warmest(tab, ["86", "98", "110", "122", "134"])
-  expect tab.has_text(css("hgroup"), "Every child has one that fits. 1 adult is still waiting.")
+  expect tab.has_text(css("h1"), "Every child has one that fits.")
+  expect tab.has_text(css("hgroup"), "1 adult is still waiting.")
 }
 
 test "the headline has the right words, whether children wait, or adults, or both, or nobody" {

@@ -24,7 +24,8 @@ pub view Headline(garment: Garment) {
       </h1>
       <p>
         if @adults > 0 {
-          "{@adults.with_noun("adult is", "adults are")} waiting too. "
+          "{@adults.with_noun("adult is", "adults are")} "
+          if @children > 0 { "waiting too. " } else { "still waiting. " }
         }
         if @demand.waiting > 0 {
           "The {@supply.spare} left on the shelves are the wrong size, or not warm enough."
