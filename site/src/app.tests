@@ -80,9 +80,26 @@ test "the headline has the right words, whether children wait, or adults, or bot
   })
 }
 
+// If a reload leaves the page shorter than where it was scrolled to, it's held at its foot until a
+// wheel or a key is used. A person needs one of those to scroll, but a test doesn't, hence Shift.
 test "whatever is clicked or typed, the page doesn't break" {
   set_time_limit(3m)
-  open_tab("/").run_random_steps(60)
+  tab = open_tab("/")
+  for _ in 0..60 {
+    tab.run_random_steps(1)
+    tab.press("shift")
+  }
+}
+
+test "after a reload that shortens the page, its top can be scrolled to and used" {
+  set_time_limit(2m)
+  tab = open_tab("/?garment=trousers")
+  tab.click("Try this donation")
+  tab.type("Rows per page", "25")
+  tab.reload()
+  tab.scroll_by("Search", 0.0, -100.0)
+  tab.click("Who's competing ↓")
+  expect tab.address() == "/?garment=trousers#competition"
 }
 
 test "a garment on the rail is filled from its hem, as far as its size is met" {
