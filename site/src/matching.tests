@@ -1,5 +1,6 @@
-import ./clothes { ClothingSize, Warmth }
+import ./clothes { ClothingSize, Kind, Warmth }
 import ./examples { asks, gives }
+import ./invent
 
 fn promises(requests: List<Request>, donations: List<Donation>) -> List<Size?> {
   best_plan(Drive { requests, donations }).promised
@@ -64,3 +65,29 @@ test "a request waits only if it can't be met along with those ahead of it" (
     }
   }
 }
+
+// The claims would allow both of these harms, since neither changes how many are met.
+test "in a whole drive, nobody jumps the line, or gets a worse fit than one that's spare" {
+  plan = best_plan(invent.drive(each(1, 8, 9999)))
+  line =
+    List.filled_by(plan.requests.size, at => at).sorted_by(at => not plan.requests[at].is_urgent)
+  var passed_over = Set<Kind>(), spare = Set<Kind>()
+  for at, donation in plan.donations {
+    if plan.holders[at] is none { spare.add(donation.kind) }
+  }
+
+  for at in line {
+    needed = plan.requests[at].kind
+    if plan.promised[at] is some(donation) {
+      given = plan.donations[donation].kind
+      expect not passed_over.any(kind => given.fits(kind))
+      expect not spare.any(kind => kind.fits(needed) and bulk(kind) < bulk(given))
+    } else {
+      passed_over.add(needed)
+    }
+  }
+
+  expect passed_over.size > 0
+}
+
+fn bulk(kind: Kind) -> (Int, Int) { (kind.size.height, kind.warmth.frost) }
