@@ -12,16 +12,33 @@ has only been tried in Chromium.
     stet prove          # proves the claims
     stet release        # writes the site to site/dist
 
+## Questions for the owner
+
+The brief doesn't settle these. Each says what the page does now, and then what it could do instead.
+
+- **Should the answer to a depot's appeal be kept for that depot?** It goes to whoever is first in
+  line in the city. On drive 1, Bayangol asks for 7 coats and keeps 2, and its letter doesn't warn
+  donors of that. Keeping them could put ordinary requests ahead of urgent ones elsewhere.
+- **Should an appeal count trial donations?** It does, and its text says so. It could always ask for
+  what's really lacking, and would then disagree with the charts during a trial.
+- **Should a narrow appeal say that it's only a part?** For one shortage it opens "We can't meet 12
+  requests for children aged 5 to 9", though 55 of that age are waiting. It could give both figures.
+- **Should a group in which nobody waits show any competition?** It shows none, as "15 and over" does
+  on drive 1. It could show who else was promised, or waits for, stock that fits that group.
+- **Should trials be kept?** A reload or "Undo all trials" loses them for good, and a link carries
+  neither them nor the "Every garment" switch. They could go in the address.
+
 ## Using it
 
 - **Choose a shortage, a size, a depot or an age group.** The charts narrow to those requests and
   the stock that would fit them. Choose it again, or go Back, to let go of it.
 - **See who's competing.** Ribbons show where the stock went that would have fitted those who wait.
+  Point at one, or Tab to it, for its count.
 - **Copy or download the appeal,** for one garment or for all three.
 - **Try a donation,** or suppose that the appeal is answered, to see how many it would help.
 - **Check any figure** in the table of requests, which has the garment that each was promised.
 
-The address holds the drive's number and the filter, so a link shows the same thing to someone else.
+The address holds the drive's number and the filter, so a link shows someone else the same charts.
 It doesn't hold trial donations, which last until the page is reloaded.
 
 ## Its rules
@@ -38,6 +55,7 @@ These are proved, for any drive:
 | A filter takes in just the requests that agree with all that's chosen, and just the stock that would fit such a request, at the chosen depot if there is one. Each request is under one depot, one age group and one shortage. | `filter` | Reading the filter from the address is only tested. |
 | Under any filter, a garment is counted as spare just when it's in view and no request in the whole city is promised it. The counts of requests, and of those matched, a size up, waiting and urgent, are exact, and so is the split between stock "promised to these requests" and "to others". | `tally` | Which filter each view counts by is only tested. |
 | The appeal's quantities equal the filter's unmet requests, in all and for each size and warmth, for one garment or for all three. So do its title and the total in its opening, and each line's urgent count is exact. There's an appeal just when one of those people is waiting. | `needs`, `letter` | The rest of its wording is only tested, including the urgent count in the opening. |
+| An appeal that counts trial garments says so, and how many. Until they're undone, it treats the requests that they'd meet as met. | `letter`, `trial` | The page's own notices about trials are only tested. |
 | The text to copy or download has each of the appeal's lines once, with its own figures. | `letter` | That the buttons send this text, and that the page shows the same lines, is only tested. |
 | No size is picked to be turned away while someone is waiting who could wear it. | `letter` | That any is picked, and the sentence that names them, are only tested. |
 | An answered appeal adds just what it asked for, at its depot if it has one. A trial changes no request and no real donation. | `trial`, `letter` | How many a trial helps is only tested. |
@@ -56,14 +74,17 @@ after a click:
 The other proofs are about calls that return. No rule is left to a check at run time, apart from the
 limits on a trial's quantity and a drive's number. These are only tested:
 
+- That the page matches the drive that it names, with that drive's trials.
 - That the matching goes by order of arrival among equally urgent requests. It's compared with a
-  brute-force search on small drives.
+  brute-force search on small drives, and three whole drives are checked for anyone jumping the line.
 - That it prefers the right size, then the least spare warmth, then the district's own depot.
 - That invented drives have both a surplus and a shortage.
 - All that's drawn. Page tests click through filters on five drives, each with a trial. After each
   click they compare the headline, the totals, the charts' figures, the appeal's lines and the
   table's first page with a plain count (`plain.tests`) of a plan that was made before any click.
   Others read the bars and ribbons back, and compare them with counts that were made separately.
+- That no panel covers another as the page scrolls, that Tab reaches every tooltip, and that the
+  table's search finds what its rows show.
 
 ## What the brief left open
 
