@@ -63,7 +63,8 @@ test "a search for all that a row shows finds that row" {
 
   tab = open_tab("/")
   for _, row in samples {
-    tab.type("Search", row)
+    tab.type("Search", "")
+    tab.paste("Search", row)
     wait(1s)
     expect tab.texts(css("tbody tr")) == [row]
   }
