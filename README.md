@@ -12,22 +12,6 @@ has only been tried in Chromium.
     stet prove          # proves the claims
     stet release        # writes the site to site/dist
 
-## Questions for the owner
-
-The brief doesn't settle these. Each says what the page does now, and then what it could do instead.
-
-- **Should the answer to a depot's appeal be kept for that depot?** It goes to whoever is first in
-  line in the city. On drive 1, Bayangol asks for 7 coats and keeps 2, and its letter doesn't warn
-  donors of that. Keeping them could put ordinary requests ahead of urgent ones elsewhere.
-- **Should an appeal count trial donations?** It does, and its text says so. It could always ask for
-  what's really lacking, and would then disagree with the charts during a trial.
-- **Should a narrow appeal say that it's only a part?** For one shortage it opens "We can't meet 12
-  requests for children aged 5 to 9", though 55 of that age are waiting. It could give both figures.
-- **Should a group in which nobody waits show any competition?** It shows none, as "15 and over" does
-  on drive 1. It could show who else was promised, or waits for, stock that fits that group.
-- **Should trials be kept?** A reload or "Undo all trials" loses them for good, and a link carries
-  neither them nor the "Every garment" switch. They could go in the address.
-
 ## Using it
 
 - **Choose a shortage, a size, a depot or an age group.** The charts narrow to those requests and
@@ -42,6 +26,28 @@ The address holds the drive's number and the filter, so a link shows someone els
 It doesn't hold trial donations, which last until the page is reloaded.
 
 ## Its rules
+
+An appeal is read away from the page, so it has to be true on its own.
+
+- **An appeal says when it's only a part.** If it asks for fewer than are waiting in the whole city
+  for the garments that it covers, which are the chosen one or all three, it says so and gives the
+  city's figure. Otherwise it says nothing of that. Its opening names any chosen size and warmth.
+- **A depot doesn't keep the answer to its appeal.** Stock is shared across the city, with urgent
+  requests first. So an appeal that names a depot, and no other, says that gifts go to whoever is
+  first in line, and may go to another district.
+- **An appeal counts trial donations,** and says so.
+- **An appeal only offers to take what exists:** a warmer one if some line is for −10 or −25 °C, and
+  a larger one if some line is below XL.
+- **The text that's copied or downloaded says that it's invented,** with the drive's number.
+
+On the page itself:
+
+- **The competition shows the stock that was really promised,** by size, and by warmth too if a size
+  is chosen. What a group "got" counts only the stock shown, and its label says so.
+- **A group in which nobody waits shows no competition.**
+- **Trials last until a reload, and stay out of links.**
+
+## What's proved, and what's tested
 
 These are proved, for any drive:
 
