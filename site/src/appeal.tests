@@ -13,6 +13,13 @@ fn asked_for(tab: BrowserTab) -> Int {
     .sum(text => text.to_int() else panic("a quantity is a number"))
 }
 
+fn try_warmest(tab: BrowserTab, size: Str) {
+  tab.type("How many", "200")
+  tab.type("In size", size)
+  tab.type("Made for", "−40 °C")
+  tab.click("Try this donation")
+}
+
 test "the appeal lists each shortage, and what there's enough of" {
   tab = open_tab("/")
   expect tab.texts(css(".appeal h3")) == ["Wanted: 105 coats"]
@@ -92,12 +99,42 @@ test "there's nothing to copy if nobody is waiting" {
 
 test "an appeal that's copied during a trial says so" {
   tab = open_tab("/")
-  tab.type("How many", "200")
-  tab.type("In size", "122")
-  tab.type("Made for", "−40 °C")
-  tab.click("Try this donation")
+  try_warmest(tab, "122")
   tab.click("Copy the appeal")
   copied = tab.copied() else panic("it was copied")
   expect copied.starts_with("Wanted: 57 coats\n")
   expect copied.contains("This is only a trial, which counts 200 garments that nobody has given.")
+}
+
+fn says(tab: BrowserTab, words: Str) -> Bool { tab.has_text(css(".appeal article"), words) }
+
+test "an appeal for one shortage names it, and says that it's a part of the city's need" {
+  tab = open_tab("/")
+  expect says(tab, "Wanted: 105 coats") and not says(tab, "a part")
+  tab.click("Size 122, −40 °C")
+  expect says(tab, "Wanted: 12 coats")
+  expect says(tab, "We can't meet 12 requests in size 122 (−40 °C) for children aged 5 to 9 in")
+  expect says(
+    tab,
+    "only a part of the need. In the whole city, 105 requests for coats are waiting.",
+  )
+  tab.click("Every garment")
+  expect says(tab, "Wanted: 12 coats, 4 pairs of snow trousers and 9 deels")
+  expect says(tab, "We can't meet 25 requests in size 122 (−40 °C)")
+  expect says(tab, "225 requests for coats, snow trousers and deels are waiting.")
+}
+
+test "an appeal for one size names no warmth" {
+  tab = open_tab("/?size=cm122")
+  expect says(tab, "We can't meet 23 requests in size 122 for children")
+  expect says(tab, "In the whole city, 105 requests")
+}
+
+test "an appeal stops being a part once nobody else in the city waits" {
+  tab = open_tab("/?age=primary")
+  expect says(tab, "Wanted: 55 coats") and says(tab, "In the whole city, 105 requests")
+  try_warmest(tab, "122")
+  expect says(tab, "Wanted: 32 coats") and says(tab, "In the whole city, 57 requests")
+  try_warmest(tab, "158")
+  expect says(tab, "Wanted: 32 coats") and not says(tab, "a part") and not says(tab, "whole city")
 }
