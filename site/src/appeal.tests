@@ -72,6 +72,10 @@ test "every line that's shown, copied and downloaded is as a plain count has it"
   tab.click("Download")
   expect tab.downloads().map(file => file.text()) == [copied]
 
+  in_city = garments.sum(garment => plain.waiting(plan, Filter { garment }).size)
+  expect copied.contains("a part") == (asked_for(tab) < in_city)
+  expect copied.contains("In the whole city, {in_city} requests") == (asked_for(tab) < in_city)
+
   // The page has the same title, opening, headings and closing as the text.
   shown = tab.texts(css(".appeal article > :not(ul, h4)"))
   paragraphs = copied.trim().split_text("\n\n").list().map(paragraph => Text(paragraph))

@@ -13,6 +13,8 @@ pub data Section { key garment: Garment, needs: List<Need> }
 pub type Letter {
   pub readonly title: Text,
   pub readonly opening: Text,
+  // What it says of the whole city's need, if it only asks for a part of that.
+  pub readonly wider_need: Text?,
   pub readonly sections: List<Section>,
   pub readonly closing: List<Text>,
   // Where it asks people to bring things, if it names one place.
@@ -34,6 +36,17 @@ spec fn count_wanted(plan: Plan, filter: Filter, garments: [Garment]) -> Int {
 spec fn count_wanted_of(plan: Plan, filter: Filter, garments: [Garment], kind: Kind) -> Int {
   range_list(0, plan.requests.size)
     .count(at => is_wanted(plan, filter, garments, at) and plan.requests[at].kind == kind)
+}
+
+// The city's figure is counted with no filter, so that a slip in one can't change it too.
+spec fn is_waiting_for(plan: Plan, garments: [Garment], request: Int) -> Bool {
+  plan.requests.get(request) is some(found)
+    and plan.promised[request] is none
+    and garments.has(found.kind.garment)
+}
+
+spec fn count_in_city(plan: Plan, garments: [Garment]) -> Int {
+  range_list(0, plan.requests.size).count(at => is_waiting_for(plan, garments, at))
 }
 
 pub spec fn lines_of(sections: [Section]) -> [Need] { sections.flat_map(section => section.needs) }
@@ -63,6 +76,20 @@ spec fn total_of(section: Section, plan: Plan, filter: Filter) -> [u8] {
   counted(section.garment, tally.count_unmet(plan, Filter { ..filter, garment: section.garment }))
 }
 
+// How the opening should begin, as in "We can't meet 12 requests in size 122 (−40 °C) for ".
+spec fn lead(count: Int, filter: Filter) -> [u8] {
+  "We can't meet "
+    + decimal_with_commas(count)
+    + (if count == 1 { " request" } else { " requests" })
+    + (if filter.size is some(size) { " in size " + size.label } else { "" })
+    + (if filter.warmth is some(warmth) {
+      " (−" + signed_decimal(warmth.frost) + " °C)"
+    } else {
+      ""
+    })
+    + " for "
+}
+
 // Asks for the filter's garment or for all of them, for the people in the filter. There's no letter
 // if none of them is waiting.
 pub fn write(plan: Plan, filter: Filter, has_every_garment: Bool = false) -> Letter? {
@@ -82,6 +109,37 @@ pub fn write(plan: Plan, filter: Filter, has_every_garment: Bool = false) -> Let
     letter.opening.starts_with(
       "We can't meet " + decimal_with_commas(count_wanted(plan, filter, asked)) + " request"
     )
+  }
+
+  // The opening names the size and warmth that its number is limited to.
+  claim if result is some(letter) {
+    letter.opening.starts_with(lead(count_wanted(plan, filter, asked), filter))
+  }
+
+  // A letter says that it's a part just when it is one, and gives the whole city's figure.
+  spec in_city = count_in_city(plan, asked)
+  claim if result is some(letter) {
+    (letter.wider_need is not none) == (count_wanted(plan, filter, asked) < in_city)
+  }
+
+  claim if result is some(letter) and letter.wider_need is some(words) {
+    words
+      == "This is only a part of the need. In the whole city, "
+        + decimal_with_commas(in_city)
+        + " requests for "
+        + (if has_every_garment {
+          "coats, snow trousers and deels"
+        } else {
+          filter.garment.title.lower_ascii()
+        })
+        + " are waiting."
+  }
+
+  // One that says nothing of that has left nobody out.
+  claim if result is some(letter) and letter.wider_need is none {
+    every at in 0..plan.requests.size {
+      if is_waiting_for(plan, asked, at) { is_wanted(plan, filter, asked, at) }
+    }
   }
 
   // Trial garments make a letter ask for too little, so one that counts any says how many.
@@ -119,6 +177,7 @@ pub fn write(plan: Plan, filter: Filter, has_every_garment: Bool = false) -> Let
     title: "Wanted: {in_words(sections.map(wanted))}",
     opening: opening(filter, sections.flat_map(section => section.needs))
       + caveat(tally.trial_stock(plan, garments)),
+    wider_need: none,
     sections,
     closing,
     depot: filter.depot,

@@ -1,7 +1,9 @@
+import ./clothes { AgeGroup, Warmth }
 import ./drive { Drive, Request }
 import ./examples { asks }
 import ./invent
 import ./matching
+import ./plain
 
 const small = matching.best_plan(examples.small_drive())
 
@@ -72,6 +74,45 @@ test "more of the sizes that a letter turns away would help nobody" {
 
   expect tally.demand(matching.best_plan(drive), Filter {}).waiting
     == tally.demand(before, Filter {}).waiting
+}
+
+// A filter, and each age group, size and shortage within it.
+fn filters_within(widest: Filter) -> List<Filter> {
+  var filters: List<Filter> = [widest]
+  for age in AgeGroup.all { filters.push(Filter { ..widest, age }) }
+  for size in ClothingSize.all {
+    filters.push(Filter { ..widest, size })
+    for warmth in Warmth.all { filters.push(Filter { ..widest, size, warmth }) }
+  }
+
+  filters
+}
+
+// Judges a letter by its text alone, against those whom it asks for and all who wait in the city.
+fn expect_true_alone(text: Str, filter: Filter, ours: [Request], in_city: Int) {
+  expect text.contains("a part") == (ours.size < in_city)
+  expect text.contains("In the whole city, {in_city} requests") == (ours.size < in_city)
+
+  var start = "We can't meet {ours.size} {if ours.size == 1 { "request" } else { "requests" }}"
+  if filter.size is some(size) { start += " in size {size.label}" }
+  if filter.warmth is some(warmth) { start += " (−{warmth.frost} °C)" }
+  expect text.contains("{start} for ")
+}
+
+test "whatever is chosen, a letter's text is true on its own" {
+  set_time_limit(2m)
+  number = each(1, 8)
+  plan = matching.best_plan(invent.drive(number))
+  (garment, has_every_garment) = (Garment.all[each(0..Garment.all.size)], each(false, true))
+  garments: List<Garment> = if has_every_garment { Garment.all } else { [garment] }
+  in_city = garments.sum(it => plain.waiting(plan, Filter { garment: it }).size)
+  at_depots = District.all.flat_map(depot => filters_within(Filter { garment, depot }))
+  for filter in filters_within(Filter { garment }) + at_depots {
+    ours = garments.flat_map(it => plain.waiting(plan, Filter { ..filter, garment: it }))
+    written = write(plan, filter, has_every_garment: has_every_garment)
+    expect (written is none) == ours.is_empty()
+    if written is some(letter) { expect_true_alone(letter.as_text(), filter, ours, in_city) }
+  }
 }
 
 expect in_words(["86", "L", "XL"]) == "86, L and XL"
