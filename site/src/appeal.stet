@@ -46,6 +46,7 @@ view Sheet(sheet: Letter) {
   <article>
     <h3>{sheet.title}</h3>
     <p>{sheet.opening}</p>
+    if sheet.wider_need is some(words) { <p>{words}</p> }
     for section in sheet.sections {
       if sheet.sections.size > 1 { <h4>{section.garment.title}</h4> }
       <ul>

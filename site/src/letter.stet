@@ -90,6 +90,14 @@ spec fn lead(count: Int, filter: Filter) -> [u8] {
     + " for "
 }
 
+spec fn part_of(in_city: Int, garments: [Garment]) -> [u8] {
+  "This is only a part of the need. In the whole city, "
+    + decimal_with_commas(in_city)
+    + " requests for "
+    + listed(garments.map(garment => garment.title.lower_ascii().bytes))
+    + " are waiting."
+}
+
 // Asks for the filter's garment or for all of them, for the people in the filter. There's no letter
 // if none of them is waiting.
 pub fn write(plan: Plan, filter: Filter, has_every_garment: Bool = false) -> Letter? {
@@ -105,13 +113,7 @@ pub fn write(plan: Plan, filter: Filter, has_every_garment: Bool = false) -> Let
     letter.title == "Wanted: " + listed(letter.sections.map(it => total_of(it, plan, filter)))
   }
 
-  claim if result is some(letter) {
-    letter.opening.starts_with(
-      "We can't meet " + decimal_with_commas(count_wanted(plan, filter, asked)) + " request"
-    )
-  }
-
-  // The opening names the size and warmth that its number is limited to.
+  // The opening also names the size and warmth that its number is limited to.
   claim if result is some(letter) {
     letter.opening.starts_with(lead(count_wanted(plan, filter, asked), filter))
   }
@@ -123,16 +125,7 @@ pub fn write(plan: Plan, filter: Filter, has_every_garment: Bool = false) -> Let
   }
 
   claim if result is some(letter) and letter.wider_need is some(words) {
-    words
-      == "This is only a part of the need. In the whole city, "
-        + decimal_with_commas(in_city)
-        + " requests for "
-        + (if has_every_garment {
-          "coats, snow trousers and deels"
-        } else {
-          filter.garment.title.lower_ascii()
-        })
-        + " are waiting."
+    words == part_of(in_city, asked)
   }
 
   // One that says nothing of that has left nobody out.
@@ -166,6 +159,7 @@ pub fn write(plan: Plan, filter: Filter, has_every_garment: Bool = false) -> Let
   sections = sections_for(plan, filter, garments)
   if sections.is_empty() { return none }
 
+  lines = sections.flat_map(section => section.needs)
   var closing: List<Text> = [
     "One size larger, or a warmer one, will do as well. {where_to_bring(filter)}",
   ]
@@ -175,9 +169,8 @@ pub fn write(plan: Plan, filter: Filter, has_every_garment: Bool = false) -> Let
 
   Letter {
     title: "Wanted: {in_words(sections.map(wanted))}",
-    opening: opening(filter, sections.flat_map(section => section.needs))
-      + caveat(tally.trial_stock(plan, garments)),
-    wider_need: none,
+    opening: opening(filter, lines) + caveat(tally.trial_stock(plan, garments)),
+    wider_need: wider_need(plan, garments, lines.sum(need => need.quantity)),
     sections,
     closing,
     depot: filter.depot,
@@ -254,11 +247,13 @@ pub fn Letter.as_text(self) -> Text {
     == @title
       + "\n\n"
       + @opening
+      + (if @wider_need is some(words) { "\n\n" + words } else { "" })
       + @sections.flat_map(section => section_bytes(section))
       + @closing.flat_map(paragraph => "\n\n{paragraph}".bytes)
       + "\n"
 
   var text = "{@title}\n\n{@opening}"
+  if @wider_need is some(words) { text.add("\n\n{words}") }
   for section in @sections { text.add(section_text(section)) }
   for paragraph in @closing { text.add("\n\n{paragraph}") }
   text + "\n"
@@ -287,10 +282,10 @@ fn wanted(section: Section) -> Text {
 }
 
 fn opening(filter: Filter, asked: [Need]) -> Text {
-  claim result.starts_with(
-    "We can't meet " + decimal_with_commas(asked.sum(need => need.quantity)) + " request"
-  )
+  claim result.starts_with(lead(asked.sum(need => need.quantity), filter))
 
+  size = if filter.size is some(chosen) { " in size {chosen.label}" } else { "" }
+  warmth = if filter.warmth is some(chosen) { " ({chosen.rating()})" } else { "" }
   place = filter.depot?.title else "Ulaanbaatar"
   (total, urgent) = (asked.sum(need => need.quantity), asked.sum(need => need.urgent))
   urgency = match urgent {
@@ -299,8 +294,20 @@ fn opening(filter: Filter, asked: [Need]) -> Text {
     else => " {urgent} of them {if urgent == 1 { "is" } else { "are" }} urgent."
   }
 
-  "We can't meet {total.with_noun("request", "requests")} for {people(asked)} in {place}, "
-    + "because nothing left on our shelves fits.{urgency}"
+  "We can't meet {total.with_noun("request", "requests")}{size}{warmth} for "
+    + "{people(asked)} in {place}, because nothing left on our shelves fits.{urgency}"
+}
+
+fn wider_need(plan: Plan, garments: [Garment], asked: Int) -> Text? {
+  claim (result is not none) == (asked < count_in_city(plan, garments))
+  claim if garments.size <= 3 and result is some(words) {
+    words == part_of(count_in_city(plan, garments), garments)
+  }
+
+  in_city = tally.waiting_in_city(plan, garments)
+  if asked >= in_city { return none }
+  names = in_words(garments.map(garment => garment.title.lower_ascii()))
+  "This is only a part of the need. In the whole city, {in_city.with_commas()} requests for {names} are waiting."
 }
 
 fn caveat(tried: Int) -> Text {

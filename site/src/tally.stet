@@ -65,6 +65,16 @@ pub fn demand(plan: Plan, filter: Filter) -> Demand {
   tally
 }
 
+// How many requests for these garments are unmet, in the whole city.
+pub fn waiting_in_city(plan: Plan, garments: [Garment]) -> Int {
+  var waiting = 0
+  for at, request in plan.requests {
+    if plan.promised[at] is none and garments.has(request.kind.garment) { waiting += 1 }
+  }
+
+  waiting
+}
+
 // How much of these garments' stock is only a trial's, in the whole city.
 pub fn trial_stock(plan: Plan, garments: [Garment]) -> Int {
   plan.donations.count(donation => donation.is_trial and garments.has(donation.kind.garment))
