@@ -142,3 +142,15 @@ test "an appeal stops being a part once nobody else in the city waits" {
   try_warmest(tab, "158")
   expect says(tab, "Wanted: 32 coats") and not says(tab, "a part") and not says(tab, "whole city")
 }
+
+test "a depot's appeal warns that gifts may go to another district, as most of Bayangol's do" {
+  tab = open_tab("/")
+  expect not says(tab, "district")
+  tab.click("Bayangol")
+  expect says(tab, "Wanted: 7 coats") and says(tab, "In the whole city, 105 requests")
+  expect says(tab, "to the Bayangol depot.")
+  expect says(tab, "first in line in the city") and says(tab, "may go to another district")
+  tab.click("Suppose it's answered")
+  expect says(tab, "Wanted: 5 coats") and says(tab, "In the whole city, 98 requests")
+  expect says(tab, "This is only a trial, which counts 7 garments")
+}
