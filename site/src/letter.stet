@@ -7,6 +7,8 @@ import ./optimal { wastes_nothing }
 import ./plan { Plan }
 import ./tally { Shelf }
 
+const shared_stock = "Gifts go to whoever is first in line in the city, urgent requests first, so yours may go to another district."
+
 pub data Section { key garment: Garment, needs: List<Need> }
 
 // No other file can make or change a letter, so what `write` claims holds wherever one goes.
@@ -152,6 +154,11 @@ pub fn write(plan: Plan, filter: Filter, has_every_garment: Bool = false) -> Let
       and if letter.depot is some(depot) {
         letter.closing.first() is some(first) and first.ends_with("to the {depot.title} depot.")
       }
+  }
+
+  // Just those letters warn that a gift may not stay there.
+  claim if result is some(letter) {
+    letter.closing.has(shared_stock) == (letter.depot is not none)
   }
 
   garments: List<Garment> = if has_every_garment { Garment.all } else { [filter.garment] }

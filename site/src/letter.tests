@@ -97,6 +97,11 @@ fn expect_true_alone(text: Str, filter: Filter, ours: [Request], in_city: Int) {
   if filter.size is some(size) { start += " in size {size.label}" }
   if filter.warmth is some(warmth) { start += " (−{warmth.frost} °C)" }
   expect text.contains("{start} for ")
+
+  names_a_depot = District.all.any(depot => text.contains(depot.title))
+  expect names_a_depot == (filter.depot is not none)
+  expect text.contains("Gifts go to whoever is first in line in the city") == names_a_depot
+  expect text.contains("may go to another district") == names_a_depot
 }
 
 test "whatever is chosen, a letter's text is true on its own" {
