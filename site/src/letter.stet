@@ -170,6 +170,7 @@ pub fn write(plan: Plan, filter: Filter, has_every_garment: Bool = false) -> Let
   var closing: List<Text> = [
     "One size larger, or a warmer one, will do as well. {where_to_bring(filter)}",
   ]
+  if filter.depot is not none { closing.push(shared_stock) }
   for section in sections {
     if plenty(plan, section.garment) is some(sentence) { closing.push(sentence) }
   }
