@@ -154,3 +154,12 @@ test "a depot's appeal warns that gifts may go to another district, as most of B
   expect says(tab, "Wanted: 5 coats") and says(tab, "In the whole city, 98 requests")
   expect says(tab, "This is only a trial, which counts 7 garments")
 }
+
+test "an appeal only for −40 °C offers to take a larger one, but not a warmer one" {
+  tab = open_tab("/")
+  expect says(tab, "One size larger, or a warmer one, will do as well.")
+  tab.click("Size 122")
+  expect says(tab, "One size larger, or a warmer one, will do as well.")
+  tab.click("Size 122, −40 °C")
+  expect not says(tab, "warmer") and says(tab, "One size larger will do as well.")
+}
