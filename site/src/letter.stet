@@ -1,5 +1,5 @@
 // Puts an appeal into words.
-import ./clothes { ClothingSize, Garment, Kind }
+import ./clothes { ClothingSize, Garment, Kind, Warmth }
 import ./drive { District }
 import ./filter { Filter }
 import ./needs { Need }
@@ -100,6 +100,25 @@ spec fn part_of(in_city: Int, garments: [Garment]) -> [u8] {
     + " are waiting."
 }
 
+// This looks through the tables, so that it doesn't rely on which size and warmth come last.
+spec fn offer_for(lines: [Need]) -> [u8] {
+  has_larger = any need in lines {
+    any size: ClothingSize { size.height > need.kind.size.height }
+  }
+
+  has_warmer = any need in lines {
+    any warmth: Warmth { warmth.frost > need.kind.warmth.frost }
+  }
+
+  if has_larger {
+    "One size larger" + (if has_warmer { ", or a warmer one," } else { "" }) + " will do as well. "
+  } else if has_warmer {
+    "A warmer one will do as well. "
+  } else {
+    ""
+  }
+}
+
 // Asks for the filter's garment or for all of them, for the people in the filter. There's no letter
 // if none of them is waiting.
 pub fn write(plan: Plan, filter: Filter, has_every_garment: Bool = false) -> Letter? {
@@ -146,6 +165,12 @@ pub fn write(plan: Plan, filter: Filter, has_every_garment: Bool = false) -> Let
         + (if tried == 1 { " garment" } else { " garments" })
         + " that nobody has given."
     )
+  }
+
+  // It offers to take a larger or a warmer one just when there is one for some line.
+  claim if result is some(letter) {
+    letter.closing.first() is some(first)
+      and first.starts_with(offer_for(lines_of(letter.sections)) + "Please bring")
   }
 
   // A depot's letter sends people to that depot.

@@ -1,4 +1,4 @@
-import ./clothes { AgeGroup, Warmth }
+import ./clothes { AgeGroup }
 import ./drive { Drive, Request }
 import ./examples { asks }
 import ./invent
@@ -58,6 +58,19 @@ test "the opening only speaks of adults if one is waiting" {
   expect opening_for([asks(:cm86), asks(:cm158)])?.contains("for children in") == true
   expect opening_for([asks(:cm86), asks(:s)])?.contains("for children and adults in") == true
   expect opening_for([asks(:s), asks(:xl)])?.contains("for people aged 15 and over in") == true
+}
+
+test "a letter offers to take a larger or a warmer one just if any of its lines has one" {
+  coat = asks(each(:l, ClothingSize.xl), each(:light, :winter, Warmth.deep))
+  deel = asks(each(:cm86, ClothingSize.xl), each(:winter, Warmth.deep), garment: :deel)
+  plan = matching.best_plan(Drive { requests: [coat, deel], donations: [] })
+  has_every_garment = each(false, true)
+  asked: List<Request> = if has_every_garment { [coat, deel] } else { [coat] }
+  letter = write(plan, Filter {}, has_every_garment: has_every_garment) else panic("both wait")
+  text = letter.closing.join(" ")
+  expect text.contains("larger") == asked.any(request => request.kind.size != :xl)
+  expect text.contains("warmer") == asked.any(request => request.kind.warmth is :light | :winter)
+  expect text.contains("will do") == (text.contains("larger") or text.contains("warmer"))
 }
 
 test "there's no letter if nobody is waiting" {
