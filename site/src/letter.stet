@@ -192,9 +192,7 @@ pub fn write(plan: Plan, filter: Filter, has_every_garment: Bool = false) -> Let
   if sections.is_empty() { return none }
 
   lines = sections.flat_map(section => section.needs)
-  var closing: List<Text> = [
-    "One size larger, or a warmer one, will do as well. {where_to_bring(filter)}",
-  ]
+  var closing: List<Text> = [offer(lines) + where_to_bring(filter)]
   if filter.depot is not none { closing.push(shared_stock) }
   for section in sections {
     if plenty(plan, section.garment) is some(sentence) { closing.push(sentence) }
@@ -353,6 +351,17 @@ fn people(asked: [Need]) -> Text {
   ages = asked.map(need => need.kind.size.age)
   if ages.first() is some(age) and ages.all(other => other == age) { return age.people }
   if ages.has(:adult) { "children and adults" } else { "children" }
+}
+
+fn offer(asked: [Need]) -> Text {
+  has_larger = asked.any(need => need.kind.size != :xl)
+  has_warmer = asked.any(need => need.kind.warmth != :deep)
+  match (has_larger, has_warmer) {
+    (true, true) => "One size larger, or a warmer one, will do as well. "
+    (true, false) => "One size larger will do as well. "
+    (false, true) => "A warmer one will do as well. "
+    (false, false) => ""
+  }
 }
 
 fn where_to_bring(filter: Filter) -> Text {
