@@ -163,3 +163,9 @@ test "an appeal only for −40 °C offers to take a larger one, but not a warmer
   tab.click("Size 122, −40 °C")
   expect not says(tab, "warmer") and says(tab, "One size larger will do as well.")
 }
+
+test "the copied appeal says that it's invented" {
+  tab = open_tab("/")
+  tab.click("Copy the appeal")
+  expect tab.copied()?.contains("invented drive no. 1,") == true
+}
