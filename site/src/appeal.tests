@@ -169,3 +169,21 @@ test "the copied appeal says that it's invented" {
   tab.click("Copy the appeal")
   expect tab.copied()?.contains("invented drive no. 1,") == true
 }
+
+test "whatever is copied or downloaded names the invented drive that's showing" {
+  set_time_limit(2m)
+  (first, next) = each((1, 2), (37, 38), (9999, 1))
+  tab = open_tab("/?drive={first}{each("", "&depot=chingeltei")}")
+  tab.click("Every garment")
+  var copies = List<Text>()
+  for number in [first, next] {
+    tab.click("Copy the appeal")
+    tab.click("Download")
+    copied = tab.copied() else panic("it was copied")
+    expect copied.contains("This isn't a real appeal. It's for invented drive no. {number},")
+    copies.push(copied)
+    tab.click("Invent another drive")
+  }
+
+  expect tab.downloads().map(file => file.text()) == copies
+}
