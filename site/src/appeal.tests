@@ -76,8 +76,13 @@ test "every line that's shown, copied and downloaded is as a plain count has it"
   expect copied.contains("a part") == (asked_for(tab) < in_city)
   expect copied.contains("In the whole city, {in_city} requests") == (asked_for(tab) < in_city)
 
-  // The page has the same title, opening, headings and closing as the text.
-  shown = tab.texts(css(".appeal article > :not(ul, h4)"))
+  // The page has the same title, opening, headings and closing as the text, which adds one
+  // paragraph.
+  var shown = tab.texts(css(".appeal article > :not(ul, h4)"))
+  shown.insert(
+    1,
+    "This isn't a real appeal. It's for invented drive no. 1, and only the places are real.",
+  )
   paragraphs = copied.trim().split_text("\n\n").list().map(paragraph => Text(paragraph))
   expect paragraphs.filter(paragraph => not paragraph.contains("\n- ")) == shown
   headings = paragraphs.filter(it => it.contains("\n- ")).map(it => Text(it.cut(':').0))

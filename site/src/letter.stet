@@ -1,4 +1,5 @@
 // Puts an appeal into words.
+import ./address { DriveNumber }
 import ./clothes { ClothingSize, Garment, Kind, Warmth }
 import ./drive { District }
 import ./filter { Filter }
@@ -272,18 +273,23 @@ spec fn section_bytes(section: Section) -> [u8] {
   "\n\n" + section.garment.title + ":" + section.needs.flat_map(need => line_bytes(need))
 }
 
-pub fn Letter.as_text(self) -> Text {
+// The text leaves the page, so it has to say for itself that it's invented.
+pub fn Letter.as_text(self, number: DriveNumber) -> Text {
   // The text has every line of every section, once and with its own figures, and no other.
   claim result
     == @title
-      + "\n\n"
+      + "\n\nThis isn't a real appeal. It's for invented drive no. "
+      + signed_decimal(number)
+      + ", and only the places are real.\n\n"
       + @opening
       + (if @wider_need is some(words) { "\n\n" + words } else { "" })
       + @sections.flat_map(section => section_bytes(section))
       + @closing.flat_map(paragraph => "\n\n{paragraph}".bytes)
       + "\n"
 
-  var text = "{@title}\n\n{@opening}"
+  invented =
+    "This isn't a real appeal. It's for invented drive no. {number}, and only the places are real."
+  var text = "{@title}\n\n{invented}\n\n{@opening}"
   if @wider_need is some(words) { text.add("\n\n{words}") }
   for section in @sections { text.add(section_text(section)) }
   for paragraph in @closing { text.add("\n\n{paragraph}") }

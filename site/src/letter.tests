@@ -8,8 +8,10 @@ import ./plain
 const small = matching.best_plan(examples.small_drive())
 
 test "a letter for every garment" {
-  expect write(small, Filter {}, has_every_garment: true)?.as_text() == """
+  expect write(small, Filter {}, has_every_garment: true)?.as_text(7) == """
     Wanted: 4 coats and 1 deel
+
+    This isn't a real appeal. It's for invented drive no. 7, and only the places are real.
 
     We can't meet 5 requests for children in Ulaanbaatar, because nothing left on our shelves fits. 1 of them is urgent.
 
@@ -119,7 +121,7 @@ fn expect_true_alone(text: Str, filter: Filter, ours: [Request], in_city: Int) {
 
 test "whatever is chosen, a letter's text is true on its own" {
   set_time_limit(2m)
-  number = each(1, 8)
+  number: DriveNumber = each(1, 8)
   plan = matching.best_plan(invent.drive(number))
   (garment, has_every_garment) = (Garment.all[each(0..Garment.all.size)], each(false, true))
   garments: List<Garment> = if has_every_garment { Garment.all } else { [garment] }
@@ -129,7 +131,9 @@ test "whatever is chosen, a letter's text is true on its own" {
     ours = garments.flat_map(it => plain.waiting(plan, Filter { ..filter, garment: it }))
     written = write(plan, filter, has_every_garment: has_every_garment)
     expect (written is none) == ours.is_empty()
-    if written is some(letter) { expect_true_alone(letter.as_text(), filter, ours, in_city) }
+    if written is some(letter) {
+      expect_true_alone(letter.as_text(number), filter, ours, in_city)
+    }
   }
 }
 
