@@ -64,6 +64,11 @@ test "a bar tells the filter's requests from the others" {
   expect parts.map(part => bar_count(tab, ".stock li:nth-child(3) {part}")) == [16, 8, 0, 0]
 }
 
+test "a size that was served from other stock isn't said to have got nothing" {
+  tab = open_tab("/?age=primary")
+  expect tab.texts(css(".needs .name")).last() == "Size 146 got 0 of this stock 17 waiting"
+}
+
 test "there's no competition if nobody is waiting" {
   tab = open_tab("/")
   tab.click("Size XL")
