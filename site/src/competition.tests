@@ -1,6 +1,9 @@
 import test_tabs { css, open_tab, role, wait }
+import ./address
 import ./examples
+import ./invent
 import ./matching
+import ./plain
 import ./reading { bar_count, styled }
 
 with test_tabs
@@ -67,6 +70,25 @@ test "a bar tells the filter's requests from the others" {
 test "a size that was served from other stock isn't said to have got nothing" {
   tab = open_tab("/?age=primary")
   expect tab.texts(css(".needs .name")).last() == "Size 146 got 0 of this stock 17 waiting"
+}
+
+test "what anyone is said to have got is of the stock shown, and is called that" {
+  filter = plain.filters[each(0..plain.filters.size)]
+  tab = open_tab("/{address.write(1, filter)}")
+  holders = plain.contested(matching.best_plan(invent.drive(1)), filter).map(it => it.1)
+  for label in tab.texts(css(".needs .name")) {
+    name = label.cut_text(" got ").0
+    got = holders.count(request => plain.group_name(filter, request.kind) == name)
+    expect label.starts_with("{name} got {got} of this stock")
+  }
+
+  if filter.is_narrowed() {
+    ours = holders.count(request => plain.is_chosen(filter, request))
+    expect tab.has_text(
+      css(".story"),
+      "got {ours} of this stock, and others got {holders.size - ours}.",
+    )
+  }
 }
 
 test "there's no competition if nobody is waiting" {

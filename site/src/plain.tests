@@ -91,6 +91,24 @@ pub fn waiting(plan: Plan, filter: Filter) -> List<Request> {
   found
 }
 
+// Each promised garment that would fit someone who waits in the filter, and who was promised it.
+pub fn contested(plan: Plan, filter: Filter) -> List<(Kind, Request)> {
+  unmet = waiting(plan, filter)
+  var found = List<(Kind, Request)>()
+  for at, request in plan.requests {
+    given = plan.promised[at] else continue
+    kind = plan.donations[given].kind
+    if unmet.any(other => kind.fits(other.kind)) { found.push((kind, request)) }
+  }
+
+  found
+}
+
+// The competition only names a warmth if a size is chosen.
+pub fn group_name(filter: Filter, kind: Kind) -> Text {
+  "Size {kind.size.label}" + if filter.size is none { "" } else { ", −{kind.warmth.frost} °C" }
+}
+
 // The lines that an appeal for one garment should have, as they're copied.
 pub fn appeal_lines(plan: Plan, filter: Filter) -> List<Text> {
   unmet = waiting(plan, filter)
