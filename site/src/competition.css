@@ -12,6 +12,7 @@ li { position: absolute; inset-inline: 0; display: flex; gap: 0.5rem; margin: 0 
 /* A name takes no height of its own, so it stays centered on a bar that's thinner than it is. */
 .name { display: flex; flex-direction: column; align-self: center; justify-content: center; height: 0; font-size: 0.82rem; font-weight: 600; line-height: 1.25; white-space: nowrap }
 small { color: var(--muted-foreground); font-size: 0.75rem; font-weight: 400 }
+small .short { display: block }
 
 .parts { flex: none; width: 0.9rem }
 .parts > span { display: block; height: calc(var(--count) * var(--unit)); background: var(--fill) }

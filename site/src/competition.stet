@@ -51,7 +51,7 @@ fn story(found: Contest, filter: Filter) -> Text {
   var text =
     "The city has {filter.garment.counted(ours + others)} that would fit {who}, and none is spare. "
   if filter.is_narrowed() {
-    text += "Requests in this filter got {ours}, and others got {others}. "
+    text += "Requests in this filter got {ours} of this stock, and others got {others}. "
   }
 
   text += "Urgent requests were served first, and took {found.urgent_promised()}."
@@ -90,8 +90,8 @@ view Flows(diagram: Diagram) {
           <span class="name">
             "{bar.group.title()} "
             <small>
-              "got {bar.promised()}"
-              if bar.waiting() > 0 { " · " <span class="short">"{bar.waiting()} waiting"</span> }
+              "got {bar.promised()} of this stock"
+              if bar.waiting() > 0 { " " <span class="short">"{bar.waiting()} waiting"</span> }
             </small>
           </span>
         </li>

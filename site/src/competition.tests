@@ -13,7 +13,7 @@ test "a shortage shows the stock that would fit, and who has it" {
   tab.click("Size 122, −25 °C")
   expect tab.texts(css(".story")) == [
     "The city has 50 coats that would fit one of the 11 people waiting here, and none is spare. "
-      + "Requests in this filter got 16, and others got 34. Urgent requests were served first, and took 24. "
+      + "Requests in this filter got 16 of this stock, and others got 34. Urgent requests were served first, and took 24. "
       + "The same stock would fit 69 other people who are waiting.",
   ]
   expect tab.texts(css(".stock .name")) == [
@@ -23,12 +23,12 @@ test "a shortage shows the stock that would fit, and who has it" {
     "Size 134, −25 °C 10 would fit",
   ]
   expect tab.texts(css(".needs .name")) == [
-    "Size 110, −40 °C got 3 · 10 waiting",
-    "Size 122, −40 °C got 11 · 12 waiting",
-    "Size 134, −40 °C got 2 · 10 waiting",
-    "Size 110, −25 °C got 8 · 15 waiting",
-    "Size 122, −25 °C got 16 · 11 waiting",
-    "Size 134, −25 °C got 10 · 22 waiting",
+    "Size 110, −40 °C got 3 of this stock 10 waiting",
+    "Size 122, −40 °C got 11 of this stock 12 waiting",
+    "Size 134, −40 °C got 2 of this stock 10 waiting",
+    "Size 110, −25 °C got 8 of this stock 15 waiting",
+    "Size 122, −25 °C got 16 of this stock 11 waiting",
+    "Size 134, −25 °C got 10 of this stock 22 waiting",
   ]
   expect tab.has_text(
     css(".districts"),
@@ -88,6 +88,21 @@ test "what anyone is said to have got is of the stock shown, and is called that"
       css(".story"),
       "got {ours} of this stock, and others got {holders.size - ours}.",
     )
+  }
+}
+
+test "a label stays inside its column, and clear of the next one" {
+  set_time_limit(2m)
+  tab = open_tab("/?garment=deel&size=cm122")
+  for width in [360, 1400] {
+    tab.resize(width, 800)
+    expect not tab.overflows_horizontally(css(".needs"))
+
+    // A group's name goes between each pair of these, and is 17 pixels tall.
+    figures = tab.bounding_boxes(css(".needs small"))
+    for at in 1..figures.size {
+      expect figures[at].y - figures[at - 1].y - figures[at - 1].height >= 17.0
+    }
   }
 }
 

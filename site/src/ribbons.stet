@@ -2,10 +2,10 @@
 // a ribbon for each flow is as thick as the number of garments in it.
 import ./contest { Bid, Contest, Group }
 
-// These are in pixels. A row is never too short for its two lines of label.
+// These are in pixels. A row is never too short for its three lines of label.
 const ideal_height = 250.0
 const thickest_garment = 9.0
-const least_row = 36.0
+const least_row = 48.0
 const gap = 10.0
 
 // A bar's parts are drawn in this order, from its top.
