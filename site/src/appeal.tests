@@ -104,6 +104,7 @@ test "there's nothing to copy if nobody is waiting" {
   tab.click("15 and over")
   expect tab.is_visible("Nobody here is waiting, so there's nothing to ask for.")
   expect not tab.is_visible("Copy the appeal")
+  expect tab.count(css(".appeal article")) == 0 and tab.count(css(".flows")) == 0
 }
 
 test "an appeal that's copied during a trial says so" {

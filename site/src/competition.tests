@@ -1,4 +1,4 @@
-import test_tabs { css, open_tab, role, wait }
+import test_tabs { BrowserTab, css, open_tab, role, wait }
 import ./address
 import ./examples
 import ./invent
@@ -104,6 +104,19 @@ test "a label stays inside its column, and clear of the next one" {
       expect figures[at].y - figures[at - 1].y - figures[at - 1].height >= 17.0
     }
   }
+}
+
+fn ribbon_attributes(tab: BrowserTab, name: Str) -> List<Text> {
+  List.filled_by(tab.count(css(".flows path")), at => {
+    tab.attribute(css(".flows path:nth-of-type({at + 1})"), name) else panic("each ribbon has it")
+  })
+}
+
+test "someone who was promised a warmer coat is drawn as holding that one" {
+  tab = open_tab("/?drive=2&size=cm110&warmth=deep")
+  expect tab.texts(css(".stock .name"))
+    == ["Size 110, −40 °C 9 would fit", "Size 122, −40 °C 7 would fit"]
+  expect ribbon_attributes(tab, "data-tip").has("3 × Size 110, −40 °C → Size 110, −25 °C")
 }
 
 test "there's no competition if nobody is waiting" {
