@@ -38,6 +38,13 @@ spec fn is_competing(plan: Plan, filter: Filter, at: Int) -> Bool {
     }
 }
 
+// The size of the garment that a request was promised, and its warmth if a size is chosen.
+spec fn stock_of(plan: Plan, filter: Filter, at: Int) -> Group? {
+  some(some(held)) = plan.promised.get(at) else return none
+  kind = plan.donations[held].kind
+  Group { size: kind.size, warmth: if filter.size is not none { kind.warmth } else { none } }
+}
+
 pub fn of(plan: Plan, filter: Filter) -> Contest {
   // All who wait in the filter are shown waiting, and no one else is shown as one of them.
   claim result.bids.count(bid => bid.is_ours and bid.won is none) == tally.count_unmet(plan, filter)
@@ -48,6 +55,20 @@ pub fn of(plan: Plan, filter: Filter) -> Contest {
     == range_list(0, plan.requests.size)
       .filter(at => is_competing(plan, filter, at))
       .map(at => plan.requests[at])
+
+  // Each is shown with the stock that they were really promised, whatever they asked for.
+  claim result.bids.map(bid => bid.won)
+    == range_list(0, plan.requests.size)
+      .filter(at => is_competing(plan, filter, at))
+      .map(at => stock_of(plan, filter, at))
+
+  // So nobody is shown holding a garment that's too small or too light for them.
+  claim every bid in result.bids {
+    if bid.won is some(stock) {
+      stock.size.height >= bid.request.kind.size.height
+        and if stock.warmth is some(warmth) { warmth.frost >= bid.request.kind.warmth.frost }
+    }
+  }
 
   lacking = needs.of(plan, filter).map(need => need.kind)
   contested =

@@ -36,7 +36,23 @@ pub data Diagram {
   height: F64,
 }
 
+spec fn is_in(flow: Flow, bid: Bid) -> Bool {
+  bid.won == flow.stock and bid.need == flow.need and bid.is_ours == flow.is_ours
+}
+
 pub fn lay_out(contest: Contest) -> Diagram {
+  // A ribbon counts just those who won its stock, and everyone who won any is in one ribbon.
+  claim every ribbon in result.ribbons {
+    ribbon.count > 0 and ribbon.count == contest.bids.count(bid => is_in(ribbon.flow, bid))
+  }
+
+  claim result.ribbons.all_distinct(ribbon => ribbon.flow)
+  claim every flow: Flow {
+    if contest.bids.count(bid => is_in(flow, bid)) > 0 {
+      result.ribbons.map(ribbon => ribbon.flow).has(flow)
+    }
+  }
+
   bids = contest.bids
   unit = min(ideal_height / F64(max(bids.size, 1)), thickest_garment)
   var stock = in_order(bids.filter_map(bid => bid.won))
@@ -47,19 +63,17 @@ pub fn lay_out(contest: Contest) -> Diagram {
   spread(edit stock, unit, height)
   spread(edit needs, unit, height)
 
-  var counts = Map<Flow, Int>()
-  for bid in bids {
-    if bid.won is some(won) {
-      counts.get_or_insert(Flow { stock: won, need: bid.need, is_ours: bid.is_ours }, 0) += 1
-    }
-  }
+  counts = count_flows(bids)
 
   // Ours come first at both ends, as they do in the bars.
   flows = counts.keys().sorted_by(flow => (not flow.is_ours, flow.stock.order(), flow.need.order()))
   var lefts = Map.of(stock, it => (it.group, it.top))
   var rights = Map.of(needs, it => (it.group, it.top))
   var ribbons = List<Ribbon>()
-  for flow in flows {
+  for at, flow in flows {
+    invariant ribbons.map(ribbon => ribbon.flow) == flows[..at]
+    invariant every ribbon in ribbons { counts.get(ribbon.flow) == ribbon.count }
+
     count = counts[flow]
     ribbons.push(Ribbon { flow, count, left: lefts[flow.stock], right: rights[flow.need] })
     lefts[flow.stock] += F64(count) * unit
@@ -67,6 +81,27 @@ pub fn lay_out(contest: Contest) -> Diagram {
   }
 
   Diagram { stock, needs, ribbons, unit, height }
+}
+
+fn count_flows(bids: [Bid]) -> Map<Flow, Int> {
+  claim counts_all(result, bids)
+
+  var counts = Map<Flow, Int>()
+  for at, bid in bids {
+    invariant counts_all(counts, bids[..at])
+
+    if bid.won is some(won) {
+      counts.get_or_insert(Flow { stock: won, need: bid.need, is_ours: bid.is_ours }, 0) += 1
+    }
+  }
+
+  counts
+}
+
+spec fn counts_all(counts: Map<Flow, Int>, bids: [Bid]) -> Bool {
+  every flow: Flow {
+    (counts.get(flow) else 0) == bids.count(bid => is_in(flow, bid)) and counts.get(flow) != 0
+  }
 }
 
 fn in_order(groups: [Group]) -> List<Group> {
