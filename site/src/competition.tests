@@ -1,5 +1,6 @@
 import test_tabs { BrowserTab, css, open_tab, role, wait }
-import ./address
+import ./address { DriveNumber }
+import ./clothes { ClothingSize }
 import ./examples
 import ./invent
 import ./matching
@@ -117,6 +118,42 @@ test "someone who was promised a warmer coat is drawn as holding that one" {
   expect tab.texts(css(".stock .name"))
     == ["Size 110, −40 °C 9 would fit", "Size 122, −40 °C 7 would fit"]
   expect ribbon_attributes(tab, "data-tip").has("3 × Size 110, −40 °C → Size 110, −25 °C")
+}
+
+// Returns the name of the bar of stock that a ribbon's path starts beside.
+fn start_of(tab: BrowserTab, path: Str) -> Text? {
+  y = try path.replace("C", " ").words().list()[1].to_float()
+  for at, label in reverse tab.texts(css(".stock .name")) {
+    top = try (try styled(tab, ".stock li:nth-child({at + 1})")).to_float()
+    if top < y + 0.01 { return Text(label.replace(" would fit", "").cut_last(' ').0) }
+  }
+
+  none
+}
+
+test "each bar of stock and each ribbon has the size and warmth that were really promised" {
+  set_time_limit(2m)
+  number: DriveNumber = each(1, 2, 37)
+  plan = matching.best_plan(invent.drive(number))
+  tab = open_tab("/")
+  for filter in plain.filters + ClothingSize.all.map(size => Filter { size }) {
+    tab.visit("/{address.write(number, filter)}")
+    var bars = Map<Text, Int>(), flows = Map<(Text, Text, Bool), Int>()
+    for (kind, request) in plain.contested(plan, filter) {
+      (stock, need) = (plain.group_name(filter, kind), plain.group_name(filter, request.kind))
+      bars.get_or_insert(stock, 0) += 1
+      flows.get_or_insert((stock, need, plain.is_chosen(filter, request)), 0) += 1
+    }
+
+    expect tab.texts(css(".stock .name")).sorted()
+      == bars.map((stock, count) => "{stock} {count} would fit").sorted()
+    tips = ribbon_attributes(tab, "data-tip")
+    expect tips.sorted() == flows.map((flow, count) => "{count} × {flow.0} → {flow.1}").sorted()
+    expect ribbon_attributes(tab, "aria-label") == tips
+    for at, path in ribbon_attributes(tab, "d") {
+      expect start_of(tab, path) is some(stock) and tips[at].contains("× {stock} →")
+    }
+  }
 }
 
 test "there's no competition if nobody is waiting" {
