@@ -99,6 +99,14 @@ test "trials stay with the drive that they were tried on" {
   expect tab.has_text(css("h1"), "874 coats") and tab.count(css(".trials li")) == 1
 }
 
+test "a trial stays out of the address, and lasts until a reload" {
+  tab = open_tab("/?depot=bayangol")
+  tab.click("Try this donation")
+  expect tab.has_text(css("h1"), "874 coats") and tab.address() == "/?depot=bayangol"
+  tab.reload()
+  expect tab.has_text(css("h1"), "824 coats")
+}
+
 test "a trial is of the chosen garment, and is left at the chosen depot" {
   tab = open_tab("/?garment=deel&depot=chingeltei")
   expect tab.is_visible("20 at this depot")
