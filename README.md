@@ -23,7 +23,6 @@ has only been tried in Chromium.
 - **Check any figure** in the table of requests, which has the garment that each was promised.
 
 The address holds the drive's number and the filter, so a link shows someone else the same charts.
-It doesn't hold trial donations, which last until the page is reloaded.
 
 ## Its rules
 
@@ -60,12 +59,16 @@ These are proved, for any drive:
 | Choosing a filter leaves the page's plan as it was, and so each request's garment. | `session`, `address`, `app` | See below. |
 | A filter takes in just the requests that agree with all that's chosen, and just the stock that would fit such a request, at the chosen depot if there is one. Each request is under one depot, one age group and one shortage. | `filter` | Reading the filter from the address is only tested. |
 | Under any filter, a garment is counted as spare just when it's in view and no request in the whole city is promised it. The counts of requests, and of those matched, a size up, waiting and urgent, are exact, and so is the split between stock "promised to these requests" and "to others". | `tally` | Which filter each view counts by is only tested. |
-| The appeal's quantities equal the filter's unmet requests, in all and for each size and warmth, for one garment or for all three. So do its title and the total in its opening, and each line's urgent count is exact. There's an appeal just when one of those people is waiting. | `needs`, `letter` | The rest of its wording is only tested, including the urgent count in the opening. |
+| The appeal's quantities equal the filter's unmet requests, in all and for each size and warmth, for one garment or for all three. So do its title and the total in its opening, and each line's urgent count is exact. There's an appeal just when one of those people is waiting. | `needs`, `letter` | The opening's urgent count, and its words for the people and the place, are only tested. |
+| An appeal says that it's a part just when it asks for fewer than wait in the whole city for its garments, and that figure is exact. Its opening names any chosen size and warmth. | `letter` | That the page shows those words is only tested. |
+| An appeal warns that gifts may go to another district just when it names a depot. | `letter` | The warning's wording is only tested. |
+| An appeal offers to take a larger one, or a warmer one, just when there is one for some line. | `letter` | That the page shows the offer is only tested. |
 | An appeal that counts trial garments says so, and how many. Until they're undone, it treats the requests that they'd meet as met. | `letter`, `trial` | The page's own notices about trials are only tested. |
-| The text to copy or download has each of the appeal's lines once, with its own figures. | `letter` | That the buttons send this text, and that the page shows the same lines, is only tested. |
+| The text to copy or download has each of the appeal's lines once, with its own figures, and all of its paragraphs. It says that the drive is invented. | `letter` | That the buttons send this text with the right drive's number, and that the page shows the same lines, is only tested. |
 | No size is picked to be turned away while someone is waiting who could wear it. | `letter` | That any is picked, and the sentence that names them, are only tested. |
 | An answered appeal adds just what it asked for, at its depot if it has one. A trial changes no request and no real donation. | `trial`, `letter` | How many a trial helps is only tested. |
-| The competition takes in just those who wait in the filter, and whoever holds or waits for stock that would fit them. | `contest` | What each is shown to have won, and the grouping, are only tested. |
+| The competition takes in just those who wait in the filter, and whoever holds or waits for stock that would fit them. | `contest` | How their requests are grouped is only tested. |
+| In the competition, each holder has the size of the garment that they were really promised, and its warmth if a size is chosen. Each is counted in just one ribbon, which is of that stock. | `contest`, `ribbons` | The bars, the labels and where a ribbon is drawn are only tested. |
 
 That a filter leaves the plan alone is shown in parts, since no claim can compare the page before and
 after a click:
@@ -96,8 +99,8 @@ limits on a trial's quantity and a drive's number. These are only tested:
 
 - There are three garments, eleven sizes and three levels of warmth. An age group goes by size,
   since requests are anonymous. The size above 158 cm is adult S.
-- Stock is shared across the city. Choosing a depot shows its district's requests and the stock that
-  was left there, and the competition for them is still citywide.
+- Choosing a depot shows its district's requests and the stock that was left there, and the
+  competition for them is still citywide.
 - Urgent requests come first, and then the order of arrival. Children get no other priority.
 - Someone may be given one size up, even if they asked earlier, when that lets one more be served.
 - An appeal asks for the size and warmth that were requested. It turns away a size only if even the
@@ -111,8 +114,8 @@ It's all in site/src.
 
 | Part | Files |
 |-|-|
-| The rules, with no vars or views | `clothes`, `drive`, `plan`, `matching`, `search`, `travel`, `optimal`, `filter`, `tally`, `needs`, `letter`, `trial`, `contest`, `address` |
-| Other plain functions | `invent`, `ribbons` |
+| The rules, with no vars or views | `clothes`, `drive`, `plan`, `matching`, `search`, `travel`, `optimal`, `filter`, `tally`, `needs`, `letter`, `trial`, `contest`, `ribbons`, `address` |
+| Other plain functions | `invent` |
 | The state | `session`, `kept_trials` |
 | The views | `app`, `headline`, `rail`, `groups`, `summary`, `shortage_grid`, `size_chart`, `competition`, `appeal`, `trial_form`, `ledger` |
 
