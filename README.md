@@ -37,7 +37,8 @@ An appeal is read away from the page, so it has to be true on its own.
 - **An appeal counts trial donations,** and says so.
 - **An appeal only offers to take what exists:** a warmer one if some line is for −10 or −25 °C, and
   a larger one if some line is below XL.
-- **The text that's copied or downloaded says that it's invented,** with the drive's number.
+- **An invented drive's appeal says that it's invented** when it's copied or downloaded, with the
+  drive's number. A loaded drive's says nothing of that, or of its file.
 
 On the page itself:
 
@@ -45,6 +46,45 @@ On the page itself:
   is chosen. What a group "got" counts only the stock shown, and its label says so.
 - **A group in which nobody waits shows no competition.**
 - **Trials last until a reload, and stay out of links.**
+- **Every sentence is true of an untidy drive,** with too little stock, none spare, one request or
+  none. Thousands have commas.
+
+Of a real drive:
+
+- **What's been handed over stays with its request,** through any trial or filter, even if someone
+  urgent waits. Everyone else is matched from the rest, whatever their promised cell says, and no
+  plan that keeps the handovers meets more requests, or more urgent ones. A handover counts as
+  matched in every figure.
+- **No file can get a garment promised twice, or to someone it doesn't fit.**
+- **A bad file is refused whole,** with the line and the reason for its first ten faults, and the
+  page stays as it was. A handover is a fault if its garment is missing, doesn't fit, or was handed
+  over on an earlier line.
+- **The file stays in the tab's memory.** It isn't sent, stored or put in the address, so after a
+  reload or from a link the page asks for it, and shows no figures. It starts with no trials.
+- **Requests stay anonymous.** No other column of a file is shown or downloaded.
+- **A download has the whole drive and no trial,** whatever the filter, and loads again to give the
+  same drive, handovers and plan. An invented drive's file name says that it's invented.
+
+## The file
+
+It's UTF-8 CSV, with a header and up to 10,000 rows, and its requests are in order of arrival. The
+columns come in any order, and the last three may be missing.
+
+| Column | Holds |
+|-|-|
+| type | request or donation |
+| id | 1 to 20 letters, digits or inner hyphens, on no other row |
+| garment | coat, trousers or deel |
+| size | 86 to XL, as on the page |
+| warmth | -10, -25 or -40, with either minus sign |
+| district | One of the six, with ü or u. For a donation, its depot |
+| urgent | yes, no or blank (no) |
+| promised | A donation's id, or blank |
+| handed_over | yes, no or blank (no) |
+
+A donation's last three cells are ignored. So are empty rows, spaces around a cell, and case outside
+ids. A download has the requests and then the donations, in those nine columns and then from_depot,
+which is where a request's promised garment was left.
 
 ## What's proved, and what's tested
 
