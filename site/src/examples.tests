@@ -8,8 +8,9 @@ pub fn asks(
   district: District = :bayangol,
   garment: Garment = :coat,
   is_urgent: Bool = false,
+  handed_over: Size? = none,
 ) -> Request {
-  Request { kind: Kind { garment, size, warmth }, district, is_urgent }
+  Request { kind: Kind { garment, size, warmth }, district, is_urgent, handed_over }
 }
 
 pub fn gives(

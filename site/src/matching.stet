@@ -2,18 +2,21 @@
 //
 // Requests are taken one at a time. If all that fits one is taken, people who were served earlier
 // may change to something else that fits them, to make room. Nobody who has been served loses out.
+// What's been handed over is locked from the start, so it takes no part in that.
 must only panic explicitly
 
-import ./drive { Donation, Drive, Request }
+import ./drive { Donation, Drive, Request, are_sound_handovers }
 import ./optimal { counts, is_best, is_deadlocked, is_stuck, keeps_everyone, wastes_nothing }
 import ./plan { Plan }
 import ./search { Choices, changes_only }
 import ./travel
 
 pub fn best_plan(drive: Drive) -> Plan {
+  proved require are_sound_handovers(drive.requests, drive.donations)
   claim result.requests == drive.requests and result.donations == drive.donations
 
-  // No plan meets more requests, and no plan meets more of the urgent ones.
+  // No plan meets more requests, and no plan meets more of the urgent ones. Every plan keeps the
+  // handovers.
   claim is_best(result, false) and is_best(result, true)
 
   // Nobody waits while something that fits them is spare.
@@ -23,7 +26,12 @@ pub fn best_plan(drive: Drive) -> Plan {
 
   var choices = List<List<Size>>()
   for request in drive.requests { choices.push(choices_for(request, drive.donations)) }
-  var matcher = Matcher { plan: Plan(drive), choices }
+  var locked = Set<Size>()
+  for request in drive.requests {
+    if request.handed_over is some(donation) { locked.add(donation) }
+  }
+
+  var matcher = Matcher { plan: Plan(drive), choices, locked }
 
   matcher.serve_all(urgent_only: true)
   spec after_urgent = matcher.plan
@@ -67,14 +75,15 @@ spec fn misses_nothing(choices: [Size], request: Request, donations: [Donation])
 type Matcher {
   plan: Plan,
   choices: Choices,
-  // These donations can never be freed, since their holders can wear nothing outside this set.
-  locked: Set<Size> = Set(),
+  // These donations can never be freed, since their holders have taken them home, or can wear
+  // nothing outside this set.
+  locked: Set<Size>,
 }
   claim search.are_choices_for(@choices, @plan)
   claim every at, request in @plan.requests {
     misses_nothing(@choices[at], request, @plan.donations)
   }
-  claim is_deadlocked(@plan, @locked)
+  claim is_deadlocked(@plan, @locked) and search.locks_handovers(@plan, @locked)
 
 fn Matcher.serve_all(edit self, urgent_only: Bool = false) {
   claim keeps_everyone(old @plan, @plan)

@@ -1,4 +1,5 @@
 import ./clothes { ClothingSize, Kind, Warmth }
+import ./drive { District }
 import ./examples { asks, gives }
 import ./invent
 
@@ -27,6 +28,11 @@ test "people move up a size, one after another, to make room for a smaller child
 test "an urgent request changes garments to make room, but is never left without" {
   requests = [asks(:cm122, :deep), asks(:cm122, :deep), asks(:cm122, is_urgent: true)]
   expect promises(requests, [gives(:cm122, :deep), gives(:cm134)]) == [0, none, 1]
+}
+
+test "a handover stays, even if someone urgent waits, or a swap would serve one more" {
+  requests = [asks(:cm110, handed_over: 0), asks(:cm122, :deep, is_urgent: true)]
+  expect promises(requests, [gives(:cm122, :deep), gives(:cm110)]) == [0, none]
 }
 
 // With only four sizes, generated requests have to compete.
@@ -64,6 +70,32 @@ test "a request waits only if it can't be met along with those ahead of it" (
       if has_room { served.push(request) }
     }
   }
+}
+
+// A request takes the donation that it picks home, if that fits it and nobody has yet.
+test "everyone else is matched just as if the handovers had never been in the drive" (
+  wanted: [(Step, Warmth, District, Bool, u8); 10],
+  given: [(Step, Warmth, District); 9],
+) {
+  donations = given.map(((step, warmth, depot)) => gives(ClothingSize.all[step], warmth, depot))
+  var requests = List<Request>(), left = List<Size>.filled_by(donations.size, at => at)
+  for (step, warmth, district, is_urgent, pick) in wanted {
+    var request = asks(ClothingSize.all[step], warmth, district, is_urgent: is_urgent)
+    at = Int(pick) % donations.size
+    if at < left.size and donations[left[at]].kind.fits(request.kind) {
+      request.handed_over = left.remove(at)
+    }
+
+    requests.push(request)
+  }
+
+  rest = promises(requests.filter(it => it.handed_over is none), left.map(at => donations[at]))
+  var expected = rest.map(promise => promise.map(at => left[at]))
+  for at, request in requests {
+    if request.handed_over is not none { expected.insert(at, request.handed_over) }
+  }
+
+  expect promises(requests, donations) == expected
 }
 
 // The claims would allow both of these harms, since neither changes how many are met.

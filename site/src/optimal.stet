@@ -15,7 +15,7 @@ pub spec fn counts(plan: Plan, request: Int, urgent_only: Bool) -> Bool {
   0 <= request < plan.requests.size and (plan.requests[request].is_urgent or not urgent_only)
 }
 
-// No other plan for the same drive meets more requests.
+// No other plan for the same drive, and so with the same handovers, meets more requests.
 pub spec fn is_best(plan: Plan, urgent_only: Bool) -> Bool {
   every rival: Plan {
     if is_for_same_drive(rival, plan) {
@@ -45,11 +45,12 @@ pub spec fn is_stuck(plan: Plan, locked: Set<Size>, request: Int) -> Bool {
   }
 }
 
-// Each locked donation is held by someone who is stuck with the locked ones.
+// Each locked donation has been handed over, or its holder is stuck with the locked ones.
 pub spec fn is_deadlocked(plan: Plan, locked: Set<Size>) -> Bool {
   every donation in 0..plan.donations.size {
     if locked.has(donation) {
-      plan.holders[donation] is some(holder) and is_stuck(plan, locked, holder)
+      plan.holders[donation] is some(holder)
+        and (plan.requests[holder].handed_over is not none or is_stuck(plan, locked, holder))
     }
   }
 }
@@ -66,13 +67,14 @@ spec fn stand_in(plan: Plan, rival: Plan, locked: Set<Size>, request: Int) -> In
   }
 }
 
-// The plan serves only requests that count, and any that it leaves waiting are stuck.
+// Beyond the handovers, the plan serves only requests that count, and any that it leaves waiting
+// are stuck.
 pub spec fn is_finished(plan: Plan, locked: Set<Size>, urgent_only: Bool) -> Bool {
   is_deadlocked(plan, locked) and every request, promise in plan.promised {
     if counts(plan, request, urgent_only) {
       promise is not none or is_stuck(plan, locked, request)
     } else {
-      promise is none
+      promise is none or plan.requests[request].handed_over is not none
     }
   }
 }

@@ -17,6 +17,12 @@ pub spec fn are_choices_for(choices: Choices, plan: Plan) -> Bool {
   }
 }
 
+pub spec fn locks_handovers(plan: Plan, locked: Set<Size>) -> Bool {
+  every request in plan.requests {
+    if request.handed_over is some(donation) { locked.has(donation) }
+  }
+}
+
 pub data Search {
   newcomer: Size,
   // Each donation that was reached, with someone who could change to it.
@@ -29,7 +35,7 @@ pub data Search {
 // Looks through all that fits the newcomer, then all that fits its holders, and so on. So it finds
 // the shortest chain. It leaves out the locked donations, which lead to no spare.
 pub fn find_spare(plan: Plan, choices: Choices, locked: Set<Size>, newcomer: Size) -> Search {
-  proved require are_choices_for(choices, plan)
+  proved require are_choices_for(choices, plan) and locks_handovers(plan, locked)
   proved require newcomer < plan.requests.size and plan.promised[newcomer] is none
   claim terminates
   claim result.newcomer == newcomer and result.is_chained(plan)
@@ -157,6 +163,7 @@ pub spec fn Search.leads_back(self, plan: Plan, last: Int) -> Bool {
 // This is the newcomer, or someone who would give back a donation that has a taker.
 pub spec fn Search.is_link(self, plan: Plan, request: Size) -> Bool {
   request < plan.requests.size
+    and plan.requests[request].handed_over is none
     and if plan.promised[request] is some(held) { @takers.has(held) } else { request == @newcomer }
 }
 

@@ -10,12 +10,13 @@ pub fn shorten(edit plan: Plan) {
 
   for request in 0..plan.requests.size {
     held = copy plan.promised[request] else continue
-    if is_local(plan, held) { continue }
+    if is_local(plan, held) or plan.is_handed_over(held) { continue }
     (kind, district) = (copy plan.donations[held].kind, copy plan.requests[request].district)
     for nearer in 0..plan.donations.size {
       if plan.donations[nearer].kind == kind
           and plan.donations[nearer].depot == district
-          and not is_local(plan, nearer) {
+          and not is_local(plan, nearer)
+          and not plan.is_handed_over(nearer) {
         plan.exchange(held, nearer)
         break
       }

@@ -9,6 +9,14 @@ test "two like coats don't cross the city in opposite directions" {
   expect matching.best_plan(Drive { requests, donations }).promised == [1, 0]
 }
 
+test "a coat that's been handed over isn't exchanged for a nearer one, or as one" {
+  donations = [gives(:m, depot: :khan_uul), gives(:m, depot: :chingeltei)]
+  var requests = [asks(:m, district: :chingeltei), asks(:m, district: :khan_uul)]
+  taker: Size = each(0, 1)
+  requests[taker].handed_over = taker
+  expect matching.best_plan(Drive { requests, donations }).promised == [0, 1]
+}
+
 test "a trial's garment stays in its district too" {
   requests = [asks(:m, district: :chingeltei)]
   donations = [gives(:m), Donation { ..gives(:m, depot: :chingeltei), is_trial: true }]
