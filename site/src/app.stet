@@ -5,6 +5,8 @@ import widgets/tooltips
 import ./appeal { Appeal }
 import ./clothes { Garment }
 import ./competition { Competition }
+import ./download
+import ./file_bar { FileBar }
 import ./groups { AgeGroups, Depots }
 import ./headline { Headline }
 import ./ledger { Ledger }
@@ -16,9 +18,10 @@ import ./trial_form { TrialForm }
 import ./plan
 
 // The page has just one plan. No view can make another for a filter, or change a copy of that one.
-claim never uses plan.Plan.new except [session.match_drive]
-claim never uses plan.Plan.promise except [session.match_drive]
-claim never uses plan.Plan.exchange except [session.match_drive]
+// A download makes its own, without the trials, and gives out only its text.
+claim never uses plan.Plan.new except [session.match_drive, download.text]
+claim never uses plan.Plan.promise except [session.match_drive, download.text]
+claim never uses plan.Plan.exchange except [session.match_drive, download.text]
 
 view Page() {
   <header class="masthead">
@@ -43,6 +46,7 @@ view Page() {
     <Headline garment={session.filter.garment}/>
   </header>
   <main>
+    <FileBar/>
     <tabs.Panel id="garments" class="dashboard">
       <div class="track">
         <div class="pile groups">

@@ -6,14 +6,14 @@ import ./invent
 import ./kept_trials
 import ./matching
 import ./plan { Plan }
+import ./sheet { numbered }
 import ./trial { Trial }
 
 pub live number = number_in_address()
 pub live filter = address.read_filter(name => router.query(name) else "")
 pub live trials = kept_trials.of(@number)
 
-live invented = invent.drive(@number)
-live drive = trial.added_to(@invented, @trials)
+pub live sheet = numbered(invent.drive(@number))
 pub live plan = match_drive()
 live unmet = @plan.promised.count(promise => promise is none)
 
@@ -30,7 +30,7 @@ fn match_drive() -> Plan {
   claim never uses router.url except [number_in_address]
   claim never uses router.Screens except [number_in_address]
 
-  matching.best_plan(@drive)
+  matching.best_plan(trial.added_to(@sheet.drive, @trials))
 }
 
 // Choosing a filter changes neither of the two things that the plan follows.

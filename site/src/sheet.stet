@@ -1,0 +1,50 @@
+// A drive as its spreadsheet has it, with an id for each request and donation. It has room for
+// nothing else that was in a file, and for no trial.
+import ./drive { Drive, are_sound_handovers }
+
+// A download has the columns in this order.
+pub table Column | heading: Str  | is_required: Bool {
+  row_type       | "type"        | true
+  id             | "id"          | true
+  garment        | "garment"     | true
+  size           | "size"        | true
+  warmth         | "warmth"      | true
+  district       | "district"    | true
+  urgent         | "urgent"      | false
+  promised       | "promised"    | false
+  handed_over    | "handed_over" | false
+}
+
+pub type Sheet {
+  pub readonly drive: Drive,
+  pub readonly request_ids: List<Text>,
+  pub readonly donation_ids: List<Text>,
+}
+  claim @request_ids.size == @drive.requests.size and @donation_ids.size == @drive.donations.size
+  claim is_fit_for_a_sheet(@drive)
+
+pub spec fn is_fit_for_a_sheet(drive: Drive) -> Bool {
+  are_sound_handovers(drive.requests, drive.donations)
+    and every donation in drive.donations { not donation.is_trial }
+}
+
+pub fn Sheet.new(drive: Drive, request_ids: List<Text>, donation_ids: List<Text>) -> Sheet {
+  proved require request_ids.size == drive.requests.size
+  proved require donation_ids.size == drive.donations.size
+  proved require is_fit_for_a_sheet(drive)
+
+  Sheet { drive, request_ids, donation_ids }
+}
+
+// Gives an invented drive its ids, from R0001 and G0001.
+pub fn numbered(drive: Drive) -> Sheet {
+  proved require is_fit_for_a_sheet(drive)
+
+  Sheet {
+    drive,
+    request_ids: List.filled_by(drive.requests.size, at => serial("R", at)),
+    donation_ids: List.filled_by(drive.donations.size, at => serial("G", at)),
+  }
+}
+
+pub fn serial(letter: Str, at: Int) -> Text { "{letter}{(at + 1).zero_pad(4)}" }
