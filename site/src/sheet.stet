@@ -1,6 +1,7 @@
 // A drive as its spreadsheet has it, with an id for each request and donation. It has room for
 // nothing else that was in a file, and for no trial.
-import ./drive { Drive, are_sound_handovers }
+import ./clothes { ClothingSize, Garment, Warmth }
+import ./drive { District, Drive, are_sound_handovers }
 
 // A download has the columns in this order.
 pub table Column | heading: Str  | is_required: Bool {
@@ -13,6 +14,24 @@ pub table Column | heading: Str  | is_required: Bool {
   urgent         | "urgent"      | false
   promised       | "promised"    | false
   handed_over    | "handed_over" | false
+}
+
+// The guide and the reasons for a refusal both use these words.
+pub fn Column.holds(self) -> Text {
+  match self {
+    :row_type => "request or donation"
+    :id => "1 to 20 letters, digits or inner hyphens"
+    :garment => one_of(Garment.all.map(garment => Text(garment.name)))
+    :size => one_of(ClothingSize.all.map(size => Text(size.label)))
+    :warmth => one_of(Warmth.all.map(warmth => "-{warmth.frost}"))
+    :district => one_of(District.all.map(district => Text(district.title)))
+    :urgent | :handed_over => "yes, no or blank"
+    :promised => "a donation's id, or blank"
+  }
+}
+
+fn one_of(words: [Text]) -> Text {
+  "{words[..words.size - 1].join(", ")} or {words[words.size - 1]}"
 }
 
 pub type Sheet {

@@ -1,0 +1,203 @@
+// Reads a coordinator's file as a drive, or refuses all of it.
+import csv
+import ./cells { RowType }
+import ./clothes { Kind }
+import ./drive { District, Donation, Drive, Request }
+import ./rows { Fault, Refusal, Row }
+import ./sheet { Column, Sheet }
+
+// Where each of our columns is. Any other is left behind here.
+data Header { positions: Map<Column, Size>, width: Size }
+
+// What one row says. A part is none if its cell is at fault, and the rest can still be checked.
+data Entry {
+  line: Int,
+  id: Text,
+  row_type: RowType?,
+  kind: Kind?,
+  district: District?,
+  is_urgent: Bool = false,
+  // The id of the garment that a request says it was handed.
+  handover: Text? = none,
+}
+
+pub fn read(file: [u8]) -> Sheet {
+  var faults = List<Fault>(), entries = List<Entry>()
+  found = rows.of(file, edit faults)
+  header = read_header(found, faults)
+  for row in found[1..] { entries.push(read_entry(header, row, edit faults)) }
+  check_ids(entries, edit faults)
+
+  // The rest wasn't read, so a handover's garment might only seem to be missing.
+  if rows.is_too_long(found) { fail Refusal(faults) }
+
+  asked = entries.filter(entry => entry.row_type == :request)
+  given = entries.filter(entry => entry.row_type != :request)
+  handovers = find_handovers(asked, given, edit faults)
+  if not faults.is_empty() { fail Refusal(faults) }
+
+  requests = List.filled_by(asked.size, at => asked[at].as_request(handovers[at]))
+  drive = Drive { requests, donations: given.map(entry => entry.as_donation()) }
+  Sheet(drive, asked.map(entry => entry.id), given.map(entry => entry.id))
+}
+
+// No row can be judged without a good header, so this refuses the file at once.
+fn read_header(found: [Row], unreadable: [Fault]) -> Header {
+  if unreadable.first() is some(fault) and found.all(row => row.line > fault.line) {
+    fail Refusal([fault])
+  }
+
+  row = found.first() else fail Refusal([Fault { line: 1, reason: "There's no header." }])
+  var positions = Map<Column, Size>(), reasons = List<Text>()
+  for column in Column.all {
+    if row.cells.find_where(cell => is_heading(cell, column)) is some(at) {
+      positions[column] = at
+    } else if column.is_required {
+      reasons.push("The header has no {column.heading} column.")
+    }
+
+    if row.cells.count(cell => is_heading(cell, column)) > 1 {
+      reasons.push("The header has more than one {column.heading} column.")
+    }
+  }
+
+  if not reasons.is_empty() {
+    fail Refusal(reasons.map(reason => Fault { line: row.line, reason }))
+  }
+
+  Header { positions, width: row.cells.size }
+}
+
+fn is_heading(cell: Str, column: Column) -> Bool { cell.equals_no_case_ascii(column.heading) }
+
+// A cell is blank if the file doesn't have its column, or if the row stops short of it.
+fn Header.cell(self, row: Row, column: Column) -> Text {
+  at = @positions.get(column) else return ""
+  cell = row.cells.get(at) else return ""
+
+  // A download marks the ids that a spreadsheet would change.
+  if column is :id | :promised { csv.unescape_formula(cell) } else { cell }
+}
+
+// Reads one cell, and notes a fault if it doesn't hold what its column should.
+fn Header.value<T: Owned>(
+  self,
+  row: Row,
+  column: Column,
+  parse: fn(Str) -> T?,
+  edit faults: List<Fault>,
+) -> T? {
+  value = parse(@cell(row, column))
+  if value is none {
+    faults.push(Fault {
+      line: row.line,
+      reason: "The {column.heading} cell must be {column.holds()}.",
+    })
+  }
+
+  value
+}
+
+fn read_entry(header: Header, row: Row, edit faults: List<Fault>) -> Entry {
+  if row.cells.find_last_where(cell => not cell.is_empty()) is some(last) and last >= header.width {
+    faults.push(Fault { line: row.line, reason: "It has more cells than the header." })
+  }
+
+  row_type = header.value(row, :row_type, cells.row_type, edit faults)
+  var entry = Entry {
+    line: row.line,
+    id: header.cell(row, :id),
+    row_type,
+    kind: read_kind(header, row, edit faults),
+    district: header.value(row, :district, cells.district, edit faults),
+  }
+
+  if row_type == :request {
+    entry.is_urgent = header.value(row, :urgent, cells.yes_or_no, edit faults) == true
+    if header.value(row, :handed_over, cells.yes_or_no, edit faults) == true {
+      entry.handover = header.cell(row, :promised)
+    }
+  }
+
+  entry
+}
+
+fn read_kind(header: Header, row: Row, edit faults: List<Fault>) -> Kind? {
+  garment = header.value(row, :garment, cells.garment, edit faults)
+  size = header.value(row, :size, cells.size, edit faults)
+  warmth = header.value(row, :warmth, cells.warmth, edit faults)
+  Kind { garment: try garment, size: try size, warmth: try warmth }
+}
+
+fn check_ids(entries: [Entry], edit faults: List<Fault>) {
+  var lines = Map<Text, Int>()
+  for entry in entries {
+    if not cells.is_id(entry.id) {
+      faults.push(Fault { line: entry.line, reason: "The id cell must be {Column.id.holds()}." })
+    } else if lines.get(entry.id) is some(first) {
+      faults.push(Fault { line: entry.line, reason: "Line {first.with_commas()} has the same id." })
+    } else {
+      lines[entry.id] = entry.line
+    }
+  }
+}
+
+// Returns, for each request, the position of the garment that it was handed.
+fn find_handovers(asked: [Entry], given: [Entry], edit faults: List<Fault>) -> List<Size?> {
+  var positions = Map<Text, Size>(), taken_on = Map<Size, Int>(), handovers = List<Size?>()
+  for at, gift in given { _ = positions.get_or_insert(gift.id, at) }
+  for entry in asked {
+    id = entry.handover else {
+      handovers.push(none)
+      continue
+    }
+
+    found = copy positions.get(id)
+    reason = match found {
+      _ if id.is_empty() =>
+        some(Text("It's marked as handed over, but its promised cell is blank."))
+      none => "It's marked as handed over, but no donation has the id in its promised cell."
+      some(at) => objection(entry, given[at], taken_on.get(at))
+    }
+
+    if reason is some(words) { faults.push(Fault { line: entry.line, reason: words }) }
+    if found is some(at) { _ = taken_on.get_or_insert(at, entry.line) }
+    handovers.push(if reason is none { found } else { none })
+  }
+
+  handovers
+}
+
+fn objection(request: Entry, gift: Entry, taken_on: Int?) -> Text? {
+  if taken_on is some(line) {
+    return "Its garment was handed over already, on line {line.with_commas()}."
+  }
+
+  (needed, offered) = (try request.kind, try gift.kind)
+  if offered.fits(needed) { return none }
+  "The garment that it was handed, on line {gift.line.with_commas()}, is {misfit(offered, needed)}."
+}
+
+fn misfit(offered: Kind, needed: Kind) -> Str {
+  if offered.garment != needed.garment { return "of another sort" }
+  match offered.sizes_above(needed) {
+    ..=-1 => "too small"
+    0 | 1 => "not warm enough"
+    else => "more than one size too large"
+  }
+}
+
+fn Entry.as_request(self, handed_over: Size?) -> Request {
+  (kind, district) = @known_parts()
+  Request { kind, district, is_urgent: @is_urgent, handed_over }
+}
+
+fn Entry.as_donation(self) -> Donation {
+  (kind, depot) = @known_parts()
+  Donation { kind, depot }
+}
+
+fn Entry.known_parts(self) -> (Kind, District) {
+  (some(kind), some(district)) = (@kind, @district) else panic("a bad cell refuses the file")
+  (kind, district)
+}

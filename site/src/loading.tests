@@ -1,0 +1,110 @@
+import ./examples { asks, file_of, gives, header, small_file, untidy_file }
+
+fn faults_of(file: Str) -> List<Text> {
+  _ = read(file) catch refusal {
+    return refusal.faults.map(fault => "{fault.line}: {fault.reason}")
+  }
+
+  []
+}
+
+fn fault_lines(file: Str) -> List<Text> { faults_of(file).map(fault => Text(fault.cut(':').0)) }
+
+test "a file is read as its requests and donations, in order" {
+  found = read(small_file())
+  expect found.request_ids == ["A1", "A2", "A3", "A4"]
+  expect found.donation_ids == ["C1", "C2", "C3", "C4"]
+  expect found.drive.requests == [
+    asks(:cm110, district: :chingeltei),
+    asks(:cm122),
+    asks(:cm122, :deep, district: :chingeltei, is_urgent: true),
+    asks(:m, :light, district: :khan_uul, garment: :deel),
+  ]
+  expect found.drive.donations == [
+    gives(:cm122, :deep),
+    gives(:cm110, depot: :sukhbaatar),
+    gives(:xl, :deep, depot: :khan_uul),
+    gives(:cm110, :light, depot: :chingeltei),
+  ]
+}
+
+expect read(untidy_file()) == read(small_file())
+expect read(header).drive == Drive { requests: [], donations: [] }
+
+test "the columns come in any order and any case, and others may repeat" {
+  found = read("\nDistrict,note,WARMTH, Size ,garment,ID,type,note\nBayangol,,-25,m,coat,a,request")
+  expect found.drive.requests == [asks(:m)] and found.request_ids == ["a"]
+}
+
+test "a row may stop short, or run on with blank cells, but have nothing beyond the header" {
+  start = "{header}\nrequest,A1,coat,M,-25,Bayangol"
+  expect faults_of(start) == [] and faults_of("{start},,,,,") == []
+  expect faults_of("{start},,,,Saraa") == ["2: It has more cells than the header."]
+}
+
+test "only a request that's marked as handed over has its promised cell read" {
+  expect read(small_file(first: "no,C1,Yes")).drive.requests[0].handed_over == 0
+  ending = each("no,C1,no", "no,C1,", "no,C9,no", ",not an id!,")
+  expect read(small_file(first: ending)) == read(small_file())
+}
+
+test "a donation's last three cells are ignored" {
+  expect read(small_file().replace("Bayangol,,,", "Bayangol,maybe,C9,yes")) == read(small_file())
+}
+
+test "a handover is a fault if its garment is missing, or was handed over already" {
+  missing = "2: It's marked as handed over, but no donation has the id in its promised cell."
+  expect faults_of(small_file(first: "no,{each("C9", "c1", "A2")},yes")) == [missing]
+  expect faults_of(small_file(first: "no,,yes"))
+    == ["2: It's marked as handed over, but its promised cell is blank."]
+  expect faults_of(small_file(first: "no,C1,yes", second: "no,C1,yes"))
+    == ["3: Its garment was handed over already, on line 2."]
+}
+
+test "a handover is a fault if its garment doesn't fit, and the reason says how" {
+  expect faults_of(small_file(second: "no,C2,yes"))
+    == ["3: The garment that it was handed, on line 7, is too small."]
+  expect faults_of(small_file(first: "no,C3,yes"))
+    == ["2: The garment that it was handed, on line 8, is more than one size too large."]
+  expect faults_of(small_file(first: "no,C4,yes"))
+    == ["2: The garment that it was handed, on line 9, is not warm enough."]
+  expect faults_of(small_file(first: "no,C2,yes").replace("C2,coat", "C2,deel"))
+    == ["2: The garment that it was handed, on line 7, is of another sort."]
+}
+
+test "a bad header is a fault on its own line" {
+  expect faults_of(small_file().replace("warmth,", "")) == ["1: The header has no warmth column."]
+  expect faults_of("\n{header},Size") == ["2: The header has more than one size column."]
+  expect faults_of(each("", "\u{feff}", ",,\n")) == ["1: There's no header."]
+  expect fault_lines("\"{small_file()}") == ["1"]
+}
+
+test "every fault is given, in the order of the lines" {
+  expect faults_of(small_file().replace("deel,M", "deel,120").replace("C4", "A1")) == [
+    "5: The size cell must be 86, 98, 110, 122, 134, 146, 158, S, M, L or XL.",
+    "9: Line 2 has the same id.",
+  ]
+  expect fault_lines(small_file(first: "soon,C9,yes", second: "no,,perhaps") + "x,,,,,")
+    == ["2", "2", "3", "10", "10", "10", "10", "10", "10"]
+}
+
+test "a fault in a garment's row isn't blamed on whoever was handed it" {
+  bad = each("gift,C1,coat,122,-40,Bayangol", "donation,C1,coat,12,-40,Bayangol")
+  file = small_file(first: "no,C1,yes").replace("donation,C1,coat,122,-40,Bayangol", bad)
+  expect fault_lines(file) == ["6"]
+}
+
+test "no reason quotes a name that a stray comma has moved into our columns" {
+  reasons = faults_of(untidy_file().replace("\"", ""))
+  expect reasons.size > 0 and not reasons.any(it => it.contains("Saraa") or it.contains("Bat"))
+}
+
+test "a file can have 10,000 rows, apart from empty ones, and no more" {
+  set_time_limit(2m)
+  full = file_of([(1, "request", "coat,M,-25"), (9999, "donation", "coat,M,-25")]) + ",,\n"
+  expect read(full).drive.donations.size == 9999
+
+  handed = full.replace("N1,coat,M,-25,Bayangol,,,", "N1,coat,M,-25,Bayangol,,Last,yes")
+  expect faults_of(handed + "donation,Next,coat,M,-25,Bayangol\ndonation,Last,coat,M,-25,Bayangol")
+    == ["10003: A file can have 10,000 rows, and this is one more."]
+}
