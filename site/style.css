@@ -61,14 +61,14 @@ html, body { margin: 0; background: var(--paper) }
 
 .wordmark { display: flex; flex: 1; flex-wrap: wrap; gap: 0 0.75rem; align-items: baseline; margin: 0 }
 .wordmark strong { font-family: var(--font-heading); font-size: 1.25rem; white-space: nowrap }
-.wordmark span { color: var(--night-muted); font-size: 0.85rem }
+.wordmark span { color: var(--night-muted); font-size: 0.85rem; overflow-wrap: anywhere }
 
 .dashboard {
   display: grid;
   grid-template-columns: 14.5rem minmax(0, 1fr) 20rem;
   gap: 1rem;
   align-items: start;
-  padding: 1rem var(--gutter) 2rem;
+  padding: 0 var(--gutter) 2rem;
 }
 
 .ledger { display: grid; grid-column: 1 / -1; grid-template-columns: minmax(0, 1fr); gap: 0.6rem }

@@ -13,7 +13,7 @@ test "a filter survives being written as an address" (
   warmth: Warmth?,
 ) {
   filter = Filter { garment: :deel, age: size.age, depot, size, warmth }
-  expect read_back(write(3, filter)) == filter
+  expect read_back(write(:invented(3), filter)) == filter
 }
 
 test "parts that contradict each other, or that lack another, are left out" {

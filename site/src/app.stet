@@ -8,7 +8,8 @@ import ./competition { Competition }
 import ./download
 import ./file_bar { FileBar }
 import ./groups { AgeGroups, Depots }
-import ./headline { Headline }
+import ./headline { AskForFile, Headline }
+import ./kept_file
 import ./ledger { Ledger }
 import ./session
 import ./shortage_grid { ShortageGrid }
@@ -25,11 +26,27 @@ claim never uses plan.Plan.exchange except [session.match_drive, download.text]
 
 view Page() {
   <header class="masthead">
-    <div class="top-bar">
-      <p class="wordmark">
-        <strong>"Coats That Fit"</strong>
-        <span>"Ulaanbaatar · invented drive no. {session.number}"</span>
-      </p>
+    <TopBar/>
+    if session.needs_file { <AskForFile/> } else { <Headline garment={session.filter.garment}/> }
+  </header>
+  <main>
+    <FileBar/>
+    if not session.needs_file { <Dashboard/> }
+  </main>
+  <Method/>
+  <toasts.ToastList/>
+  <tooltips.Tooltips/>
+}
+
+view TopBar() {
+  live title = match session.source {
+    :invented(number) => "invented drive no. {number}"
+    :file => kept_file.loaded?.name else "no file loaded"
+  }
+
+  <div class="top-bar">
+    <p class="wordmark"><strong>"Coats That Fit"</strong><span>"Ulaanbaatar · {@title}"</span></p>
+    if not session.needs_file {
       <tabs.Tabs
         id="garments"
         aria-label="Garment"
@@ -39,39 +56,36 @@ view Page() {
       >
         view label(garment) { {garment.title} }
       </tabs.Tabs>
-      <button class="small" on.click={session.invent_another()}>
-        <Icon name={icons.dices}/>"Invent another drive"
-      </button>
+    }
+    <button class="small" on.click={session.invent_another()}>
+      <Icon name={icons.dices}/>
+      if session.source == :file { "Back to the invented drives" } else { "Invent another drive" }
+    </button>
+  </div>
+}
+
+view Dashboard() {
+  <tabs.Panel id="garments" class="dashboard">
+    <div class="track">
+      <div class="pile groups">
+        <AgeGroups filter={session.filter}/>
+        <Depots filter={session.filter}/>
+      </div>
     </div>
-    <Headline garment={session.filter.garment}/>
-  </header>
-  <main>
-    <FileBar/>
-    <tabs.Panel id="garments" class="dashboard">
-      <div class="track">
-        <div class="pile groups">
-          <AgeGroups filter={session.filter}/>
-          <Depots filter={session.filter}/>
-        </div>
-      </div>
-      <div class="pile charts">
-        <section class="panel">
-          <Summary filter={session.filter}/>
-          <ShortageGrid filter={session.filter}/>
-          <SizeChart filter={session.filter}/>
-        </section>
-        <Competition filter={session.filter}/>
-      </div>
-      <div class="pile asks">
-        <Appeal filter={session.filter}/>
-        <TrialForm filter={session.filter}/>
-      </div>
-      <Ledger filter={session.filter}/>
-    </tabs.Panel>
-  </main>
-  <Method/>
-  <toasts.ToastList/>
-  <tooltips.Tooltips/>
+    <div class="pile charts">
+      <section class="panel">
+        <Summary filter={session.filter}/>
+        <ShortageGrid filter={session.filter}/>
+        <SizeChart filter={session.filter}/>
+      </section>
+      <Competition filter={session.filter}/>
+    </div>
+    <div class="pile asks">
+      <Appeal filter={session.filter}/>
+      <TrialForm filter={session.filter}/>
+    </div>
+    <Ledger filter={session.filter}/>
+  </tabs.Panel>
 }
 
 view Method() {
@@ -91,7 +105,11 @@ view Method() {
     <section>
       <h2>"What's real"</h2>
       <p>
-        "Only the districts are. Every request and donation is invented by this page, so please don't send these appeals out as real ones."
+        if session.source == :file {
+          "The requests and donations come from your file. A donation that you try here isn't real, and is left out of the download."
+        } else {
+          "Only the districts are. Every request and donation is invented by this page, so please don't send these appeals out as real ones."
+        }
       </p>
     </section>
   </footer>

@@ -24,10 +24,10 @@ pub view Appeal(filter: Filter) {
     if @written is some(found) {
       <Sheet sheet={found}/>
       <div class="row">
-        <button class="primary" on.click={copy_text(found.as_text(session.number))}>
+        <button class="primary" on.click={copy_text(found.as_text(session.source))}>
           <Icon name={icons.clipboard}/>"Copy the appeal"
         </button>
-        <button on.click={Files.download(File([found.as_text(session.number)], "appeal.txt"))}>
+        <button on.click={Files.download(File([found.as_text(session.source)], "appeal.txt"))}>
           <Icon name={icons.download}/>"Download"
         </button>
         <button on.click={try_out(trial.answering(found))}>

@@ -55,7 +55,7 @@ test "what's copied and downloaded is the appeal that's showing" {
 test "every line that's shown, copied and downloaded is as a plain count has it" {
   set_time_limit(2m)
   filter = plain.filters[each(0..plain.filters.size)]
-  tab = open_tab("/{address.write(1, filter)}")
+  tab = open_tab("/{address.write(:invented(1), filter)}")
   var garments: List<Garment> = [filter.garment]
   if each(false, true) {
     tab.click("Every garment")

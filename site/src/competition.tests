@@ -75,7 +75,7 @@ test "a size that was served from other stock isn't said to have got nothing" {
 
 test "what anyone is said to have got is of the stock shown, and is called that" {
   filter = plain.filters[each(0..plain.filters.size)]
-  tab = open_tab("/{address.write(1, filter)}")
+  tab = open_tab("/{address.write(:invented(1), filter)}")
   holders = plain.contested(matching.best_plan(invent.drive(1)), filter).map(it => it.1)
   for label in tab.texts(css(".needs .name")) {
     name = label.cut_text(" got ").0
@@ -137,7 +137,7 @@ test "each bar of stock and each ribbon has the size and warmth that were really
   plan = matching.best_plan(invent.drive(number))
   tab = open_tab("/")
   for filter in plain.filters + ClothingSize.all.map(size => Filter { size }) {
-    tab.visit("/{address.write(number, filter)}")
+    tab.visit("/{address.write(:invented(number), filter)}")
     var bars = Map<Text, Int>(), flows = Map<(Text, Text, Bool), Int>()
     for (kind, request) in plain.contested(plan, filter) {
       (stock, need) = (plain.group_name(filter, kind), plain.group_name(filter, request.kind))

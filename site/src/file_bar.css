@@ -1,1 +1,13 @@
-.file-bar { display: grid; grid-template-columns: minmax(0, 1fr); gap: 0.6rem; margin: 1rem var(--gutter) 0; padding-block: 0.6rem }
+.file-bar { display: grid; grid-template-columns: minmax(0, 1fr); gap: 0.6rem; margin: 1rem var(--gutter); padding-block: 0.6rem }
+p { margin: 0 }
+
+.faults { display: grid; gap: 0.4rem; justify-items: start; padding: 0.75rem 1rem; border-radius: 8px; background: var(--pale-red); overflow-wrap: anywhere }
+.faults ul { margin: 0; padding: 0; list-style: none }
+.faults li { margin: 0.15rem 0 }
+
+.guide { margin: 0; padding: 0; border: 0; font-size: 0.87rem }
+.guide p { max-width: 48rem; margin-top: 0.5rem }
+summary { width: fit-content; padding: 0 }
+dl { display: grid; grid-template-columns: auto minmax(0, 1fr); gap: 0.15rem 1rem; margin: 0.5rem 0 0 }
+dt { color: inherit; font-family: var(--font-mono, monospace); font-weight: 600 }
+dt, dd { margin: 0 }

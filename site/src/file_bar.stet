@@ -1,20 +1,111 @@
-// Takes a drive out as a file.
-import browser
+// Brings a drive in from a file, and takes one out.
 import icons { Icon }
+import uploads
+import widgets/toasts
 import ./download
+import ./loading
+import ./rows { Fault, Refusal, most_rows }
 import ./session
+import ./sheet { Column }
+
+data Refused { name: Text, refusal: Refusal }
 
 pub view FileBar() {
+  var refused: Refused? = none
+
+  action load(file: File) {
+    restart if running
+
+    name = Files.name(file)
+    @refused = none
+    bytes = await Files.read_bytes(file) else {
+      toasts.show("{name} couldn't be opened. Choose it again.", kind: :error)
+      return
+    }
+
+    sheet = loading.read(bytes) catch refusal {
+      @refused = Refused { name, refusal }
+      return
+    }
+
+    requests = sheet.request_ids.size.with_noun("request")
+    toasts.show(
+      "Loaded {requests} and {sheet.donation_ids.size.with_noun("donation")}.",
+      kind: :success,
+    )
+    session.load(name, sheet)
+  }
+
   <section class="panel file-bar" aria-label="The drive's file">
     <div class="row">
-      <button class="small" on.click={download_drive()}>
-        <Icon name={icons.download}/>"Download the drive"
-      </button>
+      <uploads.FileButton
+        class="small"
+        class.primary={session.needs_file}
+        accept=".csv,text/csv"
+        multiple={false}
+        on.files={for file in value { load(file) }}
+      >
+        <Icon name={icons.upload}/>"Load a drive"
+      </uploads.FileButton>
+      if not session.needs_file {
+        <button class="small" on.click={download_drive()}>
+          <Icon name={icons.download}/>"Download the drive"
+        </button>
+      }
+      <p class="hint">"Your file never leaves this browser, and isn't stored."</p>
     </div>
+    if @refused is some(found) { <Faults refused={found} on.dismiss={@refused = none}/> }
+    <Guide/>
   </section>
 }
 
 fn download_drive() {
-  name = "invented-drive-{session.number}.csv"
+  name = match session.source {
+    :invented(number) => "invented-drive-{number}.csv"
+    :file => "drive-plan.csv"
+  }
+
   Files.download(Files.from_bytes(name, "text/csv;charset=utf-8", download.text(session.sheet)))
+}
+
+view Faults(refused: Refused, on.dismiss) {
+  <div class="faults" role="alert">
+    <p><strong>"{refused.name} wasn't loaded."</strong>" Please correct it, and load it again."</p>
+    <ul>
+      for at, fault in refused.refusal.faults key at {
+        <li>"Line {fault.line.with_commas()}: {fault.reason}"</li>
+      }
+    </ul>
+    if refused.refusal.has_more { <p>"These are only its first ten faults."</p> }
+    <button class="small" on.click={on.dismiss()}>"Dismiss"</button>
+  </div>
+}
+
+view Guide() {
+  <details class="guide">
+    <summary>"How to lay out the file"</summary>
+    <p>
+      "Save your sheet as CSV UTF-8, with a header and up to {most_rows.with_commas()} rows, and its requests in order of arrival. These columns can be in any order, and the last three may be missing."
+    </p>
+    <dl>
+      for column in Column.all {
+        <dt>{column.heading}</dt>
+        <dd>"{column.holds()}{remark(column)}"</dd>
+      }
+    </dl>
+    <p>
+      "A donation's last three cells are ignored. So is any other column, which is never shown or downloaded."
+    </p>
+    <p>
+      "Download the drive to get its plan, with the depot that each garment comes from. Put yes under handed_over as garments go out, add new rows at the end, and load it again. What's been handed over stays with its request, and everyone else is matched again."
+    </p>
+  </details>
+}
+
+table remark(column: Column) -> Str {
+  :id                     => ", on no other row"
+  :district               => ". For a donation, its depot"
+  :urgent or :handed_over => ", which means no"
+  :promised               => ". It only counts once it's handed over"
+  else                    => ""
 }

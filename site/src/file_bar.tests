@@ -1,5 +1,7 @@
-import test_tabs { css, open_tab }
+import test_tabs { BrowserTab, css, open_tab }
+import ./examples { small_file, untidy_file }
 import ./invent
+import ./reading { load, open_with, totals }
 import ./sheet
 
 with test_tabs
@@ -11,4 +13,125 @@ test "an invented drive's download is named as one, and has no filter or trial i
   expect tab.downloads().map(file => file.name) == ["invented-drive-2.csv"]
   expect tab.downloads()[0].body == download.text(sheet.numbered(invent.drive(2))).bytes
   expect tab.count(css(".trials li")) == 1
+}
+
+fn downloaded(tab: BrowserTab) -> Text {
+  tab.click("Download the drive")
+  tab.downloads().last()?.text() else panic("it was downloaded")
+}
+
+fn expect_small_drive(tab: BrowserTab) {
+  expect totals(tab) == "3 2 1 2"
+  expect tab.texts(css("tbody tr")) == [
+    "A1 110 −25 °C Chingeltei Ordinary Matched C2: 110, −25 °C Sükhbaatar",
+    "A2 122 −25 °C Bayangol Ordinary Waiting",
+    "A3 122 −40 °C Chingeltei Urgent Matched C1: 122, −40 °C Bayangol",
+  ]
+  expect tab.texts(css(".appeal li")) == ["1 × size 122, for −25 °C"]
+}
+
+test "a file is matched, with its own ids" {
+  expect_small_drive(open_with(small_file(first: each("no,,", "no,C1,no"))))
+}
+
+test "an untidy file gives the same drive, and its names are neither shown nor downloaded" {
+  tab = open_with(untidy_file())
+  expect_small_drive(tab)
+  expect not tab.screen().contains("Saraa") and not downloaded(tab).contains("Saraa")
+  expect downloaded(tab) == downloaded(open_with(small_file()))
+}
+
+test "the page names the file, and nothing calls it invented" {
+  tab = open_with(small_file())
+  expect tab.is_visible("Ulaanbaatar · winter.csv")
+  tab.click("Copy the appeal")
+  tab.click("Download")
+  tab.click("Download the drive")
+  copied = tab.copied() else panic("it was copied")
+  expect copied.starts_with("Wanted: 1 coat\n\nWe can't meet 1 request for")
+  expect tab.downloads()[0].text() == copied and tab.downloads()[1].name == "drive-plan.csv"
+  for text in [copied, tab.screen().replace("Back to the invented drives", "")] {
+    expect not text.lower_ascii().contains("invent")
+  }
+}
+
+test "after a reload, or from a link, the page asks for the file and shows no figures" {
+  first = open_with(small_file())
+  first.click("Bayangol")
+  expect first.address() == "/?drive=file&garment=coat&depot=bayangol"
+  second = open_tab(first.address())
+  first.reload()
+  for tab in [first, second] {
+    expect tab.texts(css("h1")) == ["Load this drive's file to see it."]
+    expect tab.count(css(".dashboard, figure")) == 0 and not tab.is_visible("Download the drive")
+    load(tab, small_file())
+    expect tab.texts(css(".filter-chip")) == ["Bayangol"] and totals(tab) == "1 0 1 0"
+  }
+}
+
+test "there's a way back to the invented drives, which keep their own trials" {
+  tab = open_tab("/")
+  tab.click("Try this donation")
+  load(tab, small_file())
+  expect_small_drive(tab)
+  tab.click("Back to the invented drives")
+  expect tab.is_visible("Ulaanbaatar · invented drive no. 1") and totals(tab) == "670 565 105 309"
+  tab.back()
+  expect_small_drive(tab)
+  tab.reload()
+  tab.click("Back to the invented drives")
+  expect totals(tab) == "670 565 105 259"
+}
+
+test "each file that's loaded starts with no trials, and shows the whole city" {
+  tab = open_with(small_file())
+  tab.click("Bayangol")
+  tab.click("Suppose it's answered")
+  expect tab.texts(css("tbody tr"))
+    == ["A2 122 −25 °C Bayangol Ordinary Matched Trial garment: 122, −25 °C Bayangol"]
+  load(tab, small_file())
+  expect_small_drive(tab)
+  expect tab.count(css(".trials li, .trial-notice")) == 0
+}
+
+test "a bad file is refused, and the drive that was showing stays, with its trials" {
+  set_time_limit(2m)
+  tab = if each(true, false) { open_with(small_file()) } else { open_tab("/?drive=2") }
+  tab.click("Bayangol")
+  tab.click("Try this donation")
+  (address, shown) = (tab.address(), tab.texts(css(".masthead, .dashboard")))
+  bad_files: List<(Text, Text)> = [
+    (small_file(second: "no,C2,yes"), "Line 3"),
+    (small_file(first: "no,C1,yes", second: "no,C1,yes"), "Line 3"),
+    (small_file(first: "no,C9,yes"), "Line 2"),
+    (small_file(first: "no,,yes"), "Line 2"),
+    (small_file().replace("warmth,", ""), "Line 1"),
+    (small_file().replace("deel,M", "deel,120").replace("C4", "A1"), "Line 5, Line 9"),
+  ]
+  for (file, lines) in bad_files {
+    load(tab, file, name: "bad.csv")
+    expect tab.is_visible("bad.csv wasn't loaded.")
+    expect tab.texts(css(".faults li")).map(fault => Text(fault.cut(':').0)).join(", ") == lines
+    expect tab.address() == address and tab.texts(css(".masthead, .dashboard")) == shown
+  }
+}
+
+test "the first ten faults show until they're dismissed, or a good file is loaded" {
+  tab = open_with(examples.file_of([(11, "request", "coat,M,25")]))
+  expect tab.texts(css(".faults li")).size == 10
+  expect tab.is_visible("Line 11: The warmth cell must be -10, -25 or -40.")
+  expect tab.is_visible("These are only its first ten faults.")
+  if each(true, false) { tab.click("Dismiss") } else { load(tab, small_file()) }
+  expect tab.count(css(".faults")) == 0
+}
+
+test "the table has a file's requests in their order of arrival" {
+  tab = open_with(small_file().replace("A1", "Z1"))
+  expect tab.texts(css("tbody tr")).map(row => Text(row.cut(' ').0)) == ["Z1", "A2", "A3"]
+}
+
+test "the guide has each column" {
+  tab = open_tab("/")
+  tab.click("How to lay out the file")
+  expect tab.texts(css(".guide dt")).join(",") == examples.header
 }

@@ -38,3 +38,12 @@ pub view Headline(garment: Garment) {
     <Rail garment={garment}/>
   </div>
 }
+
+pub view AskForFile() {
+  <div class="headline">
+    <hgroup>
+      <h1>"Load this drive's file to see it."</h1>
+      <p>"The page doesn't store a file or put it in a link, so it has to be chosen each time."</p>
+    </hgroup>
+  </div>
+}

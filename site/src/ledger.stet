@@ -5,6 +5,7 @@ import ./clothes { ClothingSize }
 import ./filter { Filter }
 import ./plan { Plan }
 import ./session
+import ./sheet { serial }
 
 table Status | label: Str  | tone: Literal {
   waiting    | "Waiting"   | "danger"
@@ -33,7 +34,8 @@ pub view Ledger(filter: Filter) {
     entry => entry.request,
     columns(),
     @query,
-    default_sort: "request",
+    // A file's ids needn't sort into the order of arrival, which the rows are in already.
+    default_sort: if session.source == :file { "" } else { "request" },
     on.query: @query = value,
   )
 
@@ -46,7 +48,7 @@ pub view Ledger(filter: Filter) {
 
   <section class="panel ledger">
     <h2>"Request by request"</h2>
-    <DataTable table={@table} label="Requests">
+    <DataTable table={@table} label="Requests" empty="There are no requests here.">
       view cell(entry, field) {
         match field {
           "size" => "{entry.size.label}"
@@ -85,7 +87,7 @@ fn entries_of(plan: Plan, filter: Filter) -> List<Entry> {
 fn entry_for(plan: Plan, at: Size) -> Entry {
   request = plan.requests[at]
   waiting = Entry {
-    request: "R{(at + 1).zero_pad(4)}",
+    request: session.sheet.request_ids[at],
     size: request.kind.size,
     warmth: request.kind.warmth.rating(),
     district: request.district.title,
@@ -98,7 +100,13 @@ fn entry_for(plan: Plan, at: Size) -> Entry {
   Entry {
     ..waiting,
     status: if kind.size == request.kind.size { :matched } else { :size_up },
-    garment: "G{(promised + 1).zero_pad(4)}: {kind.size.label}, {kind.warmth.rating()}",
+    garment: "{garment_id(promised)}: {kind.size.label}, {kind.warmth.rating()}",
     depot: depot.title,
   }
+}
+
+// Trial garments come after the sheet's own. Numbering them could repeat one of a file's ids.
+fn garment_id(at: Size) -> Text {
+  if session.sheet.donation_ids.get(at) is some(id) { return id }
+  if session.source == :file { "Trial garment" } else { serial("G", at) }
 }

@@ -1,5 +1,5 @@
 // Puts an appeal into words.
-import ./address { DriveNumber }
+import ./address { Source }
 import ./clothes { ClothingSize, Garment, Kind, Warmth }
 import ./drive { District }
 import ./filter { Filter }
@@ -273,23 +273,32 @@ spec fn section_bytes(section: Section) -> [u8] {
   "\n\n" + section.garment.title + ":" + section.needs.flat_map(need => line_bytes(need))
 }
 
-// The text leaves the page, so it has to say for itself that it's invented.
-pub fn Letter.as_text(self, number: DriveNumber) -> Text {
+spec fn disclaimer(source: Source) -> [u8] {
+  :invented(number) = source else return []
+  "\n\nThis isn't a real appeal. It's for invented drive no. "
+    + signed_decimal(number)
+    + ", and only the places are real."
+}
+
+// The text leaves the page, so it has to say for itself if it's invented.
+pub fn Letter.as_text(self, source: Source) -> Text {
   // The text has every line of every section, once and with its own figures, and no other.
   claim result
     == @title
-      + "\n\nThis isn't a real appeal. It's for invented drive no. "
-      + signed_decimal(number)
-      + ", and only the places are real.\n\n"
+      + disclaimer(source)
+      + "\n\n"
       + @opening
       + (if @wider_need is some(words) { "\n\n" + words } else { "" })
       + @sections.flat_map(section => section_bytes(section))
       + @closing.flat_map(paragraph => "\n\n{paragraph}".bytes)
       + "\n"
 
-  invented =
-    "This isn't a real appeal. It's for invented drive no. {number}, and only the places are real."
-  var text = "{@title}\n\n{invented}\n\n{@opening}"
+  invented = match source {
+    :invented(number) => "\n\nThis isn't a real appeal. It's for invented drive no. {number}, and only the places are real."
+    :file => ""
+  }
+
+  var text = "{@title}{invented}\n\n{@opening}"
   if @wider_need is some(words) { text.add("\n\n{words}") }
   for section in @sections { text.add(section_text(section)) }
   for paragraph in @closing { text.add("\n\n{paragraph}") }

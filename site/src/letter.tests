@@ -1,3 +1,4 @@
+import ./address { DriveNumber }
 import ./clothes { AgeGroup }
 import ./drive { Drive, Request }
 import ./examples { asks }
@@ -8,7 +9,7 @@ import ./plain
 const small = matching.best_plan(examples.small_drive())
 
 test "a letter for every garment" {
-  expect write(small, Filter {}, has_every_garment: true)?.as_text(7) == """
+  expect write(small, Filter {}, has_every_garment: true)?.as_text(:invented(7)) == """
     Wanted: 4 coats and 1 deel
 
     This isn't a real appeal. It's for invented drive no. 7, and only the places are real.
@@ -132,7 +133,7 @@ test "whatever is chosen, a letter's text is true on its own" {
     written = write(plan, filter, has_every_garment: has_every_garment)
     expect (written is none) == ours.is_empty()
     if written is some(letter) {
-      expect_true_alone(letter.as_text(number), filter, ours, in_city)
+      expect_true_alone(letter.as_text(:invented(number)), filter, ours, in_city)
     }
   }
 }

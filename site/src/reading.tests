@@ -1,5 +1,5 @@
-// Reads a drawing's measurements back from the page.
-import test_tabs { BrowserTab, css }
+// Gives the page a file, and reads its figures and measurements back.
+import test_tabs { BrowserTab, css, open_tab }
 
 // Returns the value of an element's only inline style, without its unit.
 pub fn styled(tab: BrowserTab, selector: Str) -> Text? {
@@ -9,3 +9,17 @@ pub fn styled(tab: BrowserTab, selector: Str) -> Text? {
 
 // Returns how many a bar is drawn for.
 pub fn bar_count(tab: BrowserTab, selector: Str) -> Int? { (try styled(tab, selector)).to_int() }
+
+pub fn load(tab: BrowserTab, file: [u8], name: Str = "winter.csv") {
+  tab.add_file(name, "text/csv", file)
+  tab.type(css("input[type=file]"), name)
+}
+
+pub fn open_with(file: [u8]) -> BrowserTab {
+  tab = open_tab("/")
+  load(tab, file)
+  tab
+}
+
+// The requests, and how many are matched, waiting and spare.
+pub fn totals(tab: BrowserTab) -> Text { tab.texts(css(".totals .figure")).join(" ") }

@@ -1,65 +1,86 @@
 // What the page is showing. The plan follows the drive and its trials, so no filter can change it.
 import router
-import ./address { DriveNumber }
+import ./address { Source }
+import ./drive { Drive }
 import ./filter { Filter }
 import ./invent
+import ./kept_file
 import ./kept_trials
 import ./matching
 import ./plan { Plan }
-import ./sheet { numbered }
+import ./sheet { Sheet, numbered }
 import ./trial { Trial }
 
-pub live number = number_in_address()
+pub live source = source_in_address()
 pub live filter = address.read_filter(name => router.query(name) else "")
-pub live trials = kept_trials.of(@number)
+pub live trials = kept_trials.of(@source)
 
-pub live sheet = numbered(invent.drive(@number))
+// After a reload, or from a link, the address asks for a file that the page doesn't have.
+pub live needs_file = @source == :file and kept_file.loaded is none
+
+pub live sheet: Sheet = match @source {
+  :invented(number) => numbered(invent.drive(number))
+  :file => kept_file.loaded?.sheet else numbered(Drive { requests: [], donations: [] })
+}
+
 pub live plan = match_drive()
 live unmet = @plan.promised.count(promise => promise is none)
 
-fn number_in_address() -> DriveNumber {
+fn source_in_address() -> Source {
   claim before router.query(name) { name == "drive" }
 
-  address.read_number(router.query("drive") else "")
+  address.read_source(router.query("drive") else "")
 }
 
-// The filter is only in the address, and the plan reads nothing of that but the drive's number.
+// The filter is only in the address, and the plan reads nothing of that but which drive it is.
 // These claims also cover the live values that it reads, and those that they read.
 fn match_drive() -> Plan {
-  claim never uses router.query except [number_in_address]
-  claim never uses router.url except [number_in_address]
-  claim never uses router.Screens except [number_in_address]
+  claim never uses router.query except [source_in_address]
+  claim never uses router.url except [source_in_address]
+  claim never uses router.Screens except [source_in_address]
 
   matching.best_plan(trial.added_to(@sheet.drive, @trials))
 }
 
-// Choosing a filter changes neither of the two things that the plan follows.
+// Choosing a filter changes none of the three things that the plan follows.
 pub fn choose(chosen: Filter) {
   claim never uses kept_trials.keep
+  claim never uses kept_file.keep
   claim before router.step(to) {
-    last number_in_address returned current and to.starts_with("?drive={current}&")
+    last source_in_address returned current and to.starts_with("?drive={current.word()}&")
   }
 
-  if chosen != @filter { router.step(address.write(number_in_address(), chosen)) }
+  if chosen != @filter { router.step(address.write(source_in_address(), chosen)) }
 }
 
 pub fn invent_another() {
-  router.step(address.write(address.number_after(@number), Filter { garment: @filter.garment }))
+  next = if @source is :invented(number) { address.number_after(number) } else { 1 }
+  router.step(address.write(:invented(next), Filter { garment: @filter.garment }))
+}
+
+// If the page was asking for this file, the filter in its address is kept, as a link's would be.
+pub fn load(name: Text, loaded: Sheet) {
+  is_there = @needs_file or @source == :file and not @filter.is_narrowed()
+  kept_file.keep(name, loaded)
+  kept_trials.keep(:file, [])
+  if not is_there {
+    router.step(address.write(:file, Filter { garment: @filter.garment }))
+  }
 }
 
 // Returns how many more requests are met.
 pub fn add_trial(tried: Trial) -> Int {
   (earlier, unmet_before) = (copy @trials, copy @unmet)
-  kept_trials.keep(@number, earlier + [tried])
+  kept_trials.keep(@source, earlier + [tried])
   helped = unmet_before - @unmet
-  kept_trials.keep(@number, earlier + [tried.having_helped(helped)])
+  kept_trials.keep(@source, earlier + [tried.having_helped(helped)])
   helped
 }
 
 pub fn undo_trial() {
   var earlier = copy @trials
   _ = earlier.pop()
-  kept_trials.keep(@number, earlier)
+  kept_trials.keep(@source, earlier)
 }
 
-pub fn clear_trials() { kept_trials.keep(@number, []) }
+pub fn clear_trials() { kept_trials.keep(@source, []) }

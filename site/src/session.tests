@@ -2,6 +2,7 @@
 // a view counted by the wrong filter, what's shown would stop agreeing with it.
 import random { Rng }
 import test_tabs { BrowserTab, css, open_tab }
+import ./address { DriveNumber }
 import ./clothes { AgeGroup, ClothingSize, Garment, Kind, Warmth }
 import ./drive { District, Donation }
 import ./plain

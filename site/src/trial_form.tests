@@ -1,6 +1,7 @@
 import test_tabs { BrowserTab, css, open_tab }
 import ./clothes { Garment }
 import ./invent
+import ./reading { totals }
 
 with test_tabs
 
@@ -10,8 +11,6 @@ fn try_donation(tab: BrowserTab, quantity: Str, size: Str, warmth: Str) {
   tab.type("Made for", warmth)
   tab.click("Try this donation")
 }
-
-fn totals(tab: BrowserTab) -> Text { tab.texts(css(".totals .figure")).join(" ") }
 
 fn still_wanted(tab: BrowserTab) -> Int {
   tab.texts(css(".appeal li strong")).sum(text => text.to_int() else panic("it's a number"))
