@@ -99,7 +99,11 @@ view Method() {
     <section>
       <h2>"Who's served first"</h2>
       <p>
-        "Urgent requests come first, and then the rest in order of arrival. People move up a size when that makes room for someone else, so no other plan could meet more requests."
+        "Urgent requests come first, and then the rest in order of arrival. People move up a size when that makes room for someone else, so no other plan could meet more requests"
+        if session.source == :file {
+          " without taking back what's been handed over. That stays with its request, even if someone urgent waits"
+        }
+        "."
       </p>
     </section>
     <section>

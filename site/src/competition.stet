@@ -54,12 +54,27 @@ fn story(found: Contest, filter: Filter) -> Text {
     text += "Requests in this filter got {ours} of this stock, and others got {others}. "
   }
 
-  text += "Urgent requests were served first, and took {found.urgent_promised()}."
+  text += how_it_went(ours + others, found.handed_over(), found.urgent_promised())
   if found.waiting(false) > 0 {
     text += " The same stock would fit {found.waiting(false).with_noun("other person who is", "other people who are")} waiting."
   }
 
   text
+}
+
+// Urgent requests only come first for what hasn't been handed over.
+fn how_it_went(stock: Int, handed_over: Int, urgent: Int) -> Text {
+  if handed_over == stock {
+    return "{if stock == 1 { "The one that fits" } else { "All of this stock" }} has been handed over already."
+  }
+
+  gone = "{handed_over.with_noun("has", "have")} been handed over already."
+  match (handed_over, urgent) {
+    (0, 0) => "None of this stock went to an urgent request."
+    (0, _) => "Urgent requests were served first, and took {urgent.with_commas()}."
+    (_, 0) => "{gone} None of the rest went to an urgent request."
+    else => "{gone} Urgent requests came first for the rest, and took {urgent.with_commas()}."
+  }
 }
 
 view Flows(diagram: Diagram) {

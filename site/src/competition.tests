@@ -176,5 +176,21 @@ test "the story says so if nothing that was donated would fit" {
   expect story(found, filter) == "Nothing in the whole city would fit anyone waiting here."
 }
 
+test how_it_went {
+  1, 0, 0       => "None of this stock went to an urgent request."
+  3, 0, 2       => "Urgent requests were served first, and took 2."
+  1, 1, 0       => "The one that fits has been handed over already."
+  3, 3, 0       => "All of this stock has been handed over already."
+  3, 1, 0       => "1 has been handed over already. None of the rest went to an urgent request."
+  3000, 2000, 1 => "2,000 have been handed over already. Urgent requests came first for the rest, and took 1."
+}
+
+test "an urgent request's handover isn't said to have come first for being urgent" {
+  var drive = examples.small_drive()
+  drive.requests[2].handed_over = 1
+  expect story(contest.of(matching.best_plan(drive), Filter {}), Filter {})
+    .ends_with("1 has been handed over already. None of the rest went to an urgent request.")
+}
+
 // The browser rounds the numbers in a style, and not those in a path.
 fn pixel(text: Str) -> Text { (text.to_float() else panic("it's a number")).to_fixed(1) }

@@ -130,8 +130,13 @@ pub fn Contest.waiting(self, is_ours: Bool) -> Int {
   @bids.count(bid => bid.won is none and bid.is_ours == is_ours)
 }
 
+pub fn Contest.handed_over(self) -> Int { @bids.count(bid => bid.request.handed_over is not none) }
+
+// A handover is left out, since it would have stayed however urgent its request was.
 pub fn Contest.urgent_promised(self) -> Int {
-  @bids.count(bid => bid.won is not none and bid.request.is_urgent)
+  @bids.count(bid => {
+    bid.won is not none and bid.request.is_urgent and bid.request.handed_over is none
+  })
 }
 
 // How much of the stock went to others in each district, with the most first.

@@ -1,6 +1,8 @@
+import ./clothes { ClothingSize, Garment, Warmth }
 import ./drive { Drive }
 import ./examples { asks, gives }
 import ./invent
+import ./loading
 
 fn lines(written: Sheet) -> List<Text> { csv.rows(text(written), ',').map(row => row.join(",")) }
 
@@ -41,4 +43,41 @@ test "the first invented drive's download has its whole plan" {
   expect donations.size == 1335
   expect requests.count(row => row[7] != "") == 861
   expect requests.count(row => row[7] != "" and row[9] != row[5]) == 334
+}
+
+expect loading.read(text(sheet.numbered(invent.drive(1)))) == sheet.numbered(invent.drive(1))
+
+// Ids are made of these, so that many look like a number, a date or a truth value.
+const id_parts: List<Text> = ["", "0", "1-", "1E", "true", "a", "A", "Ж", "٣", "123456789"]
+
+fn id_of(first: u8, second: u8, at: Int) -> Text {
+  "{id_parts[Int(first) % id_parts.size]}{id_parts[Int(second) % id_parts.size]}{at.zero_pad(2)}"
+}
+
+// The same drive always has the same plan, so the second download has to equal the first.
+test "a download loads again as the same drive, with the same handovers and plan" (
+  wanted: [(u8, u8, Garment, ClothingSize, Warmth, District, Bool, Bool); 8],
+  given: [(u8, u8, Garment, ClothingSize, Warmth, District); 4],
+) {
+  var drive = Drive { requests: [], donations: [] }
+  var request_ids = List<Text>(), donation_ids = List<Text>()
+  for at, (first, second, garment, size, warmth, depot) in given {
+    drive.donations.push(gives(size, warmth, depot, garment))
+    donation_ids.push(id_of(first, second, at))
+  }
+
+  for at, (first, second, garment, size, warmth, district, is_urgent, is_handed) in wanted {
+    var request = asks(size, warmth, district, garment, is_urgent)
+    if is_handed {
+      request.handed_over = drive.donations.size
+      drive.donations.push(gives(size, :deep, garment: garment))
+      donation_ids.push(id_of(second, first, 20 + at))
+    }
+
+    drive.requests.push(request)
+    request_ids.push(id_of(first, second, 10 + at))
+  }
+
+  written = Sheet(drive, request_ids, donation_ids)
+  expect loading.read(text(written)) == written
 }

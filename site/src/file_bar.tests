@@ -1,4 +1,5 @@
-import test_tabs { BrowserTab, css, open_tab }
+import csv
+import test_tabs { BrowserTab, css, open_tab, wait }
 import ./examples { small_file, untidy_file }
 import ./invent
 import ./reading { load, open_with, totals }
@@ -134,4 +135,78 @@ test "the guide has each column" {
   tab = open_tab("/")
   tab.click("How to lay out the file")
   expect tab.texts(css(".guide dt")).join(",") == examples.header
+}
+
+fn expect_handover(tab: BrowserTab) {
+  expect tab.texts(css(".totals dd")).join("|")
+    == "3|4 donated|1|1 a size up, 1 handed over|2|1 urgent|3|on the shelves"
+  expect tab.texts(css("tbody tr")) == [
+    "A1 110 −25 °C Chingeltei Ordinary Handed over C1: 122, −40 °C Bayangol",
+    "A2 122 −25 °C Bayangol Ordinary Waiting",
+    "A3 122 −40 °C Chingeltei Urgent Waiting",
+  ]
+  expect tab.texts(css(".appeal li"))
+    == ["1 × size 122, for −40 °C 1 urgent", "1 × size 122, for −25 °C"]
+  expect tab.has_text(css(".story"), "handed over already")
+  expect not tab.has_text(css(".story"), "served first")
+}
+
+test "a handover stays through a trial and a filter, and comes back from the download" {
+  tab = open_with(small_file(first: "no,C1,yes"))
+  expect_handover(tab)
+  tab.type("How many", "1")
+  tab.type("In size", "122")
+  tab.type("Made for", "−40 °C")
+  tab.click("Try this donation")
+  expect tab.texts(css("tbody .status")) == ["Handed over", "Waiting", "Matched"]
+  tab.click("Chingeltei")
+  expect tab.texts(css("tbody tr"))[0].contains("Handed over C1:")
+
+  tab.click("Bayangol")
+  expect tab.is_visible("0 a size up, 0 handed over") and tab.is_visible("1 donated here")
+  file = downloaded(tab)
+  expect csv.rows(file, ',')[1..].map(row => row[7..].join(","))
+    == ["C1,yes,Bayangol", ",no,", ",no,", ",no,", ",,", ",,", ",,", ",,"]
+  load(tab, file)
+  expect_handover(tab)
+}
+
+test "the table can be searched for what's been handed over" {
+  tab = open_with(small_file(first: "no,C1,yes"))
+  tab.type("Search", "handed over")
+  wait(1s)
+  expect tab.texts(css("tbody .status")) == ["Handed over"]
+}
+
+// Each request that's promised a garment, with that garment's id.
+fn promises(file: Str) -> List<(Text, Text)> {
+  csv.rows(file, ',')[1..].filter(row => row[7] != "").map(row => (row[1], row[7]))
+}
+
+fn with_all_handed_over(file: Str) -> Text {
+  var text = "", table_rows = csv.rows(file, ',')
+  for edit row in table_rows {
+    if row[7].starts_with("G") { row[8] = "yes" }
+    csv.add_exact_row(edit text, row, ',')
+  }
+
+  text
+}
+
+test "the first drive loads with its plan, which a new request changes until it's handed over" {
+  set_time_limit(2m)
+  tab = open_tab("/")
+  first = downloaded(tab)
+  load(tab, first)
+  expect tab.is_visible("Ulaanbaatar · winter.csv") and downloaded(tab) == first
+
+  longer = first + "request,N1,coat,122,-40,Bayangol,yes,,,"
+  load(tab, longer)
+  expect totals(tab) == "671 565 106 259" and promises(downloaded(tab)).last()?.0 == "N1"
+
+  load(tab, with_all_handed_over(longer))
+  expect promises(first).size == 861 and promises(downloaded(tab)) == promises(first)
+  expect tab.texts(css(".totals dd")).join("|")
+    == "671|824 donated|565|171 a size up, 565 handed over|106|2 urgent|259|on the shelves"
+  expect tab.texts(css(".appeal li")).has("13 × size 122, for −40 °C 1 urgent")
 }

@@ -7,10 +7,11 @@ import ./plan { Plan }
 import ./session
 import ./sheet { serial }
 
-table Status | label: Str  | tone: Literal {
-  waiting    | "Waiting"   | "danger"
-  size_up    | "A size up" | "primary"
-  matched    | "Matched"   | "success"
+table Status  | label: Str    | tone: Literal {
+  waiting     | "Waiting"     | "danger"
+  size_up     | "A size up"   | "primary"
+  matched     | "Matched"     | "success"
+  handed_over | "Handed over" | "success"
 }
 
 data Entry {
@@ -99,7 +100,13 @@ fn entry_for(plan: Plan, at: Size) -> Entry {
   (kind, depot) = (plan.donations[promised].kind, plan.donations[promised].depot)
   Entry {
     ..waiting,
-    status: if kind.size == request.kind.size { :matched } else { :size_up },
+    status: if request.handed_over is not none {
+      :handed_over
+    } else if kind.size == request.kind.size {
+      :matched
+    } else {
+      :size_up
+    },
     garment: "{garment_id(promised)}: {kind.size.label}, {kind.warmth.rating()}",
     depot: depot.title,
   }

@@ -7,6 +7,7 @@ import ./tally
 pub view Summary(filter: Filter) {
   live demand = tally.demand(session.plan, filter)
   live supply = tally.supply(session.plan, filter)
+  live is_loaded = session.source == :file
 
   <div class="chosen" tabindex="-1">
     <h2>"{filter.garment.title}, size by size"</h2>
@@ -29,9 +30,12 @@ pub view Summary(filter: Filter) {
   </div>
   <dl class="totals">
     <Total title="Requests" count={@demand.total()}>
-      "{@supply.total()} {if filter.depot is none { "in stock" } else { "at this depot" }}"
+      "{@supply.total()} {stock_words(@is_loaded, filter.depot is not none)}"
     </Total>
-    <Total title="Matched" count={@demand.matched()}>"{@demand.size_up} a size up"</Total>
+    <Total title="Matched" count={@demand.matched()}>
+      "{@demand.size_up} a size up"
+      if @is_loaded { ", {@demand.handed_over} handed over" }
+    </Total>
     <Total title="Waiting" count={@demand.waiting} is_short={@demand.waiting > 0}>
       "{@demand.urgent_waiting} urgent"
     </Total>
@@ -39,6 +43,14 @@ pub view Summary(filter: Filter) {
       if filter.is_narrowed() { "{@supply.elsewhere} promised to others" } else { "on the shelves" }
     </Total>
   </dl>
+}
+
+// A loaded drive's stock takes in what's been handed over, which has left the shelves.
+table stock_words(is_loaded: Bool, is_at_depot: Bool) -> Str {
+  false | false => "in stock"
+  false | true  => "at this depot"
+  true  | false => "donated"
+  true  | true  => "donated here"
 }
 
 view Chip(label: Str, without: Filter) {

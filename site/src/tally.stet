@@ -3,8 +3,14 @@ import ./clothes { ClothingSize, Garment, Warmth }
 import ./filter { Filter }
 import ./plan { Plan }
 
-// What has become of some requests.
-pub data Demand { own_size: Int = 0, size_up: Int = 0, waiting: Int = 0, urgent_waiting: Int = 0 }
+// What has become of some requests. One that's been handed over is among the matched too.
+pub data Demand {
+  own_size: Int = 0,
+  size_up: Int = 0,
+  handed_over: Int = 0,
+  waiting: Int = 0,
+  urgent_waiting: Int = 0,
+}
 
 pub fn Demand.matched(self) -> Int { @own_size + @size_up }
 pub fn Demand.total(self) -> Int { @matched() + @waiting }
@@ -44,12 +50,16 @@ pub fn demand(plan: Plan, filter: Filter) -> Demand {
   claim result.urgent_waiting
     == everyone.count(at => is_unmet(plan, filter, at) and plan.requests[at].is_urgent)
   claim result.size_up == everyone.count(at => has_larger_size(plan, filter, at))
+  claim result.handed_over
+    == plan.requests.count(it => filter.has_request(it) and it.handed_over is not none)
+  claim result.handed_over <= result.own_size + result.size_up
   claim result.own_size + result.size_up + result.waiting
     == plan.requests.count(request => filter.has_request(request))
 
   var tally = Demand {}
   for at, request in plan.requests {
     if not filter.has_request(request) { continue }
+    if request.handed_over is not none { tally.handed_over += 1 }
     if plan.promised[at] is some(donation) {
       if plan.donations[donation].kind.size == request.kind.size {
         tally.own_size += 1

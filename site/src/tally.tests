@@ -12,6 +12,15 @@ test "the totals of a small drive" {
   expect supply(small, Filter {}) == Supply { here: 3, spare: 5 }
 }
 
+test "a handover counts as matched, and as a size up if it is one" {
+  var drive = examples.small_drive()
+  drive.requests[0].handed_over = 1
+  plan = matching.best_plan(drive)
+  expect demand(plan, Filter {})
+    == Demand { own_size: 2, size_up: 1, handed_over: 1, waiting: 4, urgent_waiting: 2 }
+  expect demand(plan, Filter { depot: :bayangol }).handed_over == 0
+}
+
 test "stock that went to another district isn't spare at its depot" {
   filter = Filter { depot: :bayangol }
   expect demand(small, filter) == Demand { own_size: 2, waiting: 2 }
