@@ -48,8 +48,9 @@ fn story(found: Contest, filter: Filter) -> Text {
     return "Nothing in the whole city would fit anyone waiting here."
   }
 
+  taken = if ours + others == 1 { "it isn't spare" } else { "none is spare" }
   var text =
-    "The city has {filter.garment.counted(ours + others)} that would fit {who}, and none is spare. "
+    "The city has {filter.garment.counted(ours + others)} that would fit {who}, and {taken}. "
   if filter.is_narrowed() {
     text += "Requests in this filter got {ours} of this stock, and others got {others}. "
   }
@@ -65,7 +66,7 @@ fn story(found: Contest, filter: Filter) -> Text {
 // Urgent requests only come first for what hasn't been handed over.
 fn how_it_went(stock: Int, handed_over: Int, urgent: Int) -> Text {
   if handed_over == stock {
-    return "{if stock == 1 { "The one that fits" } else { "All of this stock" }} has been handed over already."
+    return "{if stock == 1 { "That one" } else { "All of this stock" }} has been handed over already."
   }
 
   gone = "{handed_over.with_noun("has", "have")} been handed over already."

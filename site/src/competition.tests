@@ -5,7 +5,7 @@ import ./examples
 import ./invent
 import ./matching
 import ./plain
-import ./reading { bar_count, styled }
+import ./reading { bar_count, open_with, styled }
 
 with test_tabs
 
@@ -176,10 +176,17 @@ test "the story says so if nothing that was donated would fit" {
   expect story(found, filter) == "Nothing in the whole city would fit anyone waiting here."
 }
 
+test "the story reads well when just one garment would fit" {
+  expect open_with(examples.small_file()).texts(css(".story")) == [
+    "The city has 1 coat that would fit the one person waiting here, and it isn't spare. "
+      + "Urgent requests were served first, and took 1.",
+  ]
+}
+
 test how_it_went {
   1, 0, 0       => "None of this stock went to an urgent request."
   3, 0, 2       => "Urgent requests were served first, and took 2."
-  1, 1, 0       => "The one that fits has been handed over already."
+  1, 1, 0       => "That one has been handed over already."
   3, 3, 0       => "All of this stock has been handed over already."
   3, 1, 0       => "1 has been handed over already. None of the rest went to an urgent request."
   3000, 2000, 1 => "2,000 have been handed over already. Urgent requests came first for the rest, and took 1."

@@ -20,3 +20,7 @@ figcaption { margin-top: 0.5rem; color: var(--night-muted); font-size: 0.75rem; 
 .unmet { fill: var(--ember) }
 .met { fill: #dbe8f8 }
 .seams { fill: none; stroke: var(--night); stroke-linecap: round; stroke-opacity: 0.45; stroke-width: 1.2 }
+
+/* A size that nobody asked for mustn't look like one whose requests were all met. */
+.unasked > svg { opacity: 0.25 }
+.unasked .unmet { fill: none }

@@ -38,7 +38,7 @@ view Hanger(garment: Garment, size: ClothingSize) {
   // An outline is 67 units high, and its hem is at 70.
   live level = 70.0 - 0.67 * F64(@percent else 100)
 
-  <li style.flex-grow="{size.height}">
+  <li class.unasked={@percent is none} style.flex-grow="{size.height}">
     <svg viewBox="0 -8 60 80" aria-hidden="true">
       <path class="hook" d={hook(garment)}/>
       <path class="unmet" d={outline(garment)}/>
