@@ -210,3 +210,21 @@ test "the first drive loads with its plan, which a new request changes until it'
     == "671|824 donated|565|171 a size up, 565 handed over|106|2 urgent|259|on the shelves"
   expect tab.texts(css(".appeal li")).has("13 × size 122, for −40 °C 1 urgent")
 }
+
+// Half of these requests can only be met by moving someone up a size, which once took minutes.
+test "a file of 10,000 rows loads in good time, and one more row is refused" {
+  set_time_limit(60s)
+  file = examples.file_of([
+    (2500, "request", "coat,122,-25"),
+    (2500, "request", "coat,110,-25"),
+    (2500, "donation", "coat,122,-25"),
+    (2500, "donation", "coat,134,-25"),
+  ])
+  tab = open_with(file)
+  expect tab.has_text(css("h1"), "5,000 coats for 5,000 requests. Every child has one that fits.")
+  load(tab, downloaded(tab), name: "again.csv")
+  load(tab, file + "donation,Extra,coat,M,-25,Bayangol", name: "long.csv")
+  expect tab.texts(css(".faults li"))
+    == ["Line 10,002: A file can have 10,000 rows, and this is one more."]
+  expect tab.is_visible("Ulaanbaatar · again.csv") and tab.has_text(css("h1"), "5,000 coats")
+}

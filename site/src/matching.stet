@@ -5,7 +5,8 @@
 // What's been handed over is locked from the start, so it takes no part in that.
 must only panic explicitly
 
-import ./drive { Donation, Drive, Request, are_sound_handovers }
+import ./clothes { Kind }
+import ./drive { Donation, Drive, are_sound_handovers }
 import ./optimal { counts, is_best, is_deadlocked, is_stuck, keeps_everyone, wastes_nothing }
 import ./plan { Plan }
 import ./search { Choices, changes_only }
@@ -24,10 +25,12 @@ pub fn best_plan(drive: Drive) -> Plan {
 
   claim terminates
 
-  var choices = List<List<Size>>()
-  for request in drive.requests { choices.push(choices_for(request, drive.donations)) }
-  var locked = Set<Size>()
+  var choices = Choices(), locked = Set<Size>()
   for request in drive.requests {
+    if not choices.has(request.kind) {
+      choices[request.kind] = choices_for(request.kind, drive.donations)
+    }
+
     if request.handed_over is some(donation) { locked.add(donation) }
   }
 
@@ -50,25 +53,23 @@ pub fn best_plan(drive: Drive) -> Plan {
 }
 
 // Returns the donations that fit, with the closest in size first, and then the closest in warmth.
-fn choices_for(request: Request, donations: [Donation]) -> List<Size> {
-  claim every at in result {
-    at < donations.size and donations[at].kind.fits(request.kind)
-  }
+fn choices_for(needed: Kind, donations: [Donation]) -> List<Size> {
+  claim every at in result { at < donations.size and donations[at].kind.fits(needed) }
 
-  claim misses_nothing(result, request, donations)
+  claim misses_nothing(result, needed, donations)
 
   var choices = List<Size>()
   for at, donation in donations {
-    if donation.kind.fits(request.kind) { choices.push(at) }
+    if donation.kind.fits(needed) { choices.push(at) }
   }
 
   choices.sort_by(at => (Int(donations[at].kind.size), Int(donations[at].kind.warmth)))
   choices
 }
 
-spec fn misses_nothing(choices: [Size], request: Request, donations: [Donation]) -> Bool {
+spec fn misses_nothing(choices: [Size], needed: Kind, donations: [Donation]) -> Bool {
   every at, donation in donations {
-    if donation.kind.fits(request.kind) { choices.has(at) }
+    if donation.kind.fits(needed) { choices.has(at) }
   }
 }
 
@@ -80,9 +81,7 @@ type Matcher {
   locked: Set<Size>,
 }
   claim search.are_choices_for(@choices, @plan)
-  claim every at, request in @plan.requests {
-    misses_nothing(@choices[at], request, @plan.donations)
-  }
+  claim every kind, fitting in @choices { misses_nothing(fitting, kind, @plan.donations) }
   claim is_deadlocked(@plan, @locked) and search.locks_handovers(@plan, @locked)
 
 fn Matcher.serve_all(edit self, urgent_only: Bool = false) {
@@ -111,6 +110,6 @@ fn Matcher.serve(edit self, newcomer: Size) {
   if found.spare is some(spare) {
     found.pass_along(edit @plan, spare)
   } else {
-    found.lock_reached(edit @locked)
+    found.lock_reached(@plan, @choices, edit @locked)
   }
 }

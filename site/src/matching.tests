@@ -1,5 +1,5 @@
-import ./clothes { ClothingSize, Kind, Warmth }
-import ./drive { District }
+import ./clothes { ClothingSize, Warmth }
+import ./drive { District, Request }
 import ./examples { asks, gives }
 import ./invent
 
@@ -123,3 +123,15 @@ test "in a whole drive, nobody jumps the line, or gets a worse fit than one that
 }
 
 fn bulk(kind: Kind) -> (Int, Int) { (kind.size.height, kind.warmth.frost) }
+
+fn fingerprint(plan: Plan) -> Int {
+  var hash = 0
+  for promise in plan.promised { hash = (hash * 31 + (promise else 5000)) % 1_000_000_007 }
+  hash
+}
+
+// These were recorded when the search still went through every holder.
+test "invented drives keep their plans, garment for garment" {
+  expect [1, 2, 8, 37, 9999].map(number => fingerprint(best_plan(invent.drive(number))))
+    == [331341879, 897197247, 938629230, 736886904, 79506423]
+}

@@ -2,17 +2,17 @@
 // it may change to something else, whose holder may change too, until the chain ends at a spare.
 must only panic explicitly
 
+import ./clothes { Kind }
 import ./optimal { is_for_same_drive }
 import ./plan { Plan }
 
-// For each request, the donations that fit it, with the best first.
-pub type Choices = List<List<Size>>
+// For each kind that's asked for, the donations that fit it, with the best first.
+pub type Choices = Map<Kind, List<Size>>
 
 pub spec fn are_choices_for(choices: Choices, plan: Plan) -> Bool {
-  choices.size == plan.requests.size and every request, fitting in choices {
+  (every request in plan.requests { choices.has(request.kind) }) and every kind, fitting in choices {
     every donation in fitting {
-      donation < plan.donations.size
-        and plan.donations[donation].kind.fits(plan.requests[request].kind)
+      donation < plan.donations.size and plan.donations[donation].kind.fits(kind)
     }
   }
 }
@@ -33,7 +33,8 @@ pub data Search {
 }
 
 // Looks through all that fits the newcomer, then all that fits its holders, and so on. So it finds
-// the shortest chain. It leaves out the locked donations, which lead to no spare.
+// the shortest chain. It leaves out the locked donations, which lead to no spare. It also passes
+// over a holder who needs the same kind as someone in line, and so could reach nothing new.
 pub fn find_spare(plan: Plan, choices: Choices, locked: Set<Size>, newcomer: Size) -> Search {
   proved require are_choices_for(choices, plan) and locks_handovers(plan, locked)
   proved require newcomer < plan.requests.size and plan.promised[newcomer] is none
@@ -44,8 +45,9 @@ pub fn find_spare(plan: Plan, choices: Choices, locked: Set<Size>, newcomer: Siz
   claim if result.spare is some(spare) {
     result.takers.has(spare) and plan.holders[spare] is none
   } else {
-    result.is_in_order(plan, locked)
-      and every request in result.line { result.has_tried(choices[request], locked) }
+    result.is_in_order(plan, locked) and every request in result.line {
+      result.has_tried(plan, choices[plan.requests[request].kind], locked)
+    }
   }
 
   var search = Search { newcomer, line: [newcomer] }, next: Size = 0
@@ -55,19 +57,20 @@ pub fn find_spare(plan: Plan, choices: Choices, locked: Set<Size>, newcomer: Siz
       and search.takers.size <= plan.donations.size
     invariant search.leads_back(plan, search.takers.size)
     invariant search.newcomer == newcomer and search.is_in_order(plan, locked)
-    invariant every at in 0..next { search.has_tried(choices[search.line[at]], locked) }
+    invariant every at in 0..next { search.has_tried(plan, choices[plan.requests[search.line[at]].kind], locked) }
 
     request = copy search.line[next]
-    for tried, donation in choices[request] {
+    fitting = choices[plan.requests[request].kind]
+    for tried, donation in fitting {
       invariant search.newcomer == newcomer and search.is_in_order(plan, locked)
       invariant search.line.get(next) == request
       invariant search.line.size == search.takers.size + 1
         and search.takers.size <= plan.donations.size
       invariant search.leads_back(plan, search.takers.size)
-      invariant every at in 0..next { search.has_tried(choices[search.line[at]], locked) }
-      invariant search.has_tried(choices[request][..tried], locked)
+      invariant every at in 0..next { search.has_tried(plan, choices[plan.requests[search.line[at]].kind], locked) }
+      invariant search.has_tried(plan, fitting[..tried], locked)
 
-      if locked.has(donation) or search.takers.has(donation) { continue }
+      if search.speaks_for_holder(plan, donation) or locked.has(donation) { continue }
       spec before = search
       search.takers[donation] = request
       proof pigeonhole_in_range(
@@ -87,6 +90,15 @@ pub fn find_spare(plan: Plan, choices: Choices, locked: Set<Size>, newcomer: Siz
   }
 
   search
+}
+
+// Whether someone in line needs just what this donation's holder does.
+pub fn Search.speaks_for_holder(self, plan: Plan, donation: Size) -> Bool {
+  proved require donation < plan.donations.size
+  proved require every request in @line { request < plan.requests.size }
+
+  holder = plan.holders[donation] else return false
+  @line.any(request => plan.requests[request].kind == plan.requests[holder].kind)
 }
 
 // Gives the spare to its taker, and what they give back to its taker, until the newcomer has one.
@@ -111,13 +123,17 @@ pub fn Search.pass_along(self, edit plan: Plan, spare: Size) {
   }
 }
 
-// If there was no spare, nothing that the search reached can ever be freed.
-pub fn Search.lock_reached(self, edit locked: Set<Size>) {
+// If there was no spare, nothing that fits anyone in line can ever be freed.
+pub fn Search.lock_reached(self, plan: Plan, choices: Choices, edit locked: Set<Size>) {
+  proved require are_choices_for(choices, plan)
+  proved require every request in @line { request < plan.requests.size }
   claim every donation: Size {
-    locked.has(donation) == ((old locked).has(donation) or @takers.has(donation))
+    locked.has(donation) == ((old locked).has(donation) or any request in @line { choices[plan.requests[request].kind].has(donation) })
   }
 
-  for donation, _ in @takers { locked.add(donation) }
+  for request in @line {
+    for donation in choices[plan.requests[request].kind] { locked.add(donation) }
+  }
 }
 
 // Nobody but the newcomer has gained a garment, or lost one.
@@ -178,6 +194,10 @@ pub spec fn Search.is_in_order(self, plan: Plan, locked: Set<Size>) -> Bool {
     }
 }
 
-pub spec fn Search.has_tried(self, donations: [Size], locked: Set<Size>) -> Bool {
-  every donation in donations { locked.has(donation) or @takers.has(donation) }
+pub spec fn Search.has_tried(self, plan: Plan, donations: [Size], locked: Set<Size>) -> Bool {
+  every donation in donations {
+    locked.has(donation) or plan.holders.get(donation) is some(some(holder)) and any request in @line {
+      plan.requests.get(request)?.kind == plan.requests[holder].kind
+    }
+  }
 }

@@ -23,6 +23,7 @@ pub live sheet: Sheet = match @source {
   :file => kept_file.loaded?.sheet else numbered(Drive { requests: [], donations: [] })
 }
 
+live drive = trial.added_to(@sheet.drive, @trials)
 pub live plan = match_drive()
 live unmet = @plan.promised.count(promise => promise is none)
 
@@ -39,7 +40,7 @@ fn match_drive() -> Plan {
   claim never uses router.url except [source_in_address]
   claim never uses router.Screens except [source_in_address]
 
-  matching.best_plan(trial.added_to(@sheet.drive, @trials))
+  matching.best_plan(@drive)
 }
 
 // Choosing a filter changes none of the three things that the plan follows.
