@@ -92,6 +92,9 @@ html, body { margin: 0; background: var(--paper) }
 /* The size chart and the shortages under it share their columns. */
 .by-size { display: grid; grid-template-columns: 3.2rem repeat(11, minmax(0, 1fr)); gap: 2px }
 
+/* Figures with commas need wider columns than a phone has room for, so then a chart scrolls. */
+.by-size.thousands, .by-size:has(.thousands) { grid-template-columns: 3.2rem repeat(11, minmax(2.75rem, 1fr)); overflow-x: auto; padding: 4px }
+
 .all-met { display: flex; gap: 0.5rem; margin: 0; padding: 1rem; border-radius: 8px; background: var(--pale-sage) }
 .all-met svg { flex: none; margin-top: 0.2rem }
 

@@ -1,5 +1,7 @@
 // These figures were counted from the drives' requests one by one, apart from the page's tallies.
 import test_tabs { BrowserTab, css, open_tab }
+import ./examples
+import ./reading
 
 with test_tabs
 
@@ -145,4 +147,70 @@ test "whatever has a tooltip can be reached by the keyboard" {
   tab = open_tab(each("/", "/?depot=bayangol&size=cm122"))
   expect tab.count(css("[data-tip]")) > 0
   expect tab.count(css("[data-tip]:not(button, a[href], [tabindex='0'])")) == 0
+}
+
+test "after large trials, the headline's figures all have commas" {
+  tab = open_tab("/")
+  tab.type("How many", "500")
+  for _ in 0..2 { tab.click("Try this donation") }
+  expect tab.has_text(css("h1"), "1,824 coats") and tab.has_text(css("hgroup"), "The 1,259 left")
+}
+
+// All that can be read, on the screen or from a tooltip or a label.
+fn all_words(tab: BrowserTab) -> Text {
+  var selectors: List<Text> = [".flows path", ".ages button:nth-of-type(2)"]
+  for label in ["Size 122", "Size 134", "Size XL", "Size 122, −25 °C", "Size XL, −25 °C"] {
+    selectors.push("[aria-label='{label}']")
+  }
+
+  var text = tab.texts(css("h1, p, small, .trials li, .appeal li, body :not(:has(*))")).join(" ")
+  for selector in selectors {
+    for name in ["data-tip", "aria-label", "aria-description"] {
+      if tab.count(css(selector)) == 1 { text.add(" {tab.attribute(css(selector), name) else ""}") }
+    }
+  }
+
+  text
+}
+
+// An id, such as N1234, begins with a letter.
+fn bare_thousands(text: Str) -> List<Str> {
+  text.words().list().filter(word => {
+    digits = word.strip_prefix("+") else word.strip_prefix("(") else word
+    digits.size >= 4 and digits.bytes[..4].all(byte => byte.is_digit())
+  })
+}
+
+expect bare_thousands("1,000 (1000 +1000. N1000 999") == ["(1000", "+1000."]
+
+test "in a drive of thousands, every figure has its commas" {
+  set_time_limit(2m)
+  file = examples.file_of([
+    (3500, "request", "coat,122,-25"),
+    (1200, "request", "coat,110,-25"),
+    (1100, "donation", "coat,122,-25"),
+    (1100, "donation", "coat,XL,-25"),
+  ])
+  tab = reading.open_with(file.replace("Bayangol,,,", "Bayangol,yes,,"))
+  expect tab.texts(css(".appeal li")).first() == "1,200 × size 110, for −25 °C 1,200 urgent"
+  tab.click("Copy the appeal")
+  expect bare_thousands(tab.copied() else panic("it was copied")) == []
+  for choice in ["Every garment", "Size 110", "Suppose it's answered", "Clear filters"] {
+    tab.click(choice)
+    expect bare_thousands(all_words(tab)) == []
+  }
+
+  expect all_words(tab).contains("1–10 of 4,700") and all_words(tab).contains("An appeal for 1,200")
+}
+
+test "on a phone, figures in thousands stay inside their columns" {
+  set_time_limit(2m)
+  tab = reading.open_with(examples.file_of([
+    (1000, "request", "coat,122,-25"), (1000, "donation", "coat,XL,-25"),
+  ]))
+  tab.resize(360, 800)
+  expect not tab.overflows_horizontally(css("html"))
+  for label in ["Size 122", "Size XL", "Size 122, −25 °C", "Size XL, −25 °C"] {
+    expect not tab.overflows_horizontally(css("[aria-label='{label}']"))
+  }
 }

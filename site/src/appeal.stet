@@ -52,9 +52,9 @@ view Sheet(sheet: Letter) {
       <ul>
         for need in section.needs {
           <li>
-            <strong>"{need.quantity}"</strong>
+            <strong>"{need.quantity.with_commas()}"</strong>
             " × {letter.describe(need)} "
-            if need.urgent > 0 { <span class="badge danger">"{need.urgent} urgent"</span> }
+            if need.urgent > 0 { <span class="badge danger">"{need.urgent.with_commas()} urgent"</span> }
           </li>
         }
       </ul>

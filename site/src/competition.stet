@@ -29,7 +29,7 @@ pub view Competition(filter: Filter) {
         <p class="hint districts">
           "Promised to others in: "
           {@found.rival_districts()
-            .map(((district, count)) => "{district.title} {count}")
+            .map(((district, count)) => "{district.title} {count.with_commas()}")
             .join(", ")}
         </p>
       }
@@ -41,7 +41,7 @@ fn story(found: Contest, filter: Filter) -> Text {
   (ours, others) = (found.promised(true), found.promised(false))
   who = match found.waiting(true) {
     1 => "the one person waiting here"
-    count => "one of the {count} people waiting here"
+    count => "one of the {count.with_commas()} people waiting here"
   }
 
   if ours + others == 0 {
@@ -52,7 +52,7 @@ fn story(found: Contest, filter: Filter) -> Text {
   var text =
     "The city has {filter.garment.counted(ours + others)} that would fit {who}, and {taken}. "
   if filter.is_narrowed() {
-    text += "Requests in this filter got {ours} of this stock, and others got {others}. "
+    text += "Requests in this filter got {ours.with_commas()} of this stock, and others got {others.with_commas()}. "
   }
 
   text += how_it_went(ours + others, found.handed_over(), found.urgent_promised())
@@ -86,7 +86,7 @@ view Flows(diagram: Diagram) {
     <ul class="stock" aria-label="Stock that would fit">
       for bar in diagram.stock {
         <li style.top="{bar.top}px">
-          <span class="name">"{bar.group.title()} "<small>"{bar.total()} would fit"</small></span>
+          <span class="name">"{bar.group.title()} "<small>"{bar.total().with_commas()} would fit"</small></span>
           <Parts bar={bar}/>
         </li>
       }
@@ -106,8 +106,8 @@ view Flows(diagram: Diagram) {
           <span class="name">
             "{bar.group.title()} "
             <small>
-              "got {bar.promised()} of this stock"
-              if bar.waiting() > 0 { " " <span class="short">"{bar.waiting()} waiting"</span> }
+              "got {bar.promised().with_commas()} of this stock"
+              if bar.waiting() > 0 { " " <span class="short">"{bar.waiting().with_commas()} waiting"</span> }
             </small>
           </span>
         </li>
@@ -128,7 +128,7 @@ view Parts(bar: Bar) {
 view Band(ribbon: Ribbon, unit: F64) {
   (left, right, flow) = (ribbon.left, ribbon.right, ribbon.flow)
   thickness = F64(ribbon.count) * unit
-  description = "{ribbon.count} × {flow.stock.title()} → {flow.need.title()}"
+  description = "{ribbon.count.with_commas()} × {flow.stock.title()} → {flow.need.title()}"
 
   <path
     class={if flow.is_ours { "matched" } else { "elsewhere" }}

@@ -44,7 +44,7 @@ pub view Depots(filter: Filter) {
 fn most_requests(demands: [Demand]) -> Int { demands.map(demand => demand.total()).max() else 0 }
 
 view Group(title: Str, demand: Demand, longest: Int, is_chosen: Bool, on.choose) {
-  live description = "{demand.waiting} of {demand.total()} waiting"
+  live description = "{demand.waiting.with_commas()} of {demand.total().with_commas()} waiting"
 
   <button
     class="plain"
@@ -60,8 +60,8 @@ view Group(title: Str, demand: Demand, longest: Int, is_chosen: Bool, on.choose)
       <span class="waiting" style.--count="{demand.waiting}"></span>
     </span>
     <small>
-      <strong class.short={demand.waiting > 0}>"{demand.waiting}"</strong>
-      " of {demand.total()} waiting"
+      <strong class.short={demand.waiting > 0}>"{demand.waiting.with_commas()}"</strong>
+      " of {demand.total().with_commas()} waiting"
     </small>
   </button>
 }

@@ -260,13 +260,13 @@ pub fn Letter.needs(self) -> List<Need> {
 // These two spell out the text apart from the code that writes it.
 spec fn line_bytes(need: Need) -> [u8] {
   "\n- "
-    + signed_decimal(need.quantity)
+    + decimal_with_commas(need.quantity)
     + " × size "
     + need.kind.size.label
     + ", for −"
     + signed_decimal(need.kind.warmth.frost)
     + " °C"
-    + if need.urgent > 0 { " (" + signed_decimal(need.urgent) + " urgent)" } else { "" }
+    + if need.urgent > 0 { " (" + decimal_with_commas(need.urgent) + " urgent)" } else { "" }
 }
 
 spec fn section_bytes(section: Section) -> [u8] {
@@ -310,8 +310,8 @@ fn section_text(section: Section) -> Text {
 
   var text = "\n\n{section.garment.title}:"
   for need in section.needs {
-    urgent = if need.urgent > 0 { " ({need.urgent} urgent)" } else { "" }
-    text.add("\n- {need.quantity} × {describe(need)}{urgent}")
+    urgent = if need.urgent > 0 { " ({need.urgent.with_commas()} urgent)" } else { "" }
+    text.add("\n- {need.quantity.with_commas()} × {describe(need)}{urgent}")
   }
 
   text
@@ -337,7 +337,7 @@ fn opening(filter: Filter, asked: [Need]) -> Text {
   urgency = match urgent {
     0 => ""
     1 if total == 1 => " It is urgent."
-    else => " {urgent} of them {if urgent == 1 { "is" } else { "are" }} urgent."
+    else => " {urgent.with_commas()} of them {if urgent == 1 { "is" } else { "are" }} urgent."
   }
 
   "We can't meet {total.with_noun("request", "requests")}{size}{warmth} for "

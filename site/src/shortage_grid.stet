@@ -30,6 +30,7 @@ view Cell(size: ClothingSize, warmth: Warmth, filter: Filter) {
     class="plain"
     class.has-waiting={@demand.waiting > 0}
     class.has-spare={@spare > 0}
+    class.thousands={max(@demand.waiting, @spare) >= 1000}
     class.left-out={not filter.has_size(size) or filter.warmth is some(chosen) and chosen != warmth}
     aria-label={size.title(warmth: warmth)}
     aria-description={describe(@demand, @spare)}
@@ -37,10 +38,10 @@ view Cell(size: ClothingSize, warmth: Warmth, filter: Filter) {
     aria-pressed={filter.size == size and filter.warmth == warmth}
     on.click={session.choose(filter.toggle_size(size, warmth: warmth))}
   >
-    if @demand.waiting > 0 { "{@demand.waiting}" } else if @spare > 0 { "+{@spare}" } else { "·" }
+    if @demand.waiting > 0 { "{@demand.waiting.with_commas()}" } else if @spare > 0 { "+{@spare.with_commas()}" } else { "·" }
   </button>
 }
 
 fn describe(demand: Demand, spare: Int) -> Text {
-  "{demand.total().with_noun("request", "requests")}, {demand.waiting} waiting, {spare} spare"
+  "{demand.total().with_noun("request", "requests")}, {demand.waiting.with_commas()} waiting, {spare.with_commas()} spare"
 }

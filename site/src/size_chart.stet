@@ -27,6 +27,7 @@ pub view SizeChart(filter: Filter) {
   </p>
   <div
     class="by-size size-chart"
+    class.thousands={max(@most_requests, @most_stock) >= 1000}
     style.--unit="{@unit}px"
     style.--above="{@most_requests}"
     style.--below="{@most_stock}"
@@ -67,7 +68,7 @@ view SizeColumn(column: Column, whole: Column, filter: Filter) {
       <span class="bar size-up" style.--count="{demand.size_up}"></span>
       <span class="bar waiting" style.--count="{demand.waiting}"></span>
       <span class="count">
-        if filter.has_size(size) { "{demand.total()}" }
+        if filter.has_size(size) { "{demand.total().with_commas()}" }
       </span>
     </span>
     <span class="size">{size.label}</span>
@@ -77,7 +78,7 @@ view SizeColumn(column: Column, whole: Column, filter: Filter) {
       <span class="bar elsewhere" style.--count="{supply.elsewhere}"></span>
       <span class="bar spare" style.--count="{supply.spare}"></span>
       <span class="count">
-        if filter.has_size(size) or supply.total() > 0 { "{supply.total()}" }
+        if filter.has_size(size) or supply.total() > 0 { "{supply.total().with_commas()}" }
       </span>
     </span>
   </button>
@@ -97,7 +98,7 @@ fn columns(plan: Plan, filter: Filter) -> List<Column> {
 
 fn describe(column: Column) -> Text {
   (demand, supply) = (column.demand, column.supply)
-  others = if supply.elsewhere > 0 { ", {supply.elsewhere} to others" } else { "" }
-  "Requests: {demand.own_size} matched, {demand.size_up} a size up, {demand.waiting} waiting. "
-    + "Stock: {supply.here} promised{others}, {supply.spare} spare."
+  others = if supply.elsewhere > 0 { ", {supply.elsewhere.with_commas()} to others" } else { "" }
+  "Requests: {demand.own_size.with_commas()} matched, {demand.size_up.with_commas()} a size up, {demand.waiting.with_commas()} waiting. "
+    + "Stock: {supply.here.with_commas()} promised{others}, {supply.spare.with_commas()} spare."
 }

@@ -30,17 +30,17 @@ pub view Summary(filter: Filter) {
   </div>
   <dl class="totals">
     <Total title="Requests" count={@demand.total()}>
-      "{@supply.total()} {stock_words(@is_loaded, filter.depot is not none)}"
+      "{@supply.total().with_commas()} {stock_words(@is_loaded, filter.depot is not none)}"
     </Total>
     <Total title="Matched" count={@demand.matched()}>
-      "{@demand.size_up} a size up"
-      if @is_loaded { ", {@demand.handed_over} handed over" }
+      "{@demand.size_up.with_commas()} a size up"
+      if @is_loaded { ", {@demand.handed_over.with_commas()} handed over" }
     </Total>
     <Total title="Waiting" count={@demand.waiting} is_short={@demand.waiting > 0}>
-      "{@demand.urgent_waiting} urgent"
+      "{@demand.urgent_waiting.with_commas()} urgent"
     </Total>
     <Total title="Spare" count={@supply.spare}>
-      if filter.is_narrowed() { "{@supply.elsewhere} promised to others" } else { "on the shelves" }
+      if filter.is_narrowed() { "{@supply.elsewhere.with_commas()} promised to others" } else { "on the shelves" }
     </Total>
   </dl>
 }
@@ -66,7 +66,7 @@ view Chip(label: Str, without: Filter) {
 view Total(title: Str, count: Int, is_short: Bool = false, children: view()) {
   <div>
     <dt>{title}</dt>
-    <dd class="figure" class.short={is_short}>"{count}"</dd>
+    <dd class="figure" class.short={is_short}>"{count.with_commas()}"</dd>
     <dd class="hint">children()</dd>
   </div>
 }

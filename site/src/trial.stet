@@ -50,7 +50,7 @@ pub fn answering(appeal: Letter) -> Trial {
     List.filled(need.quantity, Donation { kind: need.kind, depot, is_trial: true })
   })
 
-  Trial { title: "An appeal for {donations.size}, answered", donations }
+  Trial { title: "An appeal for {donations.size.with_commas()}, answered", donations }
 }
 
 pub fn added_to(drive: Drive, trials: [Trial]) -> Drive {

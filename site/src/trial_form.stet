@@ -76,7 +76,7 @@ pub fn try_out(tried: Trial) {
     toasts.show("That meets {more_requests(helped)}.")
   } else {
     toasts.show(
-      "That meets {more_requests(helped)}: {helped_here} here, and {helped - helped_here} outside this filter.",
+      "That meets {more_requests(helped)}: {helped_here.with_commas()} here, and {(helped - helped_here).with_commas()} outside this filter.",
       duration: 8s,
     )
   }
