@@ -12,7 +12,12 @@ pub view Competition(filter: Filter) {
     <h2>"Who's competing for the same stock"</h2>
     if @found.bids.is_empty() {
       <p class="all-met">
-        <Icon name={icons.circle_check}/>"Nobody here is waiting, so they've lost out to no one."
+        <Icon name={icons.circle_check}/>
+        if session.plan.requests.any(request => filter.has_request(request)) {
+          "Nobody here is waiting, so they've lost out to no one."
+        } else {
+          "Nobody here is waiting, since there are no requests."
+        }
       </p>
     } else {
       <p class="story">{story(@found, filter)}</p>
@@ -28,9 +33,11 @@ pub view Competition(filter: Filter) {
       if not @found.rival_districts().is_empty() {
         <p class="hint districts">
           "Promised to others in: "
-          {@found.rival_districts()
-            .map(((district, count)) => "{district.title} {count.with_commas()}")
-            .join(", ")}
+          {
+            @found.rival_districts()
+              .map(((district, count)) => "{district.title} {count.with_commas()}")
+              .join(", ")
+          }
         </p>
       }
     }
@@ -86,7 +93,9 @@ view Flows(diagram: Diagram) {
     <ul class="stock" aria-label="Stock that would fit">
       for bar in diagram.stock {
         <li style.top="{bar.top}px">
-          <span class="name">"{bar.group.title()} "<small>"{bar.total().with_commas()} would fit"</small></span>
+          <span class="name">
+            "{bar.group.title()} "<small>"{bar.total().with_commas()} would fit"</small>
+          </span>
           <Parts bar={bar}/>
         </li>
       }
@@ -107,7 +116,9 @@ view Flows(diagram: Diagram) {
             "{bar.group.title()} "
             <small>
               "got {bar.promised().with_commas()} of this stock"
-              if bar.waiting() > 0 { " " <span class="short">"{bar.waiting().with_commas()} waiting"</span> }
+              if bar.waiting() > 0 {
+                " " <span class="short">"{bar.waiting().with_commas()} waiting"</span>
+              }
             </small>
           </span>
         </li>

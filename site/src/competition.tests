@@ -163,6 +163,11 @@ test "there's no competition if nobody is waiting" {
   expect tab.count(css(".flows")) == 0
 }
 
+test "if nobody has asked, they aren't said to have lost out to no one" {
+  expect open_with(examples.header).texts(css(".competition p"))
+    == ["Nobody here is waiting, since there are no requests."]
+}
+
 test "the link to the competition keeps the filter" {
   tab = open_tab("/")
   tab.click("Bayangol")

@@ -135,7 +135,10 @@ fn check_ids(entries: [Entry], edit faults: List<Fault>) {
     if not cells.is_id(entry.id) {
       faults.push(Fault { line: entry.line, reason: "The id cell must be {Column.id.holds()}." })
     } else if lines.get(entry.id) is some(first) {
-      faults.push(Fault { line: entry.line, reason: "Line {first.with_commas()} has the same id." })
+      faults.push(Fault {
+        line: entry.line,
+        reason: "Its id is used already, on line {first.with_commas()}.",
+      })
     } else {
       lines[entry.id] = entry.line
     }

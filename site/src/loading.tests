@@ -82,7 +82,7 @@ test "a bad header is a fault on its own line" {
 test "every fault is given, in the order of the lines" {
   expect faults_of(small_file().replace("deel,M", "deel,120").replace("C4", "A1")) == [
     "5: The size cell must be 86, 98, 110, 122, 134, 146, 158, S, M, L or XL.",
-    "9: Line 2 has the same id.",
+    "9: Its id is used already, on line 2.",
   ]
   expect fault_lines(small_file(first: "soon,C9,yes", second: "no,,perhaps") + "x,,,,,")
     == ["2", "2", "3", "10", "10", "10", "10", "10", "10"]
