@@ -54,7 +54,9 @@ view Sheet(sheet: Letter) {
           <li>
             <strong>"{need.quantity.with_commas()}"</strong>
             " × {letter.describe(need)} "
-            if need.urgent > 0 { <span class="badge danger">"{need.urgent.with_commas()} urgent"</span> }
+            if need.urgent > 0 {
+              <span class="badge danger">"{need.urgent.with_commas()} urgent"</span>
+            }
           </li>
         }
       </ul>

@@ -28,6 +28,17 @@ pub fn text(sheet: Sheet) -> Text {
 fn request_row(sheet: Sheet, plan: Plan, at: Size) -> List<Text> {
   proved require plan.requests == sheet.drive.requests and plan.donations == sheet.drive.donations
   proved require at < plan.requests.size
+  claim result.size == 10 and result[1] == sheet.request_ids[at]
+  claim (result[8] == "yes") == (sheet.drive.requests[at].handed_over is not none)
+
+  // Whatever is promised is one of the sheet's own donations, which are never a trial's.
+  claim if plan.promised[at] is some(given) {
+    result[7] == sheet.donation_ids[given]
+      and result[9] == sheet.drive.donations[given].depot.title
+      and not sheet.drive.donations[given].is_trial
+  } else {
+    result[7] == "" and result[9] == ""
+  }
 
   request = plan.requests[at]
   first_cells("request", sheet.request_ids[at], request.kind, request.district) + [

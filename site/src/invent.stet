@@ -52,6 +52,9 @@ table chance_of_urgency(warmth: Warmth) -> F64 {
 
 // The same number always gives the same drive.
 pub fn drive(number: Int) -> Drive {
+  claim every request in result.requests { request.handed_over is none }
+  claim every donation in result.donations { not donation.is_trial }
+
   var rng = random.new(number), requests = List<Request>(), donations = List<Donation>()
   for garment in Garment.all {
     asked = fewest_requests(garment) + rng.below(fewest_requests(garment) / 6)

@@ -147,31 +147,74 @@ fn check_ids(entries: [Entry], edit faults: List<Fault>) {
 
 // Returns, for each request, the position of the garment that it was handed.
 fn find_handovers(asked: [Entry], given: [Entry], edit faults: List<Fault>) -> List<Size?> {
-  var positions = Map<Text, Size>(), taken_on = Map<Size, Int>(), handovers = List<Size?>()
-  for at, gift in given { _ = positions.get_or_insert(gift.id, at) }
-  for entry in asked {
-    id = entry.handover else {
-      handovers.push(none)
-      continue
+  claim result.size == asked.size and are_sound(result, asked, given)
+
+  // Unless there's a fault, the handovers are just those that the file gives.
+  claim if faults.is_empty() { are_as_written(result, asked, given) }
+
+  var positions = Map<Text, Size>(), taken_on = Map<Text, Int>(), handovers = List<Size?>()
+  for at, gift in given {
+    invariant every id, first in positions { first < given.size and given[first].id == id }
+
+    _ = positions.get_or_insert(gift.id, at)
+  }
+
+  for done, entry in asked {
+    invariant handovers.size == done and are_sound(handovers, asked, given)
+    invariant every handover in handovers {
+      if handover is some(at) { taken_on.has(given[at].id) }
     }
 
-    found = copy positions.get(id)
-    reason = match found {
-      _ if id.is_empty() =>
-        some(Text("It's marked as handed over, but its promised cell is blank."))
-      none => "It's marked as handed over, but no donation has the id in its promised cell."
-      some(at) => objection(entry, given[at], taken_on.get(at))
+    invariant if faults.is_empty() { are_as_written(handovers, asked, given) }
+
+    var handover: Size? = none
+    if entry.handover is some(id) {
+      found = positions.get(id)
+      if objection(entry, found.map(at => given[at]), taken_on.get(id)) is some(reason) {
+        faults.push(Fault { line: entry.line, reason })
+      } else {
+        handover = found
+      }
+
+      _ = taken_on.get_or_insert(id, entry.line)
     }
 
-    if reason is some(words) { faults.push(Fault { line: entry.line, reason: words }) }
-    if found is some(at) { _ = taken_on.get_or_insert(at, entry.line) }
-    handovers.push(if reason is none { found } else { none })
+    handovers.push(handover)
   }
 
   handovers
 }
 
-fn objection(request: Entry, gift: Entry, taken_on: Int?) -> Text? {
+spec fn are_sound(handovers: [Size?], asked: [Entry], given: [Entry]) -> Bool {
+  handovers.size <= asked.size and every one, handover in handovers {
+    if handover is some(at) {
+      at < given.size
+        and (if (given[at].kind, asked[one].kind) is (some(offered), some(needed)) {
+          offered.fits(needed)
+        })
+        and every other in 0..one { handovers[other] != at }
+    }
+  }
+}
+
+spec fn are_as_written(handovers: [Size?], asked: [Entry], given: [Entry]) -> Bool {
+  handovers.size <= asked.size and every one, handover in handovers {
+    if handover is some(at) {
+      at < given.size and asked[one].handover == given[at].id
+    } else {
+      asked[one].handover is none
+    }
+  }
+}
+
+// Says why a request can't have been handed the garment that it names, if it can't.
+fn objection(request: Entry, named: Entry?, taken_on: Int?) -> Text? {
+  if request.handover == "" {
+    return "It's marked as handed over, but its promised cell is blank."
+  }
+
+  gift =
+    named else return "It's marked as handed over, but no donation has the id in its promised cell."
   if taken_on is some(line) {
     return "Its garment was handed over already, on line {line.with_commas()}."
   }

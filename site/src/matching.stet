@@ -6,7 +6,7 @@
 must only panic explicitly
 
 import ./clothes { Kind }
-import ./drive { Donation, Drive, are_sound_handovers }
+import ./drive { Donation, Drive, Request, are_sound_handovers }
 import ./optimal { counts, is_best, is_deadlocked, is_stuck, keeps_everyone, wastes_nothing }
 import ./plan { Plan }
 import ./search { Choices, changes_only }
@@ -25,16 +25,14 @@ pub fn best_plan(drive: Drive) -> Plan {
 
   claim terminates
 
-  var choices = Choices(), locked = Set<Size>()
+  var choices = Choices()
   for request in drive.requests {
     if not choices.has(request.kind) {
       choices[request.kind] = choices_for(request.kind, drive.donations)
     }
-
-    if request.handed_over is some(donation) { locked.add(donation) }
   }
 
-  var matcher = Matcher { plan: Plan(drive), choices, locked }
+  var matcher = Matcher { plan: Plan(drive), choices, locked: handovers(drive.requests) }
 
   matcher.serve_all(urgent_only: true)
   spec after_urgent = matcher.plan
@@ -50,6 +48,19 @@ pub fn best_plan(drive: Drive) -> Plan {
   proof optimal.stays_best(after_urgent, plan, true)
   proof optimal.stays_best(matcher.plan, plan, false)
   plan
+}
+
+fn handovers(requests: [Request]) -> Set<Size> {
+  claim every donation: Size {
+    result.has(donation) == any request in requests { request.handed_over == donation }
+  }
+
+  var handed_over = Set<Size>()
+  for request in requests {
+    if request.handed_over is some(donation) { handed_over.add(donation) }
+  }
+
+  handed_over
 }
 
 // Returns the donations that fit, with the closest in size first, and then the closest in warmth.

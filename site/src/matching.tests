@@ -1,5 +1,5 @@
 import ./clothes { ClothingSize, Warmth }
-import ./drive { District, Request }
+import ./drive { District }
 import ./examples { asks, gives }
 import ./invent
 

@@ -10,11 +10,12 @@ import ./plan { Plan }
 pub type Choices = Map<Kind, List<Size>>
 
 pub spec fn are_choices_for(choices: Choices, plan: Plan) -> Bool {
-  (every request in plan.requests { choices.has(request.kind) }) and every kind, fitting in choices {
-    every donation in fitting {
-      donation < plan.donations.size and plan.donations[donation].kind.fits(kind)
+  (every request in plan.requests { choices.has(request.kind) })
+    and every kind, fitting in choices {
+      every donation in fitting {
+        donation < plan.donations.size and plan.donations[donation].kind.fits(kind)
+      }
     }
-  }
 }
 
 pub spec fn locks_handovers(plan: Plan, locked: Set<Size>) -> Bool {
@@ -57,7 +58,9 @@ pub fn find_spare(plan: Plan, choices: Choices, locked: Set<Size>, newcomer: Siz
       and search.takers.size <= plan.donations.size
     invariant search.leads_back(plan, search.takers.size)
     invariant search.newcomer == newcomer and search.is_in_order(plan, locked)
-    invariant every at in 0..next { search.has_tried(plan, choices[plan.requests[search.line[at]].kind], locked) }
+    invariant every at in 0..next {
+      search.has_tried(plan, choices[plan.requests[search.line[at]].kind], locked)
+    }
 
     request = copy search.line[next]
     fitting = choices[plan.requests[request].kind]
@@ -67,7 +70,10 @@ pub fn find_spare(plan: Plan, choices: Choices, locked: Set<Size>, newcomer: Siz
       invariant search.line.size == search.takers.size + 1
         and search.takers.size <= plan.donations.size
       invariant search.leads_back(plan, search.takers.size)
-      invariant every at in 0..next { search.has_tried(plan, choices[plan.requests[search.line[at]].kind], locked) }
+      invariant every at in 0..next {
+        search.has_tried(plan, choices[plan.requests[search.line[at]].kind], locked)
+      }
+
       invariant search.has_tried(plan, fitting[..tried], locked)
 
       if search.speaks_for_holder(plan, donation) or locked.has(donation) { continue }
@@ -128,7 +134,9 @@ pub fn Search.lock_reached(self, plan: Plan, choices: Choices, edit locked: Set<
   proved require are_choices_for(choices, plan)
   proved require every request in @line { request < plan.requests.size }
   claim every donation: Size {
-    locked.has(donation) == ((old locked).has(donation) or any request in @line { choices[plan.requests[request].kind].has(donation) })
+    locked.has(donation)
+      == ((old locked).has(donation)
+        or any request in @line { choices[plan.requests[request].kind].has(donation) })
   }
 
   for request in @line {
@@ -196,8 +204,9 @@ pub spec fn Search.is_in_order(self, plan: Plan, locked: Set<Size>) -> Bool {
 
 pub spec fn Search.has_tried(self, plan: Plan, donations: [Size], locked: Set<Size>) -> Bool {
   every donation in donations {
-    locked.has(donation) or plan.holders.get(donation) is some(some(holder)) and any request in @line {
-      plan.requests.get(request)?.kind == plan.requests[holder].kind
-    }
+    locked.has(donation)
+      or plan.holders.get(donation) is some(some(holder)) and any request in @line {
+        plan.requests.get(request)?.kind == plan.requests[holder].kind
+      }
   }
 }

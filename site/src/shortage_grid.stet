@@ -38,7 +38,13 @@ view Cell(size: ClothingSize, warmth: Warmth, filter: Filter) {
     aria-pressed={filter.size == size and filter.warmth == warmth}
     on.click={session.choose(filter.toggle_size(size, warmth: warmth))}
   >
-    if @demand.waiting > 0 { "{@demand.waiting.with_commas()}" } else if @spare > 0 { "+{@spare.with_commas()}" } else { "·" }
+    if @demand.waiting > 0 {
+      "{@demand.waiting.with_commas()}"
+    } else if @spare > 0 {
+      "+{@spare.with_commas()}"
+    } else {
+      "·"
+    }
   </button>
 }
 

@@ -40,7 +40,11 @@ pub view Summary(filter: Filter) {
       "{@demand.urgent_waiting.with_commas()} urgent"
     </Total>
     <Total title="Spare" count={@supply.spare}>
-      if filter.is_narrowed() { "{@supply.elsewhere.with_commas()} promised to others" } else { "on the shelves" }
+      if filter.is_narrowed() {
+        "{@supply.elsewhere.with_commas()} promised to others"
+      } else {
+        "on the shelves"
+      }
     </Total>
   </dl>
 }
