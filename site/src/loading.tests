@@ -1,3 +1,4 @@
+import ./download
 import ./examples { asks, file_of, gives, header, small_file, untidy_file }
 
 fn faults_of(file: Str) -> List<Text> {
@@ -97,6 +98,39 @@ test "a fault in a garment's row isn't blamed on whoever was handed it" {
 test "no reason quotes a name that a stray comma has moved into our columns" {
   reasons = faults_of(untidy_file().replace("\"", ""))
   expect reasons.size > 0 and not reasons.any(it => it.contains("Saraa") or it.contains("Bat"))
+}
+
+const slips: List<Text> = [
+  "",
+  ",",
+  "\"",
+  "\n",
+  "\r",
+  " ",
+  "'",
+  "-",
+  "1",
+  "2",
+  "ü",
+  "yes",
+  "\u{feff}",
+]
+
+test "a damaged file is refused with its lines, or else loads and survives a download" (
+  damage: [(u16, u8); 2],
+) {
+  var file: List<u8> = small_file(first: "no,C2,yes", second: "no,C1,yes").bytes
+  for (place, slip) in damage {
+    at = Int(place) % file.size
+    file = concat([file[..at], slips[Int(slip) % slips.size], file[at + 1..]])
+  }
+
+  found = read(file) catch refusal {
+    expect refusal.faults.size > 0 and refusal.faults.all(fault => 1 <= fault.line <= 11)
+    return
+  }
+
+  expect read(download.text(found)) == found
 }
 
 test "a file can have 10,000 rows, apart from empty ones, and no more" {

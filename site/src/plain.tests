@@ -26,6 +26,7 @@ fn is_in_stock(filter: Filter, donation: Donation) -> Bool {
 pub data Counts {
   asked: Int = 0,
   size_up: Int = 0,
+  handed_over: Int = 0,
   waiting: Int = 0,
   urgent: Int = 0,
   stock: Int = 0,
@@ -40,6 +41,7 @@ pub fn count(plan: Plan, filter: Filter, is_counted: fn(Kind) -> Bool) -> Counts
     if plan.promised[at] is some(given) { takers[given] = request }
     if not (is_chosen(filter, request) and is_counted(request.kind)) { continue }
     counts.asked += 1
+    counts.handed_over += Int(request.handed_over is not none)
     if plan.promised[at] is some(given) {
       counts.size_up += Int(plan.donations[given].kind.size != request.kind.size)
     } else {
@@ -62,14 +64,17 @@ pub fn count(plan: Plan, filter: Filter, is_counted: fn(Kind) -> Bool) -> Counts
 }
 
 // Each request in the filter, as its row of the table should read.
-pub fn rows(plan: Plan, filter: Filter) -> List<Text> {
+pub fn rows(plan: Plan, filter: Filter, is_loaded: Bool = false) -> List<Text> {
   var found = List<Text>()
   for at, request in plan.requests {
     if not is_chosen(filter, request) { continue }
     outcome = if plan.promised[at] is some(given) {
       (kind, depot) = (plan.donations[given].kind, plan.donations[given].depot)
-      status = if kind.size == request.kind.size { "Matched" } else { "A size up" }
-      "{status} G{(given + 1).zero_pad(4)}: {kind.size.label}, −{kind.warmth.frost} °C {depot.title}"
+      var status = if kind.size == request.kind.size { "Matched" } else { "A size up" }
+      if request.handed_over == given { status = "Handed over" }
+      is_unnumbered = is_loaded and plan.donations[given].is_trial
+      id = if is_unnumbered { "Trial garment" } else { "G{(given + 1).zero_pad(4)}" }
+      "{status} {id}: {kind.size.label}, −{kind.warmth.frost} °C {depot.title}"
     } else {
       "Waiting"
     }

@@ -4,8 +4,10 @@ import random { Rng }
 import test_tabs { BrowserTab, css, open_tab }
 import ./address { DriveNumber }
 import ./clothes { AgeGroup, ClothingSize, Garment, Kind, Warmth }
+import ./download
 import ./drive { District, Donation }
 import ./plain
+import ./reading
 
 with test_tabs
 
@@ -31,13 +33,19 @@ fn click(tab: BrowserTab, before: Filter, choice: Choice) -> Filter {
   after
 }
 
-fn expect_totals(tab: BrowserTab, whole: Plan, chosen: Filter) {
+fn expect_totals(tab: BrowserTab, whole: Plan, chosen: Filter, is_loaded: Bool) {
   all = plain.count(whole, chosen, _ => true)
+  (in_city, at_depot) = if is_loaded {
+    ("donated", "donated here")
+  } else {
+    ("in stock", "at this depot")
+  }
+
   expect tab.texts(css(".totals dd")) == [
     "{all.asked}",
-    "{all.stock} {if chosen.depot is none { "in stock" } else { "at this depot" }}",
+    "{all.stock} {if chosen.depot is none { in_city } else { at_depot }}",
     "{all.asked - all.waiting}",
-    "{all.size_up} a size up",
+    "{all.size_up} a size up" + if is_loaded { ", {all.handed_over} handed over" } else { "" },
     "{all.waiting}",
     "{all.urgent} urgent",
     "{all.spare}",
@@ -124,53 +132,71 @@ fn expect_competition(tab: BrowserTab, whole: Plan, chosen: Filter) {
   })
 }
 
-fn expect_page(tab: BrowserTab, whole: Plan, chosen: Filter) {
+fn expect_page(tab: BrowserTab, whole: Plan, chosen: Filter, is_loaded: Bool) {
   expect_headline(tab, whole, chosen.garment)
-  expect_totals(tab, whole, chosen)
+  expect_totals(tab, whole, chosen, is_loaded)
   expect_groups(tab, whole, chosen)
   expect_grid(tab, whole, chosen)
   expect_size_chart(tab, whole, chosen)
   expect_competition(tab, whole, chosen)
 
-  rows = plain.rows(whole, chosen)
+  rows = plain.rows(whole, chosen, is_loaded: is_loaded)
   expect tab.texts(css("tbody tr:has(.status)")) == rows[..min(rows.size, 10)]
   expect tab.texts(css(".appeal li")) == plain.appeal_lines(whole, chosen).map(plain.as_shown)
 }
 
+// Every third request takes home the first garment that fits, whoever needed it more.
+fn hand_some_over(edit given: Drive) {
+  var left = List<Size>.filled_by(given.donations.size, at => at)
+  for at in 0..given.requests.size by 3 {
+    found = left.find_where(it => given.donations[it].kind.fits(given.requests[at].kind))
+    if found is some(place) { given.requests[at].handed_over = left.remove(place) }
+  }
+}
+
 // Each drive has a trial too, since a filter mustn't drop that or move it.
-fn expect_one_plan(number: DriveNumber, choices: [Choice]) {
+fn expect_one_plan(number: DriveNumber, choices: [Choice], is_loaded: Bool = false) {
   var given = invent.drive(number)
+  tab = open_tab("/?drive={number}")
+  if is_loaded {
+    hand_some_over(edit given)
+    reading.load(tab, download.text(numbered(given)))
+  }
+
   kind = Kind { garment: :coat, size: :cm122, warmth: :winter }
-  given.donations.grow_by(9, Donation { kind, depot: :sukhbaatar })
+  given.donations.grow_by(9, Donation { kind, depot: :sukhbaatar, is_trial: true })
   whole = matching.best_plan(given)
 
-  tab = open_tab("/?drive={number}")
   tab.type("How many", "9")
   tab.type("In size", "122")
   tab.click("Try this donation")
 
   var chosen = Filter {}
-  expect_page(tab, whole, chosen)
+  expect_page(tab, whole, chosen, is_loaded)
   for choice in choices {
     chosen = click(tab, chosen, choice)
-    expect_page(tab, whole, chosen)
+    expect_page(tab, whole, chosen, is_loaded)
   }
 }
 
 test "through each sort of choice, the figures and garments are those of one plan" {
   set_time_limit(2m)
-  expect_one_plan(8, [
-    :depot(:songinokhairkhan),
-    :age(:primary),
-    :shortage(:cm122, :winter),
-    :depot(:songinokhairkhan),
-    :size(:cm146),
-    :garment(:trousers),
-    :age(:adult),
-    :shortage(:xl, :deep),
-    :depot(:khan_uul),
-    :shortage(:cm86, :light),
-  ])
+  expect_one_plan(
+    8,
+    [
+      :depot(:songinokhairkhan),
+      :age(:primary),
+      :shortage(:cm122, :winter),
+      :depot(:songinokhairkhan),
+      :size(:cm146),
+      :garment(:trousers),
+      :age(:adult),
+      :shortage(:xl, :deep),
+      :depot(:khan_uul),
+      :shortage(:cm86, :light),
+    ],
+    is_loaded: each(false, true),
+  )
 }
 
 fn any_choice(edit rng: Rng) -> Choice {
