@@ -22,6 +22,9 @@ pub fn read_source(text: Str) -> Source {
   }
 
   claim (result == :file) == (text == "file")
+  claim every source: Source {
+    if text == source.word() { result == source }
+  }
 
   if text == "file" { :file } else { :invented(DriveNumber.of(text.to_int() else 1) else 1) }
 }
