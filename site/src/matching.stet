@@ -106,6 +106,16 @@ fn Matcher.serve_all(edit self, urgent_only: Bool = false) {
   }
 
   for request in 0..@plan.requests.size {
+    // Whoever has had their turn is served or stuck, and nobody else has gained or lost.
+    invariant keeps_everyone(old @plan, @plan)
+    invariant every other, promise in @plan.promised {
+      if other < request and counts(@plan, other, urgent_only) {
+        promise is not none or is_stuck(@plan, @locked, other)
+      } else {
+        (promise is none) == ((old @plan).promised[other] is none)
+      }
+    }
+
     if urgent_only and not @plan.requests[request].is_urgent { continue }
     if @plan.promised[request] is none { @serve(request) }
   }
