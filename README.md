@@ -1,8 +1,9 @@
 # Coats That Fit
 
-A dashboard for an invented winter clothing drive in Ulaanbaatar. The drive has more coats than
-requests, and yet about a hundred children have none that fits. The page matches as many requests as
-it can, shows the shortages that the totals hide, and writes an appeal for just what's missing.
+A dashboard for a winter clothing drive in Ulaanbaatar. It opens on an invented drive, which has more
+coats than requests, and yet about a hundred children have none that fits. The page matches as many
+requests as it can, shows the shortages that the totals hide, and writes an appeal for just what's
+missing. A coordinator can load a real drive from a spreadsheet, and download its plan.
 
 It runs in the browser, with no server. It's written in Stet, whose pages are experimental, and it
 has only been tried in Chromium.
@@ -21,8 +22,11 @@ has only been tried in Chromium.
 - **Copy or download the appeal,** for one garment or for all three.
 - **Try a donation,** or suppose that the appeal is answered, to see how many it would help.
 - **Check any figure** in the table of requests, which has the garment that each was promised.
+- **Run a real drive.** Load your sheet, download the plan, mark what's been handed over, add new
+  rows, and load it again.
 
 The address holds the drive's number and the filter, so a link shows someone else the same charts.
+For a loaded drive it only says `drive=file`, so they need the file too.
 
 ## Its rules
 
@@ -86,6 +90,21 @@ A donation's last three cells are ignored. So are empty rows, spaces around a ce
 ids. A download has the requests and then the donations, in those nine columns and then from_depot,
 which is where a request's promised garment was left.
 
+The ticket left these open:
+
+- An id's letters and digits may be of any alphabet.
+- A download puts a ' before an id that a spreadsheet would turn into a number, such as 007 or 1-2,
+  and loading takes it off. An id such as MAR12 isn't marked, and Excel may take it for a date.
+- A row may stop short or end in extra blank cells. It's a fault to have anything beyond the
+  header's last column, or to have one of the nine columns twice.
+- A fault's line is the line of the file on which its row starts. Its reason never quotes the file,
+  since a stray comma can move a name into any column.
+- If a file isn't UTF-8 or has a bad header, just those faults are given. If it's too long, its
+  handovers aren't checked.
+- Loading keeps the garment and clears the other filters, unless the page was asking for the file.
+  The page holds one file at a time, so Back never returns to an earlier one.
+- "Back to the invented drives" goes to drive 1. A loaded drive downloads as drive-plan.csv.
+
 ## What's proved, and what's tested
 
 These are proved, for any drive:
@@ -94,29 +113,35 @@ These are proved, for any drive:
 |-|-|-|
 | No garment is promised twice. | `plan` | It holds of every plan. The table that shows it is only tested. |
 | A promised garment is of the sort that was asked for, in that size or the next one up, and at least as warm. | `plan`, `clothes` | The same. |
-| No plan that keeps those two rules meets more requests, or more urgent ones. Nobody waits while something that fits them is spare. | `matching`, `optimal` | Which of the equally good plans is chosen is only tested. |
+| A garment that's been handed over stays with its request, and is promised to no other, with any trials. | `plan`, `trial` | It holds of every plan. The table's status is only tested. |
+| No file that loads can break those three rules. Each request that's read as handed over has the donation with the id that it gave, and no other request has a handover. | `loading`, `sheet` | Cutting a file into cells and reading them are only tested. So is that a good file loads at all, that ids don't repeat, and each fault's line and reason. |
+| No plan that keeps those rules meets more requests, or more urgent ones. Nobody waits while something that fits them is spare. | `matching`, `optimal` | Which of the equally good plans is chosen is only tested. |
 | The matching always ends, and none of its own indexes or lookups can fail. | `matching`, `search`, `plan`, `travel` | It says nothing of time or memory. |
 | Choosing a filter leaves the page's plan as it was, and so each request's garment. | `session`, `address`, `app` | See below. |
 | A filter takes in just the requests that agree with all that's chosen, and just the stock that would fit such a request, at the chosen depot if there is one. Each request is under one depot, one age group and one shortage. | `filter` | Reading the filter from the address is only tested. |
-| Under any filter, a garment is counted as spare just when it's in view and no request in the whole city is promised it. The counts of requests, and of those matched, a size up, waiting and urgent, are exact, and so is the split between stock "promised to these requests" and "to others". | `tally` | Which filter each view counts by is only tested. |
+| Under any filter, a garment is counted as spare just when it's in view and no request in the whole city is promised it. The counts of requests, and of those matched, a size up, handed over, waiting and urgent, are exact, and so is the split between stock "promised to these requests" and "to others". | `tally` | Which filter each view counts by is only tested. |
 | The appeal's quantities equal the filter's unmet requests, in all and for each size and warmth, for one garment or for all three. So do its title and the total in its opening, and each line's urgent count is exact. There's an appeal just when one of those people is waiting. | `needs`, `letter` | The opening's urgent count, and its words for the people and the place, are only tested. |
 | An appeal says that it's a part just when it asks for fewer than wait in the whole city for its garments, and that figure is exact. Its opening names any chosen size and warmth. | `letter` | That the page shows those words is only tested. |
 | An appeal warns that gifts may go to another district just when it names a depot. | `letter` | The warning's wording is only tested. |
 | An appeal offers to take a larger one, or a warmer one, just when there is one for some line. | `letter` | That the page shows the offer is only tested. |
 | An appeal that counts trial garments says so, and how many. Until they're undone, it treats the requests that they'd meet as met. | `letter`, `trial` | The page's own notices about trials are only tested. |
-| The text to copy or download has each of the appeal's lines once, with its own figures, and all of its paragraphs. It says that the drive is invented. | `letter` | That the buttons send this text with the right drive's number, and that the page shows the same lines, is only tested. |
+| The text to copy or download has each of the appeal's lines once, with its own figures, and all of its paragraphs. It has a paragraph that says that the drive is invented just when it is. | `letter` | That the buttons send this text for the right drive, and that the page shows the same lines, is only tested. |
 | No size is picked to be turned away while someone is waiting who could wear it. | `letter` | That any is picked, and the sentence that names them, are only tested. |
 | An answered appeal adds just what it asked for, at its depot if it has one. A trial changes no request and no real donation. | `trial`, `letter` | How many a trial helps is only tested. |
 | The competition takes in just those who wait in the filter, and whoever holds or waits for stock that would fit them. | `contest` | How their requests are grouped is only tested. |
 | In the competition, each holder has the size of the garment that they were really promised, and its warmth if a size is chosen. Each is counted in just one ribbon, which is of that stock. | `contest`, `ribbons` | The bars, the labels and where a ribbon is drawn are only tested. |
+| A download is written from a drive that has no trial garment. A request's row has its id, says whether it's handed over, and has the id and depot of the garment that this drive's plan promises it. | `sheet`, `download` | Its other cells, its rows and its CSV are only tested. So is that it loads again as the same drive, on generated drives and on drive 1. |
+
+The compiler checks that the page can't make a request, load from an address or use the browser's
+storage (package.stet). That a file stays out of the address is only tested.
 
 That a filter leaves the plan alone is shown in parts, since no claim can compare the page before and
 after a click:
 
 - The plan reads nothing of the address but `drive`, and no other code on the page can make or edit
-  a plan. The compiler checks both.
-- `session.choose` never changes the trials, and the address that it goes to begins with the same
-  drive's number, which reads back as that number. Only `session` may call the router to move.
+  a plan, apart from the download, which gives out only text. The compiler checks both.
+- `session.choose` never changes the trials or the file, and the address that it goes to begins with
+  the same drive, which reads back as that drive. Only `session` may call the router to move.
 - This trusts Stet's router to return what's in the address, and its experimental model of pages. A
   handler that chose a filter and also took out a trial would only be caught by the tests.
 
@@ -127,10 +152,14 @@ limits on a trial's quantity and a drive's number. These are only tested:
 - That the matching goes by order of arrival among equally urgent requests. It's compared with a
   brute-force search on small drives, and three whole drives are checked for anyone jumping the line.
 - That it prefers the right size, then the least spare warmth, then the district's own depot.
-- That invented drives have both a surplus and a shortage.
-- All that's drawn. Page tests click through filters on five drives, each with a trial. After each
-  click they compare the headline, the totals, the charts' figures, the appeal's lines and the
-  table's first page with a plain count (`plain.tests`) of a plan that was made before any click.
+- That everyone without a handover gets just what they would if the handovers weren't in the drive.
+- That invented drives have both a surplus and a shortage, and that five of them keep their plans.
+- That a file of 10,000 rows loads in good time. Measured by hand in Chromium, the slowest of seven
+  files of about that size, most of them made to be hard, took 0.6 s.
+- All that's drawn. Page tests click through filters on five invented drives and a loaded one with
+  handovers, each with a trial. After each click they compare the headline, the totals, the charts'
+  figures, the appeal's lines and the table's first page with a plain count (`plain.tests`) of a
+  plan that was made before any click.
   Others read the bars and ribbons back, and compare them with counts that were made separately.
 - That no panel covers another as the page scrolls, that Tab reaches every tooltip, and that the
   table's search finds what its rows show.
@@ -145,6 +174,8 @@ limits on a trial's quantity and a drive's number. These are only tested:
 - Someone may be given one size up, even if they asked earlier, when that lets one more be served.
 - An appeal asks for the size and warmth that were requested. It turns away a size only if even the
   warmest in that size is spare.
+- An appeal for one request still names its age group in the plural, as in "1 request for children
+  under 5", since invented drives keep their appeals.
 - A trial donation matches the whole city again, which a filter never does. So the answer to one
   depot's appeal may go to people elsewhere who are ahead in line, and the page says when it does.
 
@@ -155,10 +186,14 @@ It's all in site/src.
 | Part | Files |
 |-|-|
 | The rules, with no vars or views | `clothes`, `drive`, `plan`, `matching`, `search`, `travel`, `optimal`, `filter`, `tally`, `needs`, `letter`, `trial`, `contest`, `ribbons`, `address` |
+| The file | `sheet`, `rows`, `cells`, `loading`, `download` |
 | Other plain functions | `invent` |
-| The state | `session`, `kept_trials` |
-| The views | `app`, `headline`, `rail`, `groups`, `summary`, `shortage_grid`, `size_chart`, `competition`, `appeal`, `trial_form`, `ledger` |
+| The state | `session`, `kept_trials`, `kept_file` |
+| The views | `app`, `headline`, `rail`, `groups`, `summary`, `shortage_grid`, `size_chart`, `competition`, `appeal`, `trial_form`, `ledger`, `file_bar` |
 
-It uses Stet's look, data table, tabs, toasts, tooltips and icons. The charts are drawn by hand, since
-Stet has no part for them. The grid of shortages isn't a data table, because it's a chart whose cells
-are buttons, lined up with the size chart's columns, and it has no rows to sort or search.
+It uses Stet's look, data table, tabs, toasts, tooltips, icons and the file button of uploads. The
+charts are drawn by hand, since Stet has no part for them. The grid of shortages isn't a data table,
+because it's a chart whose cells are buttons, lined up with the size chart's columns, and it has no
+rows to sort or search. The guide's columns are a list of definitions, for that last reason. The
+guide and a file's faults aren't in a dialog, so that the page can be used while they're showing.
+The queue of uploads is left out, since nothing is sent.
