@@ -114,7 +114,7 @@ These are proved, for any drive:
 | No garment is promised twice. | `plan` | It holds of every plan. The table that shows it is only tested. |
 | A promised garment is of the sort that was asked for, in that size or the next one up, and at least as warm. | `plan`, `clothes` | The same. |
 | A garment that's been handed over stays with its request, and is promised to no other, with any trials. | `plan`, `trial` | It holds of every plan. The table's status is only tested. |
-| No file that loads can break those three rules. Each request that's read as handed over has the donation with the id that it gave, and no other request has a handover. | `loading`, `sheet` | Cutting a file into cells and reading them are only tested. So is that a good file loads at all, that ids don't repeat, and each fault's line and reason. |
+| No file that loads can break those three rules. For each request that's read as handed over, and no other, the donation is found that has the id that it gave. | `loading`, `sheet` | Reading the cells, and putting what was found in the drive, are only tested. So is that a good file loads at all, that ids don't repeat, and each fault's line and reason. |
 | No plan that keeps those rules meets more requests, or more urgent ones. Nobody waits while something that fits them is spare. | `matching`, `optimal` | Which of the equally good plans is chosen is only tested. |
 | The matching always ends, and none of its own indexes or lookups can fail. | `matching`, `search`, `plan`, `travel` | It says nothing of time or memory. |
 | Choosing a filter leaves the page's plan as it was, and so each request's garment. | `session`, `address`, `app` | See below. |
@@ -155,7 +155,7 @@ limits on a trial's quantity and a drive's number. These are only tested:
 - That everyone without a handover gets just what they would if the handovers weren't in the drive.
 - That invented drives have both a surplus and a shortage, and that five of them keep their plans.
 - That a file of 10,000 rows loads in good time. Measured by hand in Chromium, the slowest of seven
-  files of about that size, most of them made to be hard, took 0.6 s.
+  files of about that size, most of them made to be hard, took 0.7 s.
 - All that's drawn. Page tests click through filters on five invented drives and a loaded one with
   handovers, each with a trial. After each click they compare the headline, the totals, the charts'
   figures, the appeal's lines and the table's first page with a plain count (`plain.tests`) of a
