@@ -22,8 +22,9 @@ has only been tried in Chromium.
 - **Copy or download the appeal,** for one garment or for all three.
 - **Try a donation,** or suppose that the appeal is answered, to see how many it would help.
 - **Check any figure** in the table of requests, which has the garment that each was promised.
-- **Run a real drive.** Load your sheet, download the plan, mark what's been handed over, add new
-  rows, and load it again.
+- **Run a real drive.** Load your sheet, and press "Hand over" in a request's row when its garment
+  is collected, or "Undo" if it comes back. Download the drive to keep those marks, add new rows,
+  and load it again.
 
 The address holds the drive's number and the filter, so a link shows someone else the same charts.
 For a loaded drive it only says `drive=file`, so they need the file too.
@@ -68,6 +69,22 @@ Of a real drive:
 - **Requests stay anonymous.** No other column of a file is shown or downloaded.
 - **A download has the whole drive and no trial,** whatever the filter, and loads again to give the
   same drive, handovers and plan. An invented drive's file name says that it's invented.
+
+Of the buttons in a loaded drive's table:
+
+- **"Hand over" gives a request just the garment that its row shows,** and changes no other
+  handover. Others may then be promised a different garment.
+- **Handing over never changes who is waiting,** on the page or in the download. So it's refused,
+  with the reason, if a trial has made room for it and someone would wait who otherwise wouldn't.
+- **A trial garment can't be handed over,** since it doesn't exist. Its row has no button.
+- **"Undo" takes one mark off,** whether it came from a click or from the file. That request and its
+  garment are matched again with the rest, so the request may then wait.
+- **The page shows what it would if the same handovers had been in the file,** down to how many each
+  trial helps. The table keeps its search, filters, sort and page, as far as rows remain.
+- **The page says what would be lost.** Under the table it counts the requests, of any garment, whose
+  handover differs from when the drive was last loaded or downloaded, and offers the download. With
+  none, it says nothing. The marks last until a reload, or until another file is loaded.
+- **A double click or a held key is one press,** so it can't undo itself or mark the next row.
 
 ## The file
 
@@ -175,7 +192,7 @@ limits on a trial's quantity and a drive's number. These are only tested:
 - An appeal asks for the size and warmth that were requested. It turns away a size only if even the
   warmest in that size is spare.
 - An appeal for one request still names its age group in the plural, as in "1 request for children
-  under 5", since invented drives keep their appeals.
+  under 5".
 - A trial donation matches the whole city again, which a filter never does. So the answer to one
   depot's appeal may go to people elsewhere who are ahead in line, and the page says when it does.
 
