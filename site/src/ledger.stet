@@ -1,5 +1,6 @@
 // Every request in the filter beside what it was promised, so that any total can be checked.
 import fields
+import icons { Icon }
 import extra/data_table { DataTable, Query }
 import ./clothes { ClothingSize }
 import ./filter { Filter }
@@ -11,7 +12,7 @@ table Status  | label: Str    | tone: Literal {
   waiting     | "Waiting"     | "danger"
   size_up     | "A size up"   | "primary"
   matched     | "Matched"     | "success"
-  handed_over | "Handed over" | "success"
+  handed_over | "Handed over" | "handed-over"
 }
 
 data Entry {
@@ -53,12 +54,20 @@ pub view Ledger(filter: Filter) {
       view cell(entry, field) {
         match field {
           "size" => "{entry.size.label}"
-          "status" => <span class="status {entry.status.tone}">{entry.status.label}</span>
+          "status" => <StatusMark status={entry.status}/>
           else => "{@table.cell_text(entry, field)}"
         }
       }
     </DataTable>
   </section>
+}
+
+// A handover has a tick in place of the dot, so it doesn't rely on color.
+view StatusMark(status: Status) {
+  <span class="status {status.tone}">
+    if status == :handed_over { <Icon name={icons.check}/> }
+    {status.label}
+  </span>
 }
 
 fn columns() -> List<data_table.Column> {

@@ -1,7 +1,9 @@
 import test_tabs { css, open_tab, wait }
+import ./examples { small_file }
 import ./invent
 import ./matching
 import ./plain
+import ./reading { open_with }
 
 with test_tabs
 
@@ -76,4 +78,10 @@ test "the warmths sort from the lightest to the warmest" {
   expect tab.texts(css("tbody tr"))[0].starts_with("R0015 134 −10 °C")
   tab.click("Warmth")
   expect tab.texts(css("tbody tr"))[0].starts_with("R0002 98 −40 °C")
+}
+
+test "a handover has a tick, and a match has only its green dot" {
+  tab = open_with(small_file(first: "no,C2,yes"))
+  expect tab.texts(css("tbody .status:has(svg)")) == ["Handed over"]
+  expect tab.texts(css("tbody .status.success")) == ["Matched"]
 }
