@@ -97,7 +97,7 @@ view Guide() {
       "A donation's last three cells are ignored. So is any other column, which is never shown or downloaded."
     </p>
     <p>
-      "Download the drive to get its plan, with the depot that each garment comes from. Put yes under handed_over as garments go out, add new rows at the end, and load it again. What's been handed over stays with its request, and everyone else is matched again."
+      "Download the drive to get its plan, with the depot that each garment comes from. As garments go out, press Hand over in the table of requests and download the drive again, or put yes under handed_over. Add new rows at the end, and load it again. What's been handed over stays with its request, and everyone else is matched again."
     </p>
   </details>
 }

@@ -2,7 +2,7 @@ import csv
 import test_tabs { BrowserTab, css, open_tab, wait }
 import ./examples { small_file, untidy_file }
 import ./invent
-import ./reading { load, open_with, totals }
+import ./reading { downloaded, load, open_with, totals }
 import ./sheet
 
 with test_tabs
@@ -16,17 +16,12 @@ test "an invented drive's download is named as one, and has no filter or trial i
   expect tab.count(css(".trials li")) == 1
 }
 
-fn downloaded(tab: BrowserTab) -> Text {
-  tab.click("Download the drive")
-  tab.downloads().last()?.text() else panic("it was downloaded")
-}
-
 fn expect_small_drive(tab: BrowserTab) {
   expect totals(tab) == "3 2 1 2"
   expect tab.texts(css("tbody tr")) == [
-    "A1 110 −25 °C Chingeltei Ordinary Matched C2: 110, −25 °C Sükhbaatar",
+    "A1 110 −25 °C Chingeltei Ordinary Matched C2: 110, −25 °C Sükhbaatar Hand over",
     "A2 122 −25 °C Bayangol Ordinary Waiting",
-    "A3 122 −40 °C Chingeltei Urgent Matched C1: 122, −40 °C Bayangol",
+    "A3 122 −40 °C Chingeltei Urgent Matched C1: 122, −40 °C Bayangol Hand over",
   ]
   expect tab.texts(css(".appeal li")) == ["1 × size 122, for −25 °C"]
 }
@@ -141,7 +136,7 @@ fn expect_handover(tab: BrowserTab) {
   expect tab.texts(css(".totals dd")).join("|")
     == "3|4 donated|1|1 a size up, 1 handed over|2|1 urgent|3|on the shelves"
   expect tab.texts(css("tbody tr")) == [
-    "A1 110 −25 °C Chingeltei Ordinary Handed over C1: 122, −40 °C Bayangol",
+    "A1 110 −25 °C Chingeltei Ordinary Handed over C1: 122, −40 °C Bayangol Undo",
     "A2 122 −25 °C Bayangol Ordinary Waiting",
     "A3 122 −40 °C Chingeltei Urgent Waiting",
   ]

@@ -4,6 +4,7 @@ import icons { Icon }
 import extra/data_table { DataTable, Query }
 import ./clothes { ClothingSize }
 import ./filter { Filter }
+import ./loaded
 import ./plan { Plan }
 import ./session
 import ./sheet { serial }
@@ -16,6 +17,7 @@ table Status  | label: Str    | tone: Literal {
 }
 
 data Entry {
+  position: Size,
   request: Text,
   size: ClothingSize,
   warmth: Text,
@@ -24,6 +26,7 @@ data Entry {
   status: Status,
   garment: Text = "",
   depot: Text = "",
+  has_real_garment: Bool = false,
 }
 
 Entry is fields.Fields
@@ -34,7 +37,7 @@ pub view Ledger(filter: Filter) {
   live table = data_table.table(
     @entries,
     entry => entry.request,
-    columns(),
+    columns(has_buttons: session.source == :file),
     @query,
     // A file's ids needn't sort into the order of arrival, which the rows are in already.
     default_sort: if session.source == :file { "" } else { "request" },
@@ -48,13 +51,24 @@ pub view Ledger(filter: Filter) {
     @query.page = 1
   }
 
-  <section class="panel ledger">
+  fn press(entry: Entry) {
+    if entry.status == :handed_over {
+      session.undo_handover(entry.position)
+    } else {
+      session.hand_over(entry.position)
+    }
+  }
+
+  <section class="panel ledger" tabindex="-1">
     <h2>"Request by request"</h2>
     <DataTable table={@table} label="Requests" empty="There are no requests here.">
       view cell(entry, field) {
         match field {
           "size" => "{entry.size.label}"
           "status" => <StatusMark status={entry.status}/>
+          "actions" => if entry.has_real_garment {
+            <HandoverButton entry={entry} on.press={press(entry)}/>
+          }
           else => "{@table.cell_text(entry, field)}"
         }
       }
@@ -70,10 +84,19 @@ view StatusMark(status: Status) {
   </span>
 }
 
-fn columns() -> List<data_table.Column> {
+// One button does both jobs, so that it keeps the focus.
+view HandoverButton(entry: Entry, on.press) {
+  live label = if entry.status == :handed_over { "Undo" } else { "Hand over" }
+
+  <button class="small handover" aria-label="{@label} {entry.request}" on.click={on.press()}>
+    {@label}
+  </button>
+}
+
+fn columns(has_buttons: Bool = false) -> List<data_table.Column> {
   statuses =
     Status.all.map(status => data_table.FilterOption { value: status.name, label: status.label })
-  [
+  var shown: List<data_table.Column> = [
     data_table.column("request", "Request"),
     data_table.column("size", "Size"),
     data_table.column("warmth", "Warmth"),
@@ -83,6 +106,11 @@ fn columns() -> List<data_table.Column> {
     data_table.column("garment", "Garment promised"),
     data_table.column("depot", "From depot"),
   ]
+  if has_buttons {
+    shown.push(data_table.actions_column("Handover", width: 120))
+  }
+
+  shown
 }
 
 fn entries_of(plan: Plan, filter: Filter) -> List<Entry> {
@@ -97,6 +125,7 @@ fn entries_of(plan: Plan, filter: Filter) -> List<Entry> {
 fn entry_for(plan: Plan, at: Size) -> Entry {
   request = plan.requests[at]
   waiting = Entry {
+    position: at,
     request: session.sheet.request_ids[at],
     size: request.kind.size,
     warmth: request.kind.warmth.rating(),
@@ -118,6 +147,7 @@ fn entry_for(plan: Plan, at: Size) -> Entry {
     },
     garment: "{garment_id(promised)}: {kind.size.label}, {kind.warmth.rating()}",
     depot: depot.title,
+    has_real_garment: loaded.can_hand_over(plan, at),
   }
 }
 

@@ -74,7 +74,9 @@ pub fn rows(plan: Plan, filter: Filter, is_loaded: Bool = false) -> List<Text> {
       if request.handed_over == given { status = "Handed over" }
       is_unnumbered = is_loaded and plan.donations[given].is_trial
       id = if is_unnumbered { "Trial garment" } else { "G{(given + 1).zero_pad(4)}" }
-      "{status} {id}: {kind.size.label}, −{kind.warmth.frost} °C {depot.title}"
+      var button = if request.handed_over is none { " Hand over" } else { " Undo" }
+      if not is_loaded or plan.donations[given].is_trial { button = "" }
+      "{status} {id}: {kind.size.label}, −{kind.warmth.frost} °C {depot.title}{button}"
     } else {
       "Waiting"
     }

@@ -21,5 +21,10 @@ pub fn open_with(file: [u8]) -> BrowserTab {
   tab
 }
 
+pub fn downloaded(tab: BrowserTab) -> Text {
+  tab.click("Download the drive")
+  tab.downloads().last()?.text() else panic("it was downloaded")
+}
+
 // The requests, and how many are matched, waiting and spare.
 pub fn totals(tab: BrowserTab) -> Text { tab.texts(css(".totals .figure")).join(" ") }

@@ -6,6 +6,7 @@ import ./filter { Filter }
 import ./invent
 import ./kept_file
 import ./kept_trials
+import ./loaded { Loaded }
 import ./matching
 import ./plan { Plan }
 import ./sheet { Sheet, numbered }
@@ -60,13 +61,30 @@ pub fn invent_another() {
 }
 
 // If the page was asking for this file, the filter in its address is kept, as a link's would be.
-pub fn load(name: Text, loaded: Sheet) {
+pub fn load(name: Text, read: Sheet) {
   is_there = @needs_file or @source == :file and not @filter.is_narrowed()
-  kept_file.keep(name, loaded)
+  kept_file.keep(Loaded(name, read))
   kept_trials.keep(:file, [])
   if not is_there {
     router.step(address.write(:file, Filter { garment: @filter.garment }))
   }
+}
+
+pub fn hand_over(request: Size) {
+  var file = file_shown()
+  file.hand_over(@plan, request)
+  kept_file.keep(file)
+}
+
+pub fn undo_handover(request: Size) {
+  var file = file_shown()
+  file.undo(request)
+  kept_file.keep(file)
+}
+
+fn file_shown() -> Loaded {
+  (:file, some(file)) = (@source, kept_file.loaded) else panic("only a file's rows have buttons")
+  file
 }
 
 // Returns how many more requests are met.

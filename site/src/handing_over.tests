@@ -1,0 +1,99 @@
+// The buttons in a loaded drive's table. The cases are the ticket's.
+import csv
+import test_tabs { BrowserTab, css, open_tab, wait }
+import ./examples { small_file }
+import ./reading { downloaded, load, open_with, totals }
+
+with test_tabs
+
+fn rows(tab: BrowserTab) -> List<Text> { tab.texts(css("tbody tr")) }
+
+// The last three cells of each of the small file's requests.
+fn last_cells(file: Str) -> List<Text> { csv.rows(file, ',')[1..5].map(row => row[7..].join(",")) }
+
+fn expect_first_handed_over(tab: BrowserTab) {
+  expect rows(tab) == [
+    "A1 110 −25 °C Chingeltei Ordinary Handed over C2: 110, −25 °C Sükhbaatar Undo",
+    "A2 122 −25 °C Bayangol Ordinary Waiting",
+    "A3 122 −40 °C Chingeltei Urgent Matched C1: 122, −40 °C Bayangol Hand over",
+  ]
+  expect totals(tab) == "3 2 1 2" and tab.is_visible("0 a size up, 1 handed over")
+  expect tab.texts(css(".appeal li")) == ["1 × size 122, for −25 °C"]
+}
+
+test "a request that's promised a garment can be handed it, and one that waits has no button" {
+  tab = open_with(small_file())
+  expect tab.texts(css("tbody button")) == ["Hand over", "Hand over"]
+  tab.click("Hand over A1")
+  expect_first_handed_over(tab)
+  tab.click("Deels")
+  expect rows(tab) == ["A4 M −10 °C Khan-Uul Ordinary Waiting"]
+}
+
+test "a handover is in the download, and comes back from it" {
+  tab = open_with(small_file())
+  tab.click("Hand over A1")
+  file = downloaded(tab)
+  expect last_cells(file) == ["C2,yes,Sükhbaatar", ",no,", "C1,no,Bayangol", ",no,"]
+  tab.click("Undo A1")
+  load(tab, file)
+  expect_first_handed_over(tab)
+}
+
+test "handovers that are undone leave no trace" {
+  tab = open_with(small_file())
+  before = downloaded(tab)
+  for label in ["Hand over A1", "Hand over A3", "Undo A1", "Undo A3"] { tab.click(label) }
+  expect downloaded(tab) == before
+}
+
+test "a file's handover can be undone, which frees its garment for someone urgent" {
+  tab = open_with(small_file(first: "no,C1,yes"))
+  expect tab.texts(css("tbody .status")) == ["Handed over", "Waiting", "Waiting"]
+  tab.click("Undo A1")
+  expect rows(tab) == rows(open_with(small_file()))
+  expect totals(tab) == "3 2 1 2" and tab.is_visible("0 a size up, 0 handed over")
+  tab.click("Hand over A1")
+  expect_first_handed_over(tab)
+}
+
+test "the marks last through filters, a refused file and the invented drives, but no longer" {
+  tab = open_with(small_file())
+  for label in ["Hand over A3", "Bayangol", "Clear filters"] { tab.click(label) }
+  load(tab, small_file().replace("warmth,", ""), name: "bad.csv")
+  expect tab.is_visible("bad.csv wasn't loaded.")
+  tab.click("Back to the invented drives")
+  expect rows(tab).size == 10 and tab.count(css("tbody button")) == 0
+  tab.back()
+  expect rows(tab)[2] == "A3 122 −40 °C Chingeltei Urgent Handed over C1: 122, −40 °C Bayangol Undo"
+
+  load(tab, small_file())
+  expect tab.texts(css("tbody .status")) == ["Matched", "Waiting", "Matched"]
+  tab.click("Hand over A3")
+  tab.reload()
+  expect tab.texts(css("h1")) == ["Load this drive's file to see it."]
+}
+
+fn waiting_ids(file: Str) -> List<Text> {
+  csv.rows(file, ',').filter(row => row[0] == "request" and row[7] == "").map(row => row[1])
+}
+
+test "in a whole drive, the same people wait, and the table keeps its search and its page" {
+  set_time_limit(2m)
+  tab = open_tab("/")
+  first = downloaded(tab)
+  load(tab, first)
+  tab.type("Search", "R0001")
+  wait(1s)
+  tab.click("Hand over R0001")
+  expect rows(tab).size == 1 and rows(tab)[0].contains("Handed over G1314:")
+  expect tab.value("Search") == "R0001" and totals(tab) == "670 565 105 259"
+  expect tab.has_text(css(".totals"), "a size up, 1 handed over")
+
+  tab.type("Search", "")
+  wait(1s)
+  tab.click("Page 3")
+  tab.click(css("tbody tr:first-child button"))
+  expect tab.is_visible("21–30 of 670") and rows(tab)[0].contains("Handed over")
+  expect waiting_ids(downloaded(tab)) == waiting_ids(first)
+}
