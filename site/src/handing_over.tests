@@ -8,8 +8,10 @@ with test_tabs
 
 fn rows(tab: BrowserTab) -> List<Text> { tab.texts(css("tbody tr")) }
 
-// The last three cells of each of the small file's requests.
-fn last_cells(file: Str) -> List<Text> { csv.rows(file, ',')[1..5].map(row => row[7..].join(",")) }
+// The last three cells of each request.
+fn last_cells(file: Str) -> List<Text> {
+  csv.rows(file, ',').filter(row => row[0] == "request").map(row => row[7..].join(","))
+}
 
 fn expect_first_handed_over(tab: BrowserTab) {
   expect rows(tab) == [
@@ -96,4 +98,66 @@ test "in a whole drive, the same people wait, and the table keeps its search and
   tab.click(css("tbody tr:first-child button"))
   expect tab.is_visible("21–30 of 670") and rows(tab)[0].contains("Handed over")
   expect waiting_ids(downloaded(tab)) == waiting_ids(first)
+}
+
+fn try_one(tab: BrowserTab, size: Str, warmth: Str) {
+  tab.type("How many", "1")
+  tab.type("In size", size)
+  tab.type("Made for", warmth)
+  tab.click("Try this donation")
+}
+
+test "a trial's garment can't be handed over, but a real one beside it can" {
+  tab = open_with(small_file())
+  try_one(tab, "122", "−25 °C")
+  expect rows(tab)[1]
+    == "A2 122 −25 °C Bayangol Ordinary Matched Trial garment: 122, −25 °C Sükhbaatar"
+  tab.click("Hand over A1")
+  expect tab.texts(css("tbody .status")) == ["Handed over", "Matched", "Matched"]
+  tab.click(css(".trials button.small"))
+  expect_first_handed_over(tab)
+}
+
+// The trial's coat is at A3's own depot, so A2 is promised C1. If A2 took that home, A3 would be
+// left with a coat that doesn't exist.
+test "a garment that only a trial frees isn't handed over" {
+  tab = open_with(small_file())
+  before = downloaded(tab)
+  tab.click("Chingeltei")
+  try_one(tab, "122", "−40 °C")
+  tab.click("Clear filters")
+  shown = rows(tab)
+  expect shown[1].contains("Matched C1:")
+  tab.click("Hand over A2")
+  expect tab.has_text(css(".toasts"), "A2 wasn't marked. Only a trial frees that garment")
+  expect rows(tab) == shown and downloaded(tab) == before
+}
+
+// The trial's coat is lighter than C1, so B1 has that, and B2 moves down from C2 to C1.
+test "during a trial, a request is handed the garment in its row, and not the download's" {
+  tab = open_with("""
+    {examples.header}
+    request,B1,coat,122,-10,Bayangol
+    request,B2,coat,122,-25,Bayangol
+    donation,C1,coat,122,-25,Bayangol
+    donation,C2,coat,134,-25,Bayangol
+    """)
+  expect last_cells(downloaded(tab)) == ["C1,no,Bayangol", "C2,no,Bayangol"]
+  try_one(tab, "122", "−10 °C")
+  expect rows(tab)[1].contains("Matched C1:")
+  tab.click("Hand over B2")
+  expect rows(tab)[1].contains("Handed over C1:")
+  expect last_cells(downloaded(tab)) == ["C2,no,Bayangol", "C1,yes,Bayangol"]
+}
+
+test "after an undo, a trial helps as many as it would if the file had had no handover" {
+  (tab, other) = (open_with(small_file(first: "no,C1,yes")), open_with(small_file()))
+  for it in [tab, other] {
+    for _ in 0..2 { try_one(it, "122", "−40 °C") }
+  }
+
+  expect tab.texts(css(".trials li strong")) == ["Meets 1 more request", "Meets 1 more request"]
+  tab.click("Undo A1")
+  expect tab.texts(css(".trials li strong")) == ["Meets 1 more request", "Meets no more requests"]
+  expect tab.texts(css(".masthead, .dashboard")) == other.texts(css(".masthead, .dashboard"))
 }

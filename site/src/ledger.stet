@@ -1,6 +1,7 @@
 // Every request in the filter beside what it was promised, so that any total can be checked.
 import fields
 import icons { Icon }
+import widgets/toasts
 import extra/data_table { DataTable, Query }
 import ./clothes { ClothingSize }
 import ./filter { Filter }
@@ -54,8 +55,11 @@ pub view Ledger(filter: Filter) {
   fn press(entry: Entry) {
     if entry.status == :handed_over {
       session.undo_handover(entry.position)
-    } else {
-      session.hand_over(entry.position)
+    } else if not session.hand_over(entry.position) {
+      toasts.show(
+        "{entry.request} wasn't marked. Only a trial frees that garment, and someone else needs it. Undo the trials to see the real plan.",
+        kind: :error,
+      )
     }
   }
 

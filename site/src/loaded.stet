@@ -1,4 +1,5 @@
 // A drive that came from a file, whose handovers can then be marked and undone on the page.
+import ./matching
 import ./plan { Plan }
 import ./sheet { Sheet }
 
@@ -7,12 +8,30 @@ pub type Loaded { pub readonly name: Text, pub readonly sheet: Sheet }
 pub fn Loaded.new(name: Text, sheet: Sheet) -> Loaded { Loaded { name, sheet } }
 
 // Gives a request the garment that the page's plan promises it. That plan may have trials in it.
-pub fn Loaded.hand_over(edit self, shown: Plan, request: Size) {
+// Returns false if one of them made room for this, so that it would cost someone a real garment.
+pub fn Loaded.hand_over(edit self, shown: Plan, request: Size) -> Bool {
   proved require is_plan_for(shown, @sheet)
   require can_hand_over(shown, request)
-  claim @sheet.is_marked(old @sheet, request, shown.promised[request])
+  claim if result {
+    @sheet.is_marked(old @sheet, request, shown.promised[request])
+  } else {
+    identical(self, old self)
+  }
 
-  @sheet.mark(request, shown.promised[request])
+  claim result or shown.donations.any(donation => donation.is_trial)
+
+  var marked = copy @sheet
+  marked.mark(request, shown.promised[request])
+  has_trials = shown.donations.size > @sheet.drive.donations.size
+  if has_trials and not do_the_same_wait(@sheet, marked) { return false }
+  @sheet = marked
+  true
+}
+
+// This matches the sheets' own drives, as a download does.
+pub fn do_the_same_wait(one: Sheet, other: Sheet) -> Bool {
+  (first, second) = (matching.best_plan(one.drive), matching.best_plan(other.drive))
+  first.promised.map(promise => promise is none) == second.promised.map(promise => promise is none)
 }
 
 // The plan has the sheet's requests and donations, and then any trials.

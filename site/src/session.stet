@@ -70,16 +70,26 @@ pub fn load(name: Text, read: Sheet) {
   }
 }
 
-pub fn hand_over(request: Size) {
+// Returns false, and changes nothing, if it's only a trial that makes room for this.
+pub fn hand_over(request: Size) -> Bool {
   var file = file_shown()
-  file.hand_over(@plan, request)
-  kept_file.keep(file)
+  if not file.hand_over(@plan, request) { return false }
+  keep_handovers(file)
+  true
 }
 
 pub fn undo_handover(request: Size) {
   var file = file_shown()
   file.undo(request)
+  keep_handovers(file)
+}
+
+// How many a trial helps depends on the handovers, so each one is tried again.
+fn keep_handovers(file: Loaded) {
+  earlier = copy @trials
   kept_file.keep(file)
+  clear_trials()
+  for tried in earlier { _ = add_trial(tried) }
 }
 
 fn file_shown() -> Loaded {
