@@ -105,6 +105,9 @@ html, body { margin: 0; background: var(--paper) }
 /* In the other corner, a toast would cover the buttons that bring it up. */
 .toasts { --toasts-inset: auto auto 1rem 1rem }
 
+/* The notice of changes sticks to the foot of the window, and mustn't cover what has the focus. */
+html:has(.changes p) { scroll-padding-bottom: 7rem }
+
 /* The filters stay in reach beside the competition, if the window is tall enough for them.
    Their track is as tall as their row, and stops them from sliding on over the rows below. */
 @media (min-width: 52.01rem) and (min-height: 44rem) {

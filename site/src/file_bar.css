@@ -11,3 +11,7 @@ summary { width: fit-content; padding: 0 }
 dl { display: grid; grid-template-columns: auto minmax(0, 1fr); gap: 0.15rem 1rem; margin: 0.5rem 0 0 }
 dt { color: inherit; font-family: var(--font-mono, monospace); font-weight: 600 }
 dt, dd { margin: 0 }
+
+/* Above the table, it would move the rows under the pointer as it came and went. */
+.changes:has(p) { position: sticky; z-index: 3; bottom: 0.5rem; display: flex; flex-wrap: wrap; gap: 0.4rem 1rem; align-items: center; padding: 0.5rem 0.75rem; border-radius: 8px; background: #fbe3ad; color: #3d2b00; font-size: 0.87rem }
+.changes:not(:has(p)) { position: absolute }

@@ -59,6 +59,21 @@ pub view FileBar() {
   </section>
 }
 
+// It stays on the page while it's empty, so that a screen reader hears when it's filled.
+pub view ChangesNotice() {
+  <div class="changes" role="status">
+    if session.changes > 0 {
+      <p>
+        <strong>"{session.changes.with_noun("change hasn't", "changes haven't")} been downloaded."</strong>
+        " A reload or another file would lose {if session.changes == 1 { "it" } else { "them" }}."
+      </p>
+      <button class="small primary" on.click={download_drive()}>
+        <Icon name={icons.download}/>"Download now"
+      </button>
+    }
+  </div>
+}
+
 fn download_drive() {
   name = match session.source {
     :invented(number) => "invented-drive-{number}.csv"
@@ -66,6 +81,7 @@ fn download_drive() {
   }
 
   Files.download(Files.from_bytes(name, "text/csv;charset=utf-8", download.text(session.sheet)))
+  session.note_download()
 }
 
 view Faults(refused: Refused, on.dismiss) {

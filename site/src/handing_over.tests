@@ -13,6 +13,11 @@ fn last_cells(file: Str) -> List<Text> {
   csv.rows(file, ',').filter(row => row[0] == "request").map(row => row[7..].join(","))
 }
 
+const one_change = "1 change hasn't been downloaded. A reload or another file would lose it."
+const two_changes = "2 changes haven't been downloaded. A reload or another file would lose them."
+
+fn notice(tab: BrowserTab) -> Text { tab.texts(css(".ledger .changes p")).join("") }
+
 fn expect_first_handed_over(tab: BrowserTab) {
   expect rows(tab) == [
     "A1 110 −25 °C Chingeltei Ordinary Handed over C2: 110, −25 °C Sükhbaatar Undo",
@@ -25,28 +30,35 @@ fn expect_first_handed_over(tab: BrowserTab) {
 
 test "a request that's promised a garment can be handed it, and one that waits has no button" {
   tab = open_with(small_file())
-  expect tab.texts(css("tbody button")) == ["Hand over", "Hand over"]
+  expect tab.texts(css("tbody button")) == ["Hand over", "Hand over"] and notice(tab) == ""
   tab.click("Hand over A1")
   expect_first_handed_over(tab)
+  expect notice(tab) == one_change
   tab.click("Deels")
-  expect rows(tab) == ["A4 M −10 °C Khan-Uul Ordinary Waiting"]
+  expect rows(tab) == ["A4 M −10 °C Khan-Uul Ordinary Waiting"] and notice(tab) == one_change
 }
 
 test "a handover is in the download, and comes back from it" {
   tab = open_with(small_file())
   tab.click("Hand over A1")
-  file = downloaded(tab)
+  tab.click(each("Download the drive", "Download now"))
+  file = tab.downloads()[0].text()
   expect last_cells(file) == ["C2,yes,Sükhbaatar", ",no,", "C1,no,Bayangol", ",no,"]
+  expect notice(tab) == "" and not tab.is_visible("Download now")
   tab.click("Undo A1")
+  expect notice(tab) == one_change
   load(tab, file)
   expect_first_handed_over(tab)
+  expect notice(tab) == ""
 }
 
 test "handovers that are undone leave no trace" {
   tab = open_with(small_file())
   before = downloaded(tab)
-  for label in ["Hand over A1", "Hand over A3", "Undo A1", "Undo A3"] { tab.click(label) }
-  expect downloaded(tab) == before
+  for label in ["Hand over A1", "Hand over A3"] { tab.click(label) }
+  expect notice(tab) == two_changes
+  for label in ["Undo A1", "Undo A3"] { tab.click(label) }
+  expect notice(tab) == "" and downloaded(tab) == before
 }
 
 test "a file's handover can be undone, which frees its garment for someone urgent" {
@@ -55,8 +67,10 @@ test "a file's handover can be undone, which frees its garment for someone urgen
   tab.click("Undo A1")
   expect rows(tab) == rows(open_with(small_file()))
   expect totals(tab) == "3 2 1 2" and tab.is_visible("0 a size up, 0 handed over")
+  expect notice(tab) == one_change
   tab.click("Hand over A1")
   expect_first_handed_over(tab)
+  expect notice(tab) == one_change
 }
 
 test "the marks last through filters, a refused file and the invented drives, but no longer" {
@@ -65,15 +79,26 @@ test "the marks last through filters, a refused file and the invented drives, bu
   load(tab, small_file().replace("warmth,", ""), name: "bad.csv")
   expect tab.is_visible("bad.csv wasn't loaded.")
   tab.click("Back to the invented drives")
-  expect rows(tab).size == 10 and tab.count(css("tbody button")) == 0
+  expect rows(tab).size == 10 and tab.count(css("tbody button")) == 0 and notice(tab) == ""
   tab.back()
+  expect notice(tab) == one_change
   expect rows(tab)[2] == "A3 122 −40 °C Chingeltei Urgent Handed over C1: 122, −40 °C Bayangol Undo"
 
   load(tab, small_file())
-  expect tab.texts(css("tbody .status")) == ["Matched", "Waiting", "Matched"]
+  expect tab.texts(css("tbody .status")) == ["Matched", "Waiting", "Matched"] and notice(tab) == ""
   tab.click("Hand over A3")
   tab.reload()
   expect tab.texts(css("h1")) == ["Load this drive's file to see it."]
+}
+
+test "downloading an appeal or an invented drive doesn't save the changes" {
+  tab = open_with(small_file())
+  for label in ["Hand over A3", "Download", "Back to the invented drives", "Download the drive"] {
+    tab.click(label)
+  }
+
+  tab.back()
+  expect tab.downloads().size == 2 and notice(tab) == one_change
 }
 
 fn waiting_ids(file: Str) -> List<Text> {
@@ -97,6 +122,7 @@ test "in a whole drive, the same people wait, and the table keeps its search and
   tab.click("Page 3")
   tab.click(css("tbody tr:first-child button"))
   expect tab.is_visible("21–30 of 670") and rows(tab)[0].contains("Handed over")
+  expect notice(tab) == two_changes
   expect waiting_ids(downloaded(tab)) == waiting_ids(first)
 }
 
@@ -130,7 +156,7 @@ test "a garment that only a trial frees isn't handed over" {
   expect shown[1].contains("Matched C1:")
   tab.click("Hand over A2")
   expect tab.has_text(css(".toasts"), "A2 wasn't marked. Only a trial frees that garment")
-  expect rows(tab) == shown and downloaded(tab) == before
+  expect rows(tab) == shown and notice(tab) == "" and downloaded(tab) == before
 }
 
 // The trial's coat is lighter than C1, so B1 has that, and B2 moves down from C2 to C1.
@@ -159,5 +185,6 @@ test "after an undo, a trial helps as many as it would if the file had had no ha
   expect tab.texts(css(".trials li strong")) == ["Meets 1 more request", "Meets 1 more request"]
   tab.click("Undo A1")
   expect tab.texts(css(".trials li strong")) == ["Meets 1 more request", "Meets no more requests"]
+  tab.click("Download now")
   expect tab.texts(css(".masthead, .dashboard")) == other.texts(css(".masthead, .dashboard"))
 }

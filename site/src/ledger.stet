@@ -4,6 +4,7 @@ import icons { Icon }
 import widgets/toasts
 import extra/data_table { DataTable, Query }
 import ./clothes { ClothingSize }
+import ./file_bar { ChangesNotice }
 import ./filter { Filter }
 import ./loaded
 import ./plan { Plan }
@@ -77,6 +78,7 @@ pub view Ledger(filter: Filter) {
         }
       }
     </DataTable>
+    <ChangesNotice/>
   </section>
 }
 

@@ -3,9 +3,36 @@ import ./matching
 import ./plan { Plan }
 import ./sheet { Sheet }
 
-pub type Loaded { pub readonly name: Text, pub readonly sheet: Sheet }
+pub type Loaded {
+  pub readonly name: Text,
+  pub readonly sheet: Sheet,
+  // Each request's handover when the drive was last loaded or downloaded.
+  pub readonly saved: List<Size?>,
+}
+  claim @saved.size == @sheet.drive.requests.size
 
-pub fn Loaded.new(name: Text, sheet: Sheet) -> Loaded { Loaded { name, sheet } }
+pub fn Loaded.new(name: Text, sheet: Sheet) -> Loaded {
+  claim result.name == name and result.sheet == sheet
+  claim every at, request in sheet.drive.requests { result.saved[at] == request.handed_over }
+
+  Loaded { name, sheet, saved: sheet.drive.requests.map(request => request.handed_over) }
+}
+
+// How many requests have a handover that no file has yet, or have lost one that a file still has.
+pub fn Loaded.changes(self) -> Int {
+  spec requests = @sheet.drive.requests
+  claim result == range_list(0, requests.size).count(at => requests[at].handed_over != @saved[at])
+
+  // So the page is never silent while a reload would lose something.
+  claim (result == 0) == every at, request in requests { request.handed_over == @saved[at] }
+
+  var count = 0
+  for at, request in @sheet.drive.requests {
+    if request.handed_over != @saved[at] { count += 1 }
+  }
+
+  count
+}
 
 // Gives a request the garment that the page's plan promises it. That plan may have trials in it.
 // Returns false if one of them made room for this, so that it would cost someone a real garment.
@@ -18,6 +45,7 @@ pub fn Loaded.hand_over(edit self, shown: Plan, request: Size) -> Bool {
     identical(self, old self)
   }
 
+  claim @saved == old @saved
   claim result or shown.donations.any(donation => donation.is_trial)
 
   var marked = copy @sheet
@@ -50,7 +78,7 @@ pub fn can_hand_over(shown: Plan, request: Size) -> Bool {
 
 pub fn Loaded.undo(edit self, request: Size) {
   require request < @sheet.drive.requests.size
-  claim @sheet.is_marked(old @sheet, request, none)
+  claim @sheet.is_marked(old @sheet, request, none) and @saved == old @saved
 
   @sheet.mark(request, none)
 }

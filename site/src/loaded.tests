@@ -52,6 +52,7 @@ test "through any presses, a handover is refused only if it would change who rea
     }
 
     expect file.sheet == numbered(drive)
+    expect file.changes() == drive.requests.count(request => request.handed_over is not none)
   }
 
   expect loading.read(download.text(file.sheet)) == file.sheet

@@ -24,6 +24,8 @@ pub live sheet: Sheet = match @source {
   :file => kept_file.loaded?.sheet else numbered(Drive { requests: [], donations: [] })
 }
 
+pub live changes = if @source == :file { kept_file.loaded?.changes() else 0 } else { 0 }
+
 live drive = trial.added_to(@sheet.drive, @trials)
 pub live plan = match_drive()
 live unmet = @plan.promised.count(promise => promise is none)
@@ -92,8 +94,13 @@ fn keep_handovers(file: Loaded) {
   for tried in earlier { _ = add_trial(tried) }
 }
 
+// From here on, changes are counted as if the download had been loaded.
+pub fn note_download() {
+  if @source == :file { kept_file.keep(Loaded(file_shown().name, @sheet)) }
+}
+
 fn file_shown() -> Loaded {
-  (:file, some(file)) = (@source, kept_file.loaded) else panic("only a file's rows have buttons")
+  (:file, some(file)) = (@source, kept_file.loaded) else panic("the page is showing a file")
   file
 }
 
