@@ -105,8 +105,13 @@ html, body { margin: 0; background: var(--paper) }
 /* In the other corner, a toast would cover the buttons that bring it up. */
 .toasts { --toasts-inset: auto auto 1rem 1rem }
 
-/* The notice of changes sticks to the foot of the window, and mustn't cover what has the focus. */
-html:has(.changes p) { scroll-padding-bottom: 7rem }
+/* With its buttons, the table is too wide for a tablet. So it's tightened, and then made narrow
+   enough to turn into cards, which keep a garment and its button in view together. */
+@media (min-width: 64rem) and (max-width: 76rem) {
+  .ledger .has-buttons :is(th, td):not(:first-child) { padding-inline-start: 0 }
+}
+
+.ledger .in-pane { max-width: 34rem }
 
 /* The filters stay in reach beside the competition, if the window is tall enough for them.
    Their track is as tall as their row, and stops them from sliding on over the rows below. */

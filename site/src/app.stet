@@ -22,9 +22,9 @@ import ./plan
 // The page has just one plan. No view can make another for a filter, or change a copy of that one.
 // A download makes its own, without the trials, and gives out only its text. A handover
 // during a trial is checked without them too, and that gives out only a yes or a no.
-claim never uses plan.Plan.new except [session.match_drive, download.text, loaded.do_the_same_wait]
-claim never uses plan.Plan.promise except [session.match_drive, download.text, loaded.do_the_same_wait]
-claim never uses plan.Plan.exchange except [session.match_drive, download.text, loaded.do_the_same_wait]
+claim never uses plan.Plan.new except [session.match_drive, download.text, loaded.wait_alike]
+claim never uses plan.Plan.promise except [session.match_drive, download.text, loaded.wait_alike]
+claim never uses plan.Plan.exchange except [session.match_drive, download.text, loaded.wait_alike]
 
 view Page() {
   <header class="masthead">

@@ -64,7 +64,9 @@ pub view ChangesNotice() {
   <div class="changes" role="status">
     if session.changes > 0 {
       <p>
-        <strong>"{session.changes.with_noun("change hasn't", "changes haven't")} been downloaded."</strong>
+        <strong>
+          "{session.changes.with_noun("change hasn't", "changes haven't")} been downloaded."
+        </strong>
         " A reload or another file would lose {if session.changes == 1 { "it" } else { "them" }}."
       </p>
       <button class="small primary" on.click={download_drive()}>

@@ -1,6 +1,6 @@
 // The buttons in a loaded drive's table. The cases are the ticket's.
 import csv
-import test_tabs { BrowserTab, css, open_tab, wait }
+import test_tabs { BrowserTab, css, open_blank_tab, open_tab, wait }
 import ./examples { small_file }
 import ./reading { downloaded, load, open_with, totals }
 
@@ -187,4 +187,93 @@ test "after an undo, a trial helps as many as it would if the file had had no ha
   expect tab.texts(css(".trials li strong")) == ["Meets 1 more request", "Meets no more requests"]
   tab.click("Download now")
   expect tab.texts(css(".masthead, .dashboard")) == other.texts(css(".masthead, .dashboard"))
+}
+
+fn ids(tab: BrowserTab) -> Text { rows(tab).map(row => Text(row.cut(' ').0)).join(" ") }
+
+test "the table keeps its filters and its sort, and its page for as long as that has rows" {
+  tab = open_with(examples.file_of([(13, "request", "coat,M,-25"), (12, "donation", "coat,M,-25")]))
+  for label in ["Bayangol", "Request", "Request", "Filter by Status"] { tab.click(label) }
+  tab.click(css("label", text: "Matched 12"))
+  tab.press("escape")
+  tab.click("Next page")
+  expect ids(tab) == "N2 N1"
+  tab.click("Hand over N2")
+  expect ids(tab) == "N1" and tab.is_visible("11–11 of 11")
+  tab.click("Hand over N1")
+  expect ids(tab) == "N12 N11 N10 N9 N8 N7 N6 N5 N4 N3"
+  expect tab.texts(css(".filter-chip")) == ["Bayangol"]
+  try_one(tab, "M", "−25 °C")
+  expect tab.is_visible("1–10 of 11")
+}
+
+test "both buttons work by keyboard, and keep the focus" {
+  tab = open_with(small_file())
+  key = each("enter", "space")
+  tab.focus("Hand over A3")
+  tab.press("shift+tab")
+  tab.press(key)
+  expect_first_handed_over(tab)
+  expect tab.is_focused("Undo A1")
+  tab.press(key)
+  expect tab.is_focused("Hand over A1") and notice(tab) == ""
+}
+
+test "if a press takes its own button away, the focus stays with the table" {
+  tab = open_with(small_file(second: "no,C1,yes"))
+  tab.press_in("Undo A2", "enter")
+  expect tab.texts(css("tbody .status")) == ["Matched", "Waiting", "Matched"]
+  expect tab.count(css(".ledger:focus-within")) == 1
+  tab.press_in("Download now", "enter")
+  expect notice(tab) == "" and tab.count(css(".ledger:focus-within")) == 1
+}
+
+test "a double click, or a key that's held, is one press" {
+  tab = open_with(small_file())
+  if each(true, false) {
+    tab.double_click("Hand over A1")
+  } else {
+    tab.focus("Hand over A1")
+    tab.key_down("enter")
+    tab.key_repeat("enter")
+    tab.key_up("enter")
+  }
+
+  expect_first_handed_over(tab)
+}
+
+test "on a phone or a tablet, both buttons are in view, and a tap doesn't move them" {
+  set_time_limit(2m)
+  width = each(360, 800, 1024)
+  tab = open_blank_tab()
+  tab.add_touch_screen()
+  tab.visit("/")
+  tab.resize(width, 700)
+  load(tab, small_file())
+  wait(10s)
+  box = tab.bounding_box("Hand over A1")
+  expect box.x >= 0.0 and box.x + box.width <= F64(width)
+
+  tab.focus("Hand over A1")
+  before = tab.bounding_box("Hand over A1")
+  tab.tap("Hand over A1")
+  expect tab.texts(css("tbody .status"))[0] == "Handed over" and notice(tab) == one_change
+  expect tab.bounding_box("Undo A1").overlaps(before)
+    and not tab.overflows_horizontally(css("html"))
+  wait(1s)
+  tab.tap("Undo A1")
+  expect tab.texts(css("tbody .status"))[0] == "Matched" and notice(tab) == ""
+}
+
+test "the notice stays in view, and never covers the button that has the focus" {
+  set_time_limit(2m)
+  tab = open_with(examples.file_of([(10, "request", "coat,M,-25"), (10, "donation", "coat,M,-25")]))
+  tab.resize(each(360, 1400), 500)
+  tab.press_in("Hand over N1", "enter")
+  for number in 2..=10 {
+    tab.press("tab")
+    (button, shown) = (tab.bounding_box("Hand over N{number}"), tab.bounding_box(css(".changes")))
+    expect tab.is_focused("Hand over N{number}") and not button.overlaps(shown)
+    expect shown.y + shown.height <= 500.0
+  }
 }

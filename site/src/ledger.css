@@ -5,3 +5,6 @@
 
 /* Both of its labels get the same width, so that a press doesn't move the columns. */
 .handover { min-width: 6.25rem }
+
+/* The notice of changes sticks to the foot of the window, and mustn't cover the focus. */
+.handover { scroll-margin-bottom: 7rem }

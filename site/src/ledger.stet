@@ -1,8 +1,8 @@
 // Every request in the filter beside what it was promised, so that any total can be checked.
 import fields
 import icons { Icon }
-import widgets/toasts
 import extra/data_table { DataTable, Query }
+import widgets/toasts
 import ./clothes { ClothingSize }
 import ./file_bar { ChangesNotice }
 import ./filter { Filter }
@@ -35,11 +35,13 @@ Entry is fields.Fields
 
 pub view Ledger(filter: Filter) {
   var query = Query { page_size: 10 }
+  var is_narrow = false
+  live has_buttons = session.source == :file
   live entries = entries_of(session.plan, filter)
   live table = data_table.table(
     @entries,
     entry => entry.request,
-    columns(has_buttons: session.source == :file),
+    columns(@has_buttons),
     @query,
     // A file's ids needn't sort into the order of arrival, which the rows are in already.
     default_sort: if session.source == :file { "" } else { "request" },
@@ -53,6 +55,13 @@ pub view Ledger(filter: Filter) {
     @query.page = 1
   }
 
+  task follow_width {
+    loop {
+      @is_narrow = Window.matches_media("(max-width: 63.99rem)")
+      await Window.wait_for(["resize"])
+    }
+  }
+
   fn press(entry: Entry) {
     if entry.status == :handed_over {
       session.undo_handover(entry.position)
@@ -62,11 +71,20 @@ pub view Ledger(filter: Filter) {
         kind: :error,
       )
     }
+
+    // If the last page has gone, the table mustn't jump back to it when there are more rows again.
+    @query.page = @table.page_number
   }
 
   <section class="panel ledger" tabindex="-1">
     <h2>"Request by request"</h2>
-    <DataTable table={@table} label="Requests" empty="There are no requests here.">
+    <DataTable
+      table={@table}
+      label="Requests"
+      empty="There are no requests here."
+      class.has-buttons={@has_buttons}
+      class.in-pane={@has_buttons and @is_narrow}
+    >
       view cell(entry, field) {
         match field {
           "size" => "{entry.size.label}"
@@ -94,12 +112,18 @@ view StatusMark(status: Status) {
 view HandoverButton(entry: Entry, on.press) {
   live label = if entry.status == :handed_over { "Undo" } else { "Hand over" }
 
-  <button class="small handover" aria-label="{@label} {entry.request}" on.click={on.press()}>
+  // A double click or a held key would undo its own press, or mark the row that moved up.
+  <button
+    class="small handover"
+    aria-label="{@label} {entry.request}"
+    on.click={if event.click_count <= 1 { on.press() }}
+    on.keydown.enter={if event.repeat { event.prevent_default() }}
+  >
     {@label}
   </button>
 }
 
-fn columns(has_buttons: Bool = false) -> List<data_table.Column> {
+fn columns(has_buttons: Bool) -> List<data_table.Column> {
   statuses =
     Status.all.map(status => data_table.FilterOption { value: status.name, label: status.label })
   var shown: List<data_table.Column> = [

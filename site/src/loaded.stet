@@ -51,13 +51,13 @@ pub fn Loaded.hand_over(edit self, shown: Plan, request: Size) -> Bool {
   var marked = copy @sheet
   marked.mark(request, shown.promised[request])
   has_trials = shown.donations.size > @sheet.drive.donations.size
-  if has_trials and not do_the_same_wait(@sheet, marked) { return false }
+  if has_trials and not wait_alike(@sheet, marked) { return false }
   @sheet = marked
   true
 }
 
 // This matches the sheets' own drives, as a download does.
-pub fn do_the_same_wait(one: Sheet, other: Sheet) -> Bool {
+pub fn wait_alike(one: Sheet, other: Sheet) -> Bool {
   (first, second) = (matching.best_plan(one.drive), matching.best_plan(other.drive))
   first.promised.map(promise => promise is none) == second.promised.map(promise => promise is none)
 }
