@@ -277,3 +277,22 @@ test "the notice stays in view, and never covers the button that has the focus" 
     expect shown.y + shown.height <= 500.0
   }
 }
+
+fn everything(tab: BrowserTab) -> List<Text> { tab.texts(css(".masthead, .pile, tbody")) }
+
+test "after many presses, the page shows what it would if they had been in the file" {
+  set_time_limit(2m)
+  tab = open_tab("/?drive=8")
+  load(tab, downloaded(tab))
+  tab.click("Ages 5–9")
+  tab.click("Suppose it's answered")
+  for row in [1, 2, 3, 5, 2, 8, 1, 9, 10, 2] {
+    button = css("tbody tr:nth-child({row}) button")
+    if tab.count(button) == 1 { tab.click(button) }
+  }
+
+  other = open_with(downloaded(tab))
+  other.click("Ages 5–9")
+  other.click("Suppose it's answered")
+  expect tab.count(css("tbody .handed-over")) > 1 and everything(tab) == everything(other)
+}
