@@ -37,8 +37,7 @@ pub fn Loaded.changes(self) -> Int {
 // Gives a request the garment that the page's plan promises it. That plan may have trials in it.
 // Returns false if one of them made room for this, so that it would cost someone a real garment.
 pub fn Loaded.hand_over(edit self, shown: Plan, request: Size) -> Bool {
-  proved require is_plan_for(shown, @sheet)
-  require can_hand_over(shown, request)
+  require is_plan_for(shown, @sheet) and can_hand_over(shown, request)
   claim if result {
     @sheet.is_marked(old @sheet, request, shown.promised[request])
   } else {
@@ -63,12 +62,12 @@ pub fn wait_alike(one: Sheet, other: Sheet) -> Bool {
 }
 
 // The plan has the sheet's requests and donations, and then any trials.
-pub spec fn is_plan_for(shown: Plan, sheet: Sheet) -> Bool {
+fn is_plan_for(shown: Plan, sheet: Sheet) -> Bool {
+  real = sheet.drive.donations
   shown.requests == sheet.drive.requests
-    and sheet.drive.donations.is_prefix_of(shown.donations)
-    and every at in sheet.drive.donations.size..shown.donations.size {
-      shown.donations[at].is_trial
-    }
+    and real.size <= shown.donations.size
+    and shown.donations[..real.size] == real
+    and shown.donations[real.size..].all(donation => donation.is_trial)
 }
 
 // A trial's garment doesn't exist, so nobody can take it home.
