@@ -7,7 +7,7 @@ must only panic explicitly
 
 import ./clothes { Kind }
 import ./drive { Donation, Drive, Request, are_sound_handovers }
-import ./optimal { counts, is_best, is_deadlocked, is_stuck, keeps_everyone, wastes_nothing }
+import ./optimal { is_best, is_deadlocked, is_fair, is_stuck, keeps_everyone, wastes_nothing }
 import ./plan { Plan }
 import ./search { Choices, changes_only }
 import ./travel
@@ -18,7 +18,10 @@ pub fn best_plan(drive: Drive) -> Plan {
 
   // No plan meets more requests, and no plan meets more of the urgent ones. Every plan keeps the
   // handovers.
-  claim is_best(result, false) and is_best(result, true)
+  claim is_best(result, 2 * drive.requests.size) and is_best(result, drive.requests.size)
+
+  // Nobody waits so that someone behind them in line can be served.
+  claim is_fair(result)
 
   // Nobody waits while something that fits them is spare.
   claim wastes_nothing(result)
@@ -34,19 +37,15 @@ pub fn best_plan(drive: Drive) -> Plan {
 
   var matcher = Matcher { plan: Plan(drive), choices, locked: handovers(drive.requests) }
 
+  proof optimal.finished_is_best(matcher.plan, matcher.locked, 0)
   matcher.serve_all(urgent_only: true)
-  spec after_urgent = matcher.plan
-  proof optimal.finished_is_best(matcher.plan, matcher.locked, true)
-
   matcher.serve_all(urgent_only: false)
-  proof optimal.finished_is_best(matcher.plan, matcher.locked, false)
 
   var plan = copy matcher.plan
   travel.shorten(edit plan)
 
-  // Neither the second round nor the exchanges leave anyone without, so both counts stay the best.
-  proof optimal.stays_best(after_urgent, plan, true)
-  proof optimal.stays_best(matcher.plan, plan, false)
+  // The exchanges leave nobody without, so every count stays the best.
+  proof optimal.stays_fair(matcher.plan, plan, 2 * drive.requests.size)
   plan
 }
 
@@ -96,29 +95,26 @@ type Matcher {
   claim is_deadlocked(@plan, @locked) and search.locks_handovers(@plan, @locked)
 
 fn Matcher.serve_all(edit self, urgent_only: Bool = false) {
-  claim keeps_everyone(old @plan, @plan)
-  claim every request, promise in @plan.promised {
-    if counts(@plan, request, urgent_only) {
-      promise is not none or is_stuck(@plan, @locked, request)
-    } else {
-      (promise is none) == ((old @plan).promised[request] is none)
-    }
-  }
+  spec start = if urgent_only { 0 } else { old @plan.requests.size }
+  proved require has_had(@plan, @locked, start)
+  claim keeps_everyone(old @plan, @plan) and has_had(@plan, @locked, start + @plan.requests.size)
 
   for request in 0..@plan.requests.size {
-    // Whoever has had their turn is served or stuck, and nobody else has gained or lost.
-    invariant keeps_everyone(old @plan, @plan)
-    invariant every other, promise in @plan.promised {
-      if other < request and counts(@plan, other, urgent_only) {
-        promise is not none or is_stuck(@plan, @locked, other)
-      } else {
-        (promise is none) == ((old @plan).promised[other] is none)
-      }
+    invariant keeps_everyone(old @plan, @plan) and has_had(@plan, @locked, start + request)
+
+    spec before = @plan
+    if @plan.promised[request] is none and (@plan.requests[request].is_urgent or not urgent_only) {
+      @serve(request)
     }
 
-    if urgent_only and not @plan.requests[request].is_urgent { continue }
-    if @plan.promised[request] is none { @serve(request) }
+    proof optimal.stays_fair(before, @plan, start + request)
+    proof optimal.finished_is_best(@plan, @locked, start + request + 1)
   }
+}
+
+// Whoever has had their turn is served or stuck, and nobody else has been promised anything.
+spec fn has_had(plan: Plan, locked: Set<Size>, turns: Int) -> Bool {
+  optimal.is_finished(plan, locked, turns) and optimal.is_fair_so_far(plan, turns)
 }
 
 fn Matcher.serve(edit self, newcomer: Size) {

@@ -2,26 +2,52 @@
 // Nothing in this file runs.
 import ./plan { Plan }
 
-// The requests that are met, out of all of them or only the urgent ones.
-pub spec fn met(plan: Plan, urgent_only: Bool) -> [Int] {
-  range_list(0, plan.requests.size).filter(request => is_met(plan, request, urgent_only))
+// The line has a first round for the urgent requests, and then a second for the rest. Each goes in
+// order of arrival.
+pub spec fn turn_of(plan: Plan, request: Int) -> Int {
+  if plan.requests.get(request)?.is_urgent == true { request } else { plan.requests.size + request }
 }
 
-pub spec fn is_met(plan: Plan, request: Int, urgent_only: Bool) -> Bool {
-  counts(plan, request, urgent_only) and plan.promised[request] is not none
+// The requests that are met, out of those who come in the first so many turns.
+pub spec fn met(plan: Plan, turns: Int) -> [Int] {
+  range_list(0, plan.requests.size).filter(request => is_met(plan, request, turns))
 }
 
-pub spec fn counts(plan: Plan, request: Int, urgent_only: Bool) -> Bool {
-  0 <= request < plan.requests.size and (plan.requests[request].is_urgent or not urgent_only)
+pub spec fn is_met(plan: Plan, request: Int, turns: Int) -> Bool {
+  counts(plan, request, turns) and is_served(plan, request)
 }
 
-// No other plan for the same drive, and so with the same handovers, meets more requests.
-pub spec fn is_best(plan: Plan, urgent_only: Bool) -> Bool {
+pub spec fn is_served(plan: Plan, request: Int) -> Bool {
+  plan.promised.get(request) is some(some(_))
+}
+
+pub spec fn counts(plan: Plan, request: Int, turns: Int) -> Bool {
+  0 <= request < plan.requests.size and turn_of(plan, request) < turns
+}
+
+// No rival meets more of the requests in those turns.
+pub spec fn is_best(plan: Plan, turns: Int) -> Bool {
   every rival: Plan {
-    if is_for_same_drive(rival, plan) {
-      met(rival, urgent_only).size <= met(plan, urgent_only).size
-    }
+    if is_rival(rival, plan) { met(rival, turns).size <= met(plan, turns).size }
   }
+}
+
+// Wherever the line is cut, nobody could do better for those ahead of the cut.
+pub spec fn is_fair(plan: Plan) -> Bool { is_fair_so_far(plan, 2 * plan.requests.size) }
+
+pub spec fn is_fair_so_far(plan: Plan, turns: Int) -> Bool {
+  every cut in 0..=turns { is_best(plan, cut) }
+}
+
+// A rival has the same stock and the same people, and keeps the plan's handovers.
+pub spec fn is_rival(rival: Plan, plan: Plan) -> Bool {
+  rival.donations == plan.donations
+    and rival.requests.size == plan.requests.size
+    and every at, request in plan.requests {
+      rival.requests[at].kind == request.kind
+        and rival.requests[at].is_urgent == request.is_urgent
+        and (request.handed_over is none or rival.promised[at] == request.handed_over)
+    }
 }
 
 pub spec fn wastes_nothing(plan: Plan) -> Bool {
@@ -69,9 +95,9 @@ spec fn stand_in(plan: Plan, rival: Plan, locked: Set<Size>, request: Int) -> In
 
 // Beyond the handovers, the plan serves only requests that count, and any that it leaves waiting
 // are stuck.
-pub spec fn is_finished(plan: Plan, locked: Set<Size>, urgent_only: Bool) -> Bool {
+pub spec fn is_finished(plan: Plan, locked: Set<Size>, turns: Int) -> Bool {
   is_deadlocked(plan, locked) and every request, promise in plan.promised {
-    if counts(plan, request, urgent_only) {
+    if counts(plan, request, turns) {
       promise is not none or is_stuck(plan, locked, request)
     } else {
       promise is none or plan.requests[request].handed_over is not none
@@ -79,25 +105,23 @@ pub spec fn is_finished(plan: Plan, locked: Set<Size>, urgent_only: Bool) -> Boo
   }
 }
 
-pub proof fn finished_is_best(plan: Plan, locked: Set<Size>, urgent_only: Bool) {
-  require is_finished(plan, locked, urgent_only)
-  claim is_best(plan, urgent_only)
+pub proof fn finished_is_best(plan: Plan, locked: Set<Size>, turns: Int) {
+  require is_finished(plan, locked, turns)
+  claim is_best(plan, turns)
 
   prove every rival: Plan {
-    if is_for_same_drive(rival, plan) {
-      met(rival, urgent_only).size <= met(plan, urgent_only).size
-    }
+    if is_rival(rival, plan) { met(rival, turns).size <= met(plan, turns).size }
   } by {
-    cannot_be_beaten(plan, rival, locked, urgent_only)
+    cannot_be_beaten(plan, rival, locked, turns)
   }
 }
 
 // No two requests have the same stand-in, so a rival can't meet more of them than the plan does.
-proof fn cannot_be_beaten(plan: Plan, rival: Plan, locked: Set<Size>, urgent_only: Bool) {
-  require is_finished(plan, locked, urgent_only) and is_for_same_drive(rival, plan)
-  claim met(rival, urgent_only).size <= met(plan, urgent_only).size
+proof fn cannot_be_beaten(plan: Plan, rival: Plan, locked: Set<Size>, turns: Int) {
+  require is_finished(plan, locked, turns) and is_rival(rival, plan)
+  claim met(rival, turns).size <= met(plan, turns).size
 
-  theirs = met(rival, urgent_only)
+  theirs = met(rival, turns)
 
   prove every one in 0..theirs.size {
     every other in 0..one {
@@ -108,34 +132,76 @@ proof fn cannot_be_beaten(plan: Plan, rival: Plan, locked: Set<Size>, urgent_onl
   }
 
   stand_ins = theirs.map(request => stand_in(plan, rival, locked, request))
-  prove every request in stand_ins { met(plan, urgent_only).has(request) } by {
-    is_listed(plan, request, urgent_only)
+  prove every request in stand_ins { met(plan, turns).has(request) } by {
+    is_listed(plan, request, turns)
   }
 
-  pigeonhole(stand_ins, request => request, met(plan, urgent_only))
+  pigeonhole(stand_ins, request => request, met(plan, turns))
 }
 
-proof fn is_listed(plan: Plan, request: Int, urgent_only: Bool) {
-  require is_met(plan, request, urgent_only)
-  claim met(plan, urgent_only).has(request)
+proof fn is_listed(plan: Plan, request: Int, turns: Int) {
+  require is_met(plan, request, turns)
+  claim met(plan, turns).has(request)
 }
 
 proof fn stand_ins_differ(plan: Plan, rival: Plan, locked: Set<Size>, one: Int, other: Int) {
-  require is_deadlocked(plan, locked) and is_for_same_drive(rival, plan)
-  require one != other and is_met(rival, one, false) and is_met(rival, other, false)
+  require is_deadlocked(plan, locked) and is_rival(rival, plan)
+  require one != other and is_served(rival, one) and is_served(rival, other)
   claim stand_in(plan, rival, locked, one) != stand_in(plan, rival, locked, other)
 }
 
 // A plan stays the best if it's changed without taking anyone's garment away.
-pub proof fn stays_best(before: Plan, after: Plan, urgent_only: Bool) {
-  require is_best(before, urgent_only) and keeps_everyone(before, after)
-  claim is_best(after, urgent_only)
+proof fn stays_best(before: Plan, after: Plan, turns: Int) {
+  require is_best(before, turns) and keeps_everyone(before, after)
+  claim is_best(after, turns)
 
-  pigeonhole(met(before, urgent_only), request => request, met(after, urgent_only))
+  pigeonhole(met(before, turns), request => request, met(after, turns))
+}
+
+pub proof fn stays_fair(before: Plan, after: Plan, turns: Int) {
+  require is_fair_so_far(before, turns) and keeps_everyone(before, after)
+  claim is_fair_so_far(after, turns)
+
+  prove every cut in 0..=turns { is_best(after, cut) } by { stays_best(before, after, cut) }
 }
 
 pub spec fn keeps_everyone(before: Plan, after: Plan) -> Bool {
   is_for_same_drive(before, after) and every request, promise in before.promised {
     promise is none or after.promised[request] is not none
   }
+}
+
+pub spec fn leave_the_same_waiting(one: Plan, other: Plan) -> Bool {
+  every request in 0..one.requests.size { is_served(one, request) == is_served(other, request) }
+}
+
+// Each of these plans meets as many as the other, both before and after any request's turn.
+pub proof fn fair_rivals_agree(one: Plan, other: Plan) {
+  require is_fair(one) and is_fair(other) and is_rival(one, other) and is_rival(other, one)
+  claim leave_the_same_waiting(one, other)
+
+  prove every request in 0..one.requests.size {
+    is_served(one, request) == is_served(other, request)
+  } by {
+    turn = turn_of(one, request)
+    prove met(one, turn).size == met(other, turn).size
+    prove met(one, turn + 1).size == met(other, turn + 1).size
+    turn_adds_its_request(one, request)
+    turn_adds_its_request(other, request)
+  }
+}
+
+proof fn turn_adds_its_request(plan: Plan, request: Int) {
+  spec turn = turn_of(plan, request)
+
+  require 0 <= request < plan.requests.size
+
+  claim met(plan, turn + 1).size == met(plan, turn).size + Int(is_served(plan, request))
+
+  count_differs_at(
+    range_list(0, plan.requests.size),
+    request,
+    at => is_met(plan, at, turn + 1),
+    at => is_met(plan, at, turn),
+  )
 }
