@@ -1,5 +1,7 @@
 // A drive that came from a file, whose handovers can then be marked and undone on the page.
+import ./drive { Request }
 import ./matching
+import ./optimal { have_same_waiting, is_fair }
 import ./plan { Plan }
 import ./sheet { Sheet }
 
@@ -45,10 +47,22 @@ pub fn Loaded.hand_over(edit self, shown: Plan, request: Size) -> Bool {
   }
 
   claim @saved == old @saved
+
+  // It's only refused during a trial, and only if it would change who waits without that.
+  spec handed = Request { ..shown.requests[request], handed_over: shown.promised[request] }
+  spec if_marked = shown.requests.with_item_at(request, handed)
   claim result or shown.donations.any(donation => donation.is_trial)
+  claim result or not have_same_waiting(shown.requests, if_marked, @sheet.drive.donations)
+
+  // It never changes who is waiting, with the trials or without them.
+  claim if result and is_fair(shown) {
+    have_same_waiting(shown.requests, @sheet.drive.requests, shown.donations)
+      and have_same_waiting(shown.requests, @sheet.drive.requests, @sheet.drive.donations)
+  }
 
   var marked = copy @sheet
   marked.mark(request, shown.promised[request])
+  proof if is_fair(shown) { optimal.promises_can_be_kept(shown, marked.drive.requests) }
   has_trials = shown.donations.size > @sheet.drive.donations.size
   if has_trials and not wait_alike(@sheet, marked) { return false }
   @sheet = marked
@@ -57,8 +71,17 @@ pub fn Loaded.hand_over(edit self, shown: Plan, request: Size) -> Bool {
 
 // This matches the sheets' own drives, as a download does.
 pub fn wait_alike(one: Sheet, other: Sheet) -> Bool {
+  proved require one.drive.donations == other.drive.donations
+  proved require one.drive.requests.size == other.drive.requests.size
+  claim result == have_same_waiting(one.drive.requests, other.drive.requests, one.drive.donations)
+
   (first, second) = (matching.best_plan(one.drive), matching.best_plan(other.drive))
-  first.promised.map(promise => promise is none) == second.promised.map(promise => promise is none)
+  for at, promise in first.promised {
+    if (promise is none) != (second.promised[at] is none) { return false }
+  }
+
+  proof optimal.one_plan_tells(first, second)
+  true
 }
 
 // The plan has the sheet's requests and donations, and then any trials.

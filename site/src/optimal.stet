@@ -1,5 +1,6 @@
 // What it means for a plan to be the best, and why a plan that's blocked by locked stock is.
-// Nothing in this file runs.
+// From that it follows that handing over doesn't change who waits. Nothing in this file runs.
+import ./drive { Donation, Request }
 import ./plan { Plan }
 
 // The line has a first round for the urgent requests, and then a second for the rest. Each goes in
@@ -176,7 +177,7 @@ pub spec fn leave_the_same_waiting(one: Plan, other: Plan) -> Bool {
 }
 
 // Each of these plans meets as many as the other, both before and after any request's turn.
-pub proof fn fair_rivals_agree(one: Plan, other: Plan) {
+proof fn fair_rivals_agree(one: Plan, other: Plan) {
   require is_fair(one) and is_fair(other) and is_rival(one, other) and is_rival(other, one)
   claim leave_the_same_waiting(one, other)
 
@@ -204,4 +205,60 @@ proof fn turn_adds_its_request(plan: Plan, request: Int) {
     at => is_met(plan, at, turn + 1),
     at => is_met(plan, at, turn),
   )
+}
+
+// With this stock, the same people wait in a fair plan for either list of requests.
+pub spec fn have_same_waiting(earlier: [Request], later: [Request], stock: [Donation]) -> Bool {
+  every before: Plan {
+    every after: Plan {
+      if is_fair_for(before, earlier, stock) and is_fair_for(after, later, stock) {
+        leave_the_same_waiting(before, after)
+      }
+    }
+  }
+}
+
+pub spec fn is_fair_for(plan: Plan, requests: [Request], stock: [Donation]) -> Bool {
+  is_fair(plan) and plan.requests == requests and plan.donations == stock
+}
+
+// A fair plan already keeps any handovers of what it promises, so marking those changes no wait.
+pub proof fn promises_can_be_kept(plan: Plan, later: [Request]) {
+  require is_fair(plan) and later.size == plan.requests.size
+  require every at, request in plan.requests {
+    later[at] == request or later[at] == Request { ..request, handed_over: plan.promised[at] }
+  }
+
+  claim have_same_waiting(plan.requests, later, plan.donations)
+
+  prove every before: Plan {
+    every after: Plan {
+      if is_fair_for(before, plan.requests, plan.donations)
+          and is_fair_for(after, later, plan.donations) {
+        leave_the_same_waiting(before, after)
+      }
+    }
+  } by {
+    fair_rivals_agree(before, plan)
+    fair_rivals_agree(plan, after)
+  }
+}
+
+// To know that two drives have the same people waiting, one fair plan of each is enough.
+pub proof fn one_plan_tells(one: Plan, other: Plan) {
+  require is_fair(one) and is_fair(other) and leave_the_same_waiting(one, other)
+  require one.donations == other.donations and one.requests.size == other.requests.size
+  claim have_same_waiting(one.requests, other.requests, one.donations)
+
+  prove every before: Plan {
+    every after: Plan {
+      if is_fair_for(before, one.requests, one.donations)
+          and is_fair_for(after, other.requests, one.donations) {
+        leave_the_same_waiting(before, after)
+      }
+    }
+  } by {
+    fair_rivals_agree(before, one)
+    fair_rivals_agree(other, after)
+  }
 }
