@@ -184,9 +184,6 @@ proof fn fair_rivals_agree(one: Plan, other: Plan) {
   prove every request in 0..one.requests.size {
     is_served(one, request) == is_served(other, request)
   } by {
-    turn = turn_of(one, request)
-    prove met(one, turn).size == met(other, turn).size
-    prove met(one, turn + 1).size == met(other, turn + 1).size
     turn_adds_its_request(one, request)
     turn_adds_its_request(other, request)
   }
