@@ -85,6 +85,8 @@ Of the buttons in a loaded drive's table:
   handover differs from when the drive was last loaded or downloaded, and offers the download. With
   none, it says nothing. The marks last until a reload, or until another file is loaded.
 - **A double click or a held key is one press,** so it can't undo itself or mark the next row.
+- **In a window under 1,024 px, a loaded drive's rows are cards,** so that a garment and its button
+  are in view together.
 
 ## The file
 
@@ -133,6 +135,10 @@ These are proved, for any drive:
 | A garment that's been handed over stays with its request, and is promised to no other, with any trials. | `plan`, `trial` | It holds of every plan. The table's status is only tested. |
 | No file that loads can break those three rules. For each request that's read as handed over, and no other, the donation is found that has the id that it gave. | `loading`, `sheet` | Reading the cells, and putting what was found in the drive, are only tested. So is that a good file loads at all, that ids don't repeat, and each fault's line and reason. |
 | No plan that keeps those rules meets more requests, or more urgent ones. Nobody waits while something that fits them is spare. | `matching`, `optimal` | Which of the equally good plans is chosen is only tested. |
+| Wherever the line is cut, with urgent requests first and then in order of arrival, no plan that keeps the handovers meets more of those ahead of the cut. | `matching`, `optimal` | It says who is served, and not with which garment. |
+| Handing over gives a request just the garment that the plan promises it, and Undo takes one handover off. Neither changes anything else in the drive. No trial garment is handed over. | `loaded`, `sheet` | That the plan is this drive's is checked on every press. That a button passes its own row, and that the row shows that garment, are only tested. |
+| Handing over never changes who is waiting, with the trials or without them. It's refused only during a trial, and only if it would change who waits without that. | `loaded`, `optimal` | With no trial, this follows from the matching. With one, the drive without it is checked on every press. That the page passes the matching's own plan is only tested. |
+| The count of changes is just the requests whose handover differs from the last one saved. No press changes what's saved. | `loaded` | That a load or a download is what saves them, and that the notice shows the count, are only tested. |
 | The matching always ends, and none of its own indexes or lookups can fail. | `matching`, `search`, `plan`, `travel` | It says nothing of time or memory. |
 | Choosing a filter leaves the page's plan as it was, and so each request's garment. | `session`, `address`, `app` | See below. |
 | A filter takes in just the requests that agree with all that's chosen, and just the stock that would fit such a request, at the chosen depot if there is one. Each request is under one depot, one age group and one shortage. | `filter` | Reading the filter from the address is only tested. |
@@ -156,23 +162,27 @@ That a filter leaves the plan alone is shown in parts, since no claim can compar
 after a click:
 
 - The plan reads nothing of the address but `drive`, and no other code on the page can make or edit
-  a plan, apart from the download, which gives out only text. The compiler checks both.
+  a plan, apart from the download, which gives out only text, and the check on a handover during a
+  trial, which gives out only yes or no. The compiler checks both.
 - `session.choose` never changes the trials or the file, and the address that it goes to begins with
   the same drive, which reads back as that drive. Only `session` may call the router to move.
 - This trusts Stet's router to return what's in the address, and its experimental model of pages. A
   handler that chose a filter and also took out a trial would only be caught by the tests.
 
 The other proofs are about calls that return. No rule is left to a check at run time, apart from the
-limits on a trial's quantity and a drive's number. These are only tested:
+limits on a trial's quantity and a drive's number, and the checks on a press that are named above.
+These are only tested:
 
 - That the page matches the drive that it names, with that drive's trials.
-- That the matching goes by order of arrival among equally urgent requests. It's compared with a
-  brute-force search on small drives, and three whole drives are checked for anyone jumping the line.
-- That it prefers the right size, then the least spare warmth, then the district's own depot.
+- That the page shows after a press what it would if the handovers had been in the file. A press
+  changes the same sheet that a file is read into, and tests compare the two pages.
+- That the table keeps its place after a press, and that the buttons work by keyboard and by touch.
+- That the matching prefers the right size, then the least spare warmth, then the district's own depot.
 - That everyone without a handover gets just what they would if the handovers weren't in the drive.
 - That invented drives have both a surplus and a shortage, and that five of them keep their plans.
 - That a file of 10,000 rows loads in good time. Measured by hand in Chromium, the slowest of seven
-  files of about that size, most of them made to be hard, took 0.7 s.
+  files of about that size, most of them made to be hard, took 0.7 s. A press matches the drive
+  again, which on two such files took 0.1 to 0.5 s, and up to 1.7 s with three trials to count again.
 - All that's drawn. Page tests click through filters on five invented drives and a loaded one with
   handovers, each with a trial. After each click they compare the headline, the totals, the charts'
   figures, the appeal's lines and the table's first page with a plain count (`plain.tests`) of a
@@ -203,7 +213,7 @@ It's all in site/src.
 | Part | Files |
 |-|-|
 | The rules, with no vars or views | `clothes`, `drive`, `plan`, `matching`, `search`, `travel`, `optimal`, `filter`, `tally`, `needs`, `letter`, `trial`, `contest`, `ribbons`, `address` |
-| The file | `sheet`, `rows`, `cells`, `loading`, `download` |
+| The file | `sheet`, `rows`, `cells`, `loading`, `loaded`, `download` |
 | Other plain functions | `invent` |
 | The state | `session`, `kept_trials`, `kept_file` |
 | The views | `app`, `headline`, `rail`, `groups`, `summary`, `shortage_grid`, `size_chart`, `competition`, `appeal`, `trial_form`, `ledger`, `file_bar` |
