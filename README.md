@@ -126,52 +126,64 @@ The ticket left these open:
 
 ## What's proved, and what's tested
 
-These are proved, for any drive:
+The rules below are proved for any drive. **The proofs cover what's worked out, and not the screen.**
+It's only tested that the page shows those answers and words, that each chart counts by the right
+filter, and that each button acts on the right row, drive and plan. Other gaps are beside their rule.
 
-| Rule | Where | Where the proof stops |
+| The matching | Not proved | Where |
 |-|-|-|
-| No garment is promised twice. | `plan` | It holds of every plan. The table that shows it is only tested. |
-| A promised garment is of the sort that was asked for, in that size or the next one up, and at least as warm. | `plan`, `clothes` | The same. |
-| A garment that's been handed over stays with its request, and is promised to no other, with any trials. | `plan`, `trial` | It holds of every plan. The table's status is only tested. |
-| No file that loads can break those three rules. For each request that's read as handed over, and no other, the donation is found that has the id that it gave. | `loading`, `sheet` | Reading the cells, and putting what was found in the drive, are only tested. So is that a good file loads at all, that ids don't repeat, and each fault's line and reason. |
-| No plan that keeps those rules meets more requests, or more urgent ones. Nobody waits while something that fits them is spare. | `matching`, `optimal` | Which of the equally good plans is chosen is only tested. |
-| Wherever the line is cut, with urgent requests first and then in order of arrival, no plan that keeps the handovers meets more of those ahead of the cut. | `matching`, `optimal` | It says who is served, and not with which garment. |
-| Handing over gives a request just the garment that the plan promises it, and Undo takes one handover off. Neither changes anything else in the drive. No trial garment is handed over. | `loaded`, `sheet` | That the plan is this drive's is checked on every press. That a button passes its own row, and that the row shows that garment, are only tested. |
-| Handing over never changes who is waiting, with the trials or without them. It's refused only during a trial, and only if it would change who waits without that. | `loaded`, `optimal` | With no trial, this follows from the matching. With one, the drive without it is checked on every press. That the page passes the matching's own plan is only tested. |
-| The count of changes is just the requests whose handover differs from the last one saved. No press changes what's saved. | `loaded` | That a load or a download is what saves them, and that the notice shows the count, are only tested. |
-| The matching always ends, and none of its own indexes or lookups can fail. | `matching`, `search`, `plan`, `travel` | It says nothing of time or memory. |
-| Choosing a filter leaves the page's plan as it was, and so each request's garment. | `session`, `address`, `app` | See below. |
-| A filter takes in just the requests that agree with all that's chosen, and just the stock that would fit such a request, at the chosen depot if there is one. Each request is under one depot, one age group and one shortage. | `filter` | Reading the filter from the address is only tested. |
-| Under any filter, a garment is counted as spare just when it's in view and no request in the whole city is promised it. The counts of requests, and of those matched, a size up, handed over, waiting and urgent, are exact, and so is the split between stock "promised to these requests" and "to others". | `tally` | Which filter each view counts by is only tested. |
-| The appeal's quantities equal the filter's unmet requests, in all and for each size and warmth, for one garment or for all three. So do its title and the total in its opening, and each line's urgent count is exact. There's an appeal just when one of those people is waiting. | `needs`, `letter` | The opening's urgent count, and its words for the people and the place, are only tested. |
-| An appeal says that it's a part just when it asks for fewer than wait in the whole city for its garments, and that figure is exact. Its opening names any chosen size and warmth. | `letter` | That the page shows those words is only tested. |
-| An appeal warns that gifts may go to another district just when it names a depot. | `letter` | The warning's wording is only tested. |
-| An appeal offers to take a larger one, or a warmer one, just when there is one for some line. | `letter` | That the page shows the offer is only tested. |
-| An appeal that counts trial garments says so, and how many. Until they're undone, it treats the requests that they'd meet as met. | `letter`, `trial` | The page's own notices about trials are only tested. |
-| The text to copy or download has each of the appeal's lines once, with its own figures, and all of its paragraphs. It has a paragraph that says that the drive is invented just when it is. | `letter` | That the buttons send this text for the right drive, and that the page shows the same lines, is only tested. |
-| No size is picked to be turned away while someone is waiting who could wear it. | `letter` | That any is picked, and the sentence that names them, are only tested. |
-| An answered appeal adds just what it asked for, at its depot if it has one. A trial changes no request and no real donation. | `trial`, `letter` | How many a trial helps is only tested. |
-| The competition takes in just those who wait in the filter, and whoever holds or waits for stock that would fit them. | `contest` | How their requests are grouped is only tested. |
-| In the competition, each holder has the size of the garment that they were really promised, and its warmth if a size is chosen. Each is counted in just one ribbon, which is of that stock. | `contest`, `ribbons` | The bars, the labels and where a ribbon is drawn are only tested. |
-| A download is written from a drive that has no trial garment. A request's row has its id, says whether it's handed over, and has the id and depot of the garment that this drive's plan promises it. | `sheet`, `download` | Its other cells, its rows and its CSV are only tested. So is that it loads again as the same drive, on generated drives and on drive 1. |
+| No garment is promised twice. | | `plan` |
+| A promised garment is of the sort that was asked for, in that size or the next one up, and at least as warm. | | `plan`, `clothes` |
+| A garment that's been handed over stays with its request, with any trials. | | `plan`, `trial` |
+| No plan that keeps those three rules meets more requests, or more urgent ones. Nobody waits while something that fits them is spare. | | `matching`, `optimal` |
+| Apart from handovers, nobody waits so that someone behind them in line can be served. The line has urgent requests first, and then goes by arrival. | Which garment each person gets is only tested. | `matching`, `optimal` |
+| The matching always ends, and none of its own lookups can fail. | Nothing is proved of its time or memory. | `matching`, `search`, `plan`, `travel` |
+
+| Files and handovers | Not proved | Where |
+|-|-|-|
+| No file can get a garment promised twice, or to someone it doesn't fit. | That a good file loads at all, that ids don't repeat, and each fault's line and reason are only tested. | `loading`, `sheet` |
+| Each handover in a file is traced to the donation with the id that it gives, and none is made up. | Reading the cells, and putting what was found in the drive, are only tested. | `loading` |
+| Handing over gives a request the garment that it's promised at that moment, and never a trial's. Undo takes that mark off. Neither changes another handover, though others may then be promised a different garment. | That these are the request and garment that the row showed is only tested, and **a click while the page is busy can get either wrong** (REVIEWS.md). That the plan is this drive's is checked on every press. | `loaded`, `sheet` |
+| Handing over never changes who is waiting. It's only refused during a trial, when it would change who waits in the real drive. | During a trial, who waits in the real drive is checked on every press. | `loaded`, `optimal` |
+| The count of changes is just the requests whose handover differs from the last load or download. | That the count starts again at a load or a download, and at no other time, is only tested. The page can't tell whether the browser saved a download. | `loaded` |
+| A download has no trial garment. A request's row has its id, says whether it's handed over, and has the id and depot of the garment that the download's plan promises it. | That this plan is the one that the page shows without trials is only tested. So are the other cells, that every row is there, and that the file loads again as the same drive. | `sheet`, `download` |
+
+| Filters and charts | Not proved | Where |
+|-|-|-|
+| Choosing a filter doesn't change anyone's garment. | See below. | `session`, `address`, `app` |
+| A filter takes in just the requests that agree with all that's chosen, and just the stock that would fit such a request, at the chosen depot if there is one. Each request is under one depot, one age group and one shortage. | Putting the filter in the address, and reading it back, are only tested. | `filter` |
+| Under any filter, a garment in view counts as spare just when nobody in the whole city is promised it. | | `tally` |
+| The counts of requests are exact: matched, a size up, handed over, waiting, and waiting urgently. So is the split between stock "promised to these requests" and "to others". | | `tally` |
+| The competition takes in just those who wait in the filter, and whoever holds or waits for stock that would fit them. | How their requests are grouped is only tested. | `contest` |
+| Each holder in the competition is counted in just one ribbon. It's for the size that they were really promised, and for its warmth too if a size is chosen. | The bars and their labels are only tested. | `contest`, `ribbons` |
+
+| The appeal | Not proved | Where |
+|-|-|-|
+| Its quantities equal the filter's unmet requests, in all and for each size and warmth, for one garment or for all three. Its title, its opening's total and each line's urgent count are exact too. There's an appeal just when someone in the filter is waiting. | The opening's urgent count, and its words for the people and the place, are only tested. | `needs`, `letter` |
+| It says that it's a part just when it asks for fewer than wait in the whole city for its garments, and then gives the city's exact figure. Its opening names any chosen size and warmth. | | `letter` |
+| It warns that gifts may go to another district just when it names a depot. | The warning's wording is only tested. | `letter` |
+| It offers to take a larger one, or a warmer one, just when there is one for some line. | | `letter` |
+| If it counts trial garments, it says so, and how many. | | `letter` |
+| It never says "we have enough" of a size while someone is waiting who could wear it. | The choice of sizes is proved, and the sentence is only tested. So is that it names any. | `letter` |
+| The text to copy or download has each line once, with its own figures, and every paragraph. It says that the drive is invented just when it is. | | `letter` |
+| "Suppose it's answered" adds just what the appeal asked for, at its depot if it has one. A trial changes no request and no real donation. | How many a trial helps is only tested. | `trial`, `letter` |
 
 The compiler checks that the page can't make a request, load from an address or use the browser's
-storage (package.stet). That a file stays out of the address is only tested.
+storage (package.stet). That a file stays out of the page's address and its links is only tested.
 
-That a filter leaves the plan alone is shown in parts, since no claim can compare the page before and
-after a click:
+No claim can compare the page before and after a click, so the rule that a filter changes nobody's
+garment is shown in parts:
 
-- The plan reads nothing of the address but `drive`, and no other code on the page can make or edit
-  a plan, apart from the download, which gives out only text, and the check on a handover during a
-  trial, which gives out only yes or no. The compiler checks both.
-- `session.choose` never changes the trials or the file, and the address that it goes to begins with
-  the same drive, which reads back as that drive. Only `session` may call the router to move.
-- This trusts Stet's router to return what's in the address, and its experimental model of pages. A
-  handler that chose a filter and also took out a trial would only be caught by the tests.
+- The plan reads nothing of the address but the drive. No other code can make or edit a plan, except
+  to write a download or to check a handover during a trial. The compiler checks both.
+- Choosing a filter (`session.choose`) never changes the trials or the file, and goes to an address
+  with the same drive. Only `session` may tell the router to change the address.
+- This trusts Stet's router, and its experimental model of pages. A button that chose a filter and
+  also took out a trial would only be caught by the tests.
 
-The other proofs are about calls that return. No rule is left to a check at run time, apart from the
-limits on a trial's quantity and a drive's number, and the checks on a press that are named above.
-These are only tested:
+Only the matching is proved to finish. The other proofs say what an answer is, if one is given. The
+limits on a trial's quantity and a drive's number are checked as the page runs. These too are only
+tested:
 
 - That the page matches the drive that it names, with that drive's trials.
 - That the page shows after a press what it would if the handovers had been in the file. A press
