@@ -70,3 +70,66 @@ All of it was on the built site in Chromium. I had no real phone, screen reader 
   answered appeal took under 0.4 s. A file of 10,001 rows is refused.
 - Held keys, double taps, a press while a search is pending, Back, and addresses edited by hand. A
   press doesn't move its button, at widths from 390 to 1,400 px.
+
+## 2027-01-09, a second review, of c1b90f9
+
+The code is as it was, so the bug above is still open. I found one more, which loses handovers.
+
+### Bug: a visit to the invented drives can lose the handovers for good
+
+**Input.** Open the page at its plain address, and load the small file in the ticket's cases. Hand
+over A1 and A3. The page says that 2 changes haven't been downloaded. Then do either of these.
+
+1. Press the browser's Back once, which shows invented drive 1, and click "Deels". A depot or "Who's
+   competing" does the same harm. Back is also how one lets go of a filter, so this is just one
+   press too many.
+2. Press "Back to the invented drives", and click 49 filters there, at a person's pace. With 48, the
+   loaded drive is still in Chromium's history.
+
+**Right answer.** The coordinator can return to the loaded drive, or at least download it, with both
+handovers. The ticket says that "the marks last through filters, a refused file and a visit to the
+invented drives". README.md says that they "last until a reload, or until another file is loaded",
+and the notice warns of only those two.
+
+**What it did.** Neither Back nor Forward leads to the loaded drive any more, and nothing on the page
+does. "Download the drive" saves invented-drive-1.csv. Typing `?drive=file` into the address asks for
+the file, and loading it shows A1 and A3 as "Matched", so the coats that they took home count as
+stock again. There's no warning at any step. Every handover since the last download is lost.
+
+I saw case 1 by mouse and by emulated touch, and case 2 by mouse, with one handover. Forward straight
+after Back does keep the marks. Question 3 above took it that Back always returns to them.
+
+### More for the owner to decide
+
+I saw each of these too.
+
+8. **Should a "yes" on a donation's row get a warning?** In the small file, end C1's line with
+   `,A1,yes`, as someone who ticks off the stock might. Those cells are ignored, as the guide says,
+   so it loads with no warning, and C1 is promised to A3.
+9. **Should the page say which columns it ignored?** A request with 3 under a `quantity` heading
+   counts as one, and with one coat the page says "Nobody is waiting." A heading `urgent?` loads
+   with no warning too, as in question 1.
+10. **Should the search say when a request is under another garment?** In the small file, a search
+    for A4 under Coats says "No results", though A4 has asked for a deel. At a depot that reads as
+    if the family had made no request.
+11. **Should ids that look like dates be marked in a download?** MAR12, JAN-05 and 12-JAN have no '.
+    README.md warns that Excel may change them, but the page doesn't. I had no spreadsheet to try.
+
+Two small things: a trial of 501 is refused with just "This isn't valid.", and no word of the limit.
+With ids of 20 characters, in a window 1,024 or 1,220 px wide, "Hand over" is out of sight until the
+table is scrolled sideways.
+
+### What I tried, and found right
+
+All of it was on the built site in Chromium, with no real phone, screen reader or other browser.
+
+- About 1,900 steps on 88 random small drives, mixing filters, Back, "Every garment", the table's
+  search and sort, and 125 presses. After each, the totals, the competition's figures and ribbons,
+  the table's rows and the appeal on the clipboard agreed with a separate count of the download. As
+  each drive loaded, nobody held a garment while a closer one in size, warmth or depot was spare.
+- 23 more files, among them a million empty rows, 16,384 columns, 10 MB of notes, a bad quote on each
+  of 10,000 rows, 200,000 rows and 30 MB of noise. Each was loaded or refused within 2.5 s.
+- 4,000 odd ids, with 2,000 handovers, came back from a download unchanged.
+- The table's sort by each column, searches with a plain hyphen or a plain u, hidden columns, and the
+  keyboard's focus when a press moves or removes its row. Odd quantities in the trial form.
+- 1,000 presses in a row on drive 1, which didn't slow the page or swell its memory.
