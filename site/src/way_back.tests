@@ -1,4 +1,6 @@
 // What the invented drives say and offer while a file is loaded.
+import csv
+import random
 import test_tabs { BrowserTab, css, open_tab }
 import ./examples { small_file }
 import ./reading { downloaded, load }
@@ -49,4 +51,56 @@ test "after 60 filters on an invented drive, the loaded one can be downloaded fr
   expect notice(tab) == "" and tab.is_visible("Back to mine.csv")
   tab.reload()
   expect not tab.screen().contains("mine.csv") and not tab.is_visible("Download now")
+}
+
+const ways_about: List<Text> = [
+  "Back",
+  "Back",
+  "Forward",
+  "Deels",
+  "Coats",
+  "Bayangol",
+  "Back to the invented drives",
+  "Invent another drive",
+  "A refused file",
+  "Download the drive",
+]
+
+// Takes a step, if it can be taken from here. `place` is how far the tab is along its history.
+fn go(tab: BrowserTab, way: Str, edit place: Int, edit last_place: Int) {
+  before = tab.address()
+  match way {
+    "Back" => if place > 0 {
+      tab.back()
+      place -= 1
+    }
+    "Forward" => if place < last_place {
+      tab.forward()
+      place += 1
+    }
+    "A refused file" => load(tab, "type,id", name: "bad.csv")
+    else => {
+      if tab.is_visible(way) { tab.click(way) }
+      if tab.address() != before { (place, last_place) = (place + 1, place + 1) }
+    }
+  }
+}
+
+// The steps are drawn from a seed, since 200 generated runs would take several minutes.
+test "wherever the coordinator goes, the page counts what's unsaved, and leads to every handover" {
+  set_time_limit(2m)
+  var rng = random.new(each(0..8)), place = 1, last_place = 1, is_saved = false
+  tab = open_mine()
+  for label in ["Hand over A1", "Hand over A3"] { tab.click(label) }
+  for _ in 0..10 {
+    way = ways_about[rng.below(ways_about.size)]
+    if way == "Download the drive" and tab.address().contains("drive=file") { is_saved = true }
+    go(tab, way, edit place, edit last_place)
+    expect tab.texts(css(".changes p")).map(text => Text(text.first_bytes(9)))
+      == if is_saved { [] } else { ["2 changes"] }
+  }
+
+  if not tab.address().contains("drive=file") { tab.click(css("button", showing: "mine.csv")) }
+  expect csv.rows(downloaded(tab), ',').filter(row => row[8] == "yes").map(row => row[1] + row[7])
+    == ["A1C2", "A3C1"]
 }
