@@ -84,6 +84,9 @@ Of the buttons in a loaded drive's table:
 - **The page says what would be lost.** Under the table it counts the requests, of any garment, whose
   handover differs from when the drive was last loaded or downloaded, and offers the download. With
   none, it says nothing. The marks last until a reload, or until another file is loaded.
+- **The invented drives lead back to a loaded one,** by its file's name and with its marks and trials,
+  whatever the browser's history holds. Beside "Load a drive" they also count its changes, if it has
+  any, and offer its download. Downloading an invented drive saves none of them.
 - **A double click or a held key is one press,** so it can't undo itself or mark the next row.
 - **In a window under 1,024 px, a loaded drive's rows are cards,** so that a garment and its button
   are in view together.
@@ -122,7 +125,9 @@ The ticket left these open:
   handovers aren't checked.
 - Loading keeps the garment and clears the other filters, unless the page was asking for the file.
   The page holds one file at a time, so Back never returns to an earlier one.
-- "Back to the invented drives" goes to drive 1. A loaded drive downloads as drive-plan.csv.
+- "Back to the invented drives" goes to drive 1. That and the way back keep the garment, and clear
+  the other filters. A loaded drive downloads as drive-plan.csv.
+- Closing the tab, or leaving the page for another site, counts as a reload.
 
 ## What's proved, and what's tested
 

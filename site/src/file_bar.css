@@ -1,4 +1,4 @@
-.file-bar { display: grid; grid-template-columns: minmax(0, 1fr); gap: 0.6rem; margin: 1rem var(--gutter); padding-block: 0.6rem }
+.file-bar { display: grid; grid-template-columns: minmax(0, 1fr); gap: 0.6rem; margin: 1rem var(--gutter); padding-block: 0.6rem; outline: none }
 p { margin: 0 }
 
 .faults { display: grid; gap: 0.4rem; justify-items: start; padding: 0.75rem 1rem; border-radius: 8px; background: var(--pale-red); overflow-wrap: anywhere }
@@ -12,6 +12,11 @@ dl { display: grid; grid-template-columns: auto minmax(0, 1fr); gap: 0.15rem 1re
 dt { color: inherit; font-family: var(--font-mono, monospace); font-weight: 600 }
 dt, dd { margin: 0 }
 
-/* Above the table, it would move the rows under the pointer as it came and went. */
-.changes:has(p) { position: sticky; z-index: 3; bottom: 0.5rem; display: flex; flex-wrap: wrap; gap: 0.4rem 1rem; align-items: center; padding: 0.5rem 0.75rem; border-radius: 8px; background: #fbe3ad; color: #3d2b00; font-size: 0.87rem }
+.way-back { font-size: 0.87rem }
+.way-back button { max-width: 100%; height: auto; white-space: normal; overflow-wrap: anywhere }
+
+.changes:has(p) { display: flex; flex-wrap: wrap; gap: 0.4rem 1rem; align-items: center; padding: 0.5rem 0.75rem; border-radius: 8px; background: #fbe3ad; color: #3d2b00; font-size: 0.87rem; overflow-wrap: anywhere }
 .changes:not(:has(p)) { position: absolute }
+
+/* Above the table, it would move the rows under the pointer as it came and went. */
+.changes:has(p):not(.file-bar *) { position: sticky; z-index: 3; bottom: 0.5rem }

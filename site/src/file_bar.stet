@@ -3,10 +3,11 @@ import icons { Icon }
 import uploads
 import widgets/toasts
 import ./download
+import ./kept_file
 import ./loading
 import ./rows { Fault, Refusal, most_rows }
 import ./session
-import ./sheet { Column }
+import ./sheet { Column, Sheet }
 
 data Refused { name: Text, refusal: Refusal }
 
@@ -36,7 +37,7 @@ pub view FileBar() {
     session.load(name, sheet)
   }
 
-  <section class="panel file-bar" aria-label="The drive's file">
+  <section class="panel file-bar" aria-label="The drive's file" tabindex="-1">
     <div class="row">
       <uploads.FileButton
         class="small"
@@ -48,42 +49,61 @@ pub view FileBar() {
         <Icon name={icons.upload}/>"Load a drive"
       </uploads.FileButton>
       if not session.needs_file {
-        <button class="small" on.click={download_drive()}>
+        <button class="small" on.click={download_shown()}>
           <Icon name={icons.download}/>"Download the drive"
         </button>
       }
       <p class="hint">"Your file never leaves this browser, and isn't stored."</p>
     </div>
+    if session.source != :file and kept_file.loaded is some(file) { <WayBack name={file.name}/> }
     if @refused is some(found) { <Faults refused={found} on.dismiss={@refused = none}/> }
     <Guide/>
   </section>
 }
 
+// The browser's history can drop the loaded drive, so the invented ones have to lead to it.
+view WayBack(name: Text) {
+  <div class="row way-back">
+    <p>"This drive is invented. Yours is still loaded."</p>
+    <button class="small" on.click={session.show_file()}>
+      <Icon name={icons.arrow_left}/>"Back to {name}"
+    </button>
+  </div>
+  <ChangesNotice subject=" to {name}"/>
+}
+
 // It stays on the page while it's empty, so that a screen reader hears when it's filled.
-pub view ChangesNotice() {
+pub view ChangesNotice(subject: Text = "") {
   <div class="changes" role="status">
     if session.changes > 0 {
       <p>
         <strong>
-          "{session.changes.with_noun("change hasn't", "changes haven't")} been downloaded."
+          "{session.changes.with_noun("change{subject} hasn't", "changes{subject} haven't")} been downloaded."
         </strong>
         " A reload or another file would lose {if session.changes == 1 { "it" } else { "them" }}."
       </p>
-      <button class="small primary" on.click={download_drive()}>
+      <button class="small primary" on.click={download_loaded()}>
         <Icon name={icons.download}/>"Download now"
       </button>
     }
   </div>
 }
 
-fn download_drive() {
-  name = match session.source {
-    :invented(number) => "invented-drive-{number}.csv"
-    :file => "drive-plan.csv"
+fn download_shown() {
+  match session.source {
+    :invented(number) => save(session.sheet, "invented-drive-{number}.csv")
+    :file => download_loaded()
   }
+}
 
-  Files.download(Files.from_bytes(name, "text/csv;charset=utf-8", download.text(session.sheet)))
-  session.note_download()
+fn download_loaded() {
+  file = kept_file.loaded else panic("it's only offered while a file is loaded")
+  save(file.sheet, "drive-plan.csv")
+  session.note_download(file)
+}
+
+fn save(sheet: Sheet, name: Str) {
+  Files.download(Files.from_bytes(name, "text/csv;charset=utf-8", download.text(sheet)))
 }
 
 view Faults(refused: Refused, on.dismiss) {

@@ -96,7 +96,7 @@ pub view Ledger(filter: Filter) {
         }
       }
     </DataTable>
-    <ChangesNotice/>
+    if @has_buttons { <ChangesNotice/> }
   </section>
 }
 

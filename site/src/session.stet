@@ -24,7 +24,8 @@ pub live sheet: Sheet = match @source {
   :file => kept_file.loaded?.sheet else numbered(Drive { requests: [], donations: [] })
 }
 
-pub live changes = if @source == :file { kept_file.loaded?.changes() else 0 } else { 0 }
+// These are the loaded drive's, whichever drive is showing.
+pub live changes = kept_file.loaded?.changes() else 0
 
 live drive = trial.added_to(@sheet.drive, @trials)
 pub live plan = match_drive()
@@ -62,14 +63,14 @@ pub fn invent_another() {
   router.step(address.write(:invented(next), Filter { garment: @filter.garment }))
 }
 
+pub fn show_file() { router.step(address.write(:file, Filter { garment: @filter.garment })) }
+
 // If the page was asking for this file, the filter in its address is kept, as a link's would be.
 pub fn load(name: Text, read: Sheet) {
   is_there = @needs_file or @source == :file and not @filter.is_narrowed()
   kept_file.keep(Loaded(name, read))
   kept_trials.keep(:file, [])
-  if not is_there {
-    router.step(address.write(:file, Filter { garment: @filter.garment }))
-  }
+  if not is_there { show_file() }
 }
 
 // Returns false, and changes nothing, if it's only a trial that makes room for this.
@@ -95,9 +96,7 @@ fn keep_handovers(file: Loaded) {
 }
 
 // From here on, changes are counted as if the download had been loaded.
-pub fn note_download() {
-  if @source == :file { kept_file.keep(Loaded(file_shown().name, @sheet)) }
-}
+pub fn note_download(file: Loaded) { kept_file.keep(Loaded(file.name, file.sheet)) }
 
 fn file_shown() -> Loaded {
   (:file, some(file)) = (@source, kept_file.loaded) else panic("the page is showing a file")

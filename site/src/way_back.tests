@@ -45,12 +45,33 @@ test "after 60 filters on an invented drive, the loaded one can be downloaded fr
   expect notice(tab)
     == "1 change to mine.csv hasn't been downloaded. A reload or another file would lose it."
   tab.click("Download now")
-  rows = tab.downloads()[0].text().lines()[1..]
+  rows = csv.rows(tab.downloads()[0].text(), ',')[1..]
   expect tab.downloads()[0].name == "drive-plan.csv" and rows.size == 8
-  expect rows[0] == "request,A1,coat,110,-25,Chingeltei,no,C2,yes,Sükhbaatar"
+  expect rows[0].join(",") == "request,A1,coat,110,-25,Chingeltei,no,C2,yes,Sükhbaatar"
   expect notice(tab) == "" and tab.is_visible("Back to mine.csv")
   tab.reload()
   expect not tab.screen().contains("mine.csv") and not tab.is_visible("Download now")
+}
+
+test "the way back keeps the loaded drive's trials, and is there with nothing to download" {
+  tab = open_mine()
+  tab.click("Suppose it's answered")
+  shown = tab.texts(css(".masthead, .dashboard"))
+  tab.back()
+  tab.click("Invent another drive")
+  expect notice(tab) == "" and tab.count(css(".trials li")) == 0
+  tab.click("Back to mine.csv")
+  expect tab.texts(css(".masthead, .dashboard")) == shown and tab.count(css(".trials li")) == 1
+}
+
+test "on a phone, a long name stays inside the page" {
+  set_time_limit(2m)
+  tab = open_tab("/")
+  load(tab, small_file(), name: "{"winter_drive_".repeat(8)}.csv")
+  tab.click("Hand over A1")
+  tab.back()
+  tab.resize(360, 800)
+  expect notice(tab) != "" and not tab.overflows_horizontally(css("html, .file-bar"))
 }
 
 const ways_about: List<Text> = [
