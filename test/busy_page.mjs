@@ -1,5 +1,5 @@
 #!/usr/bin/env node
-// Presses the table's buttons while the page is still busy with an earlier press.
+// Presses the table's buttons while the page is still busy with something earlier.
 import assert from "node:assert/strict";
 import { withTab } from "./support/chromium.mjs";
 
@@ -57,4 +57,60 @@ await withTab(async tab => {
   await openLargeFile();
   await tab.input(await clickOn("Hand over R0001a"), await clickOn("Hand over R0001a"));
   assert.deepEqual(await marks(), ["R0001a G1314c"]);
+
+  // What a row shows now, and so what a press of its button has to do.
+  async function row(number) {
+    const [text] = await tab.texts(`tbody tr:nth-child(${number})`);
+    const [, id, garment] = text.match(/^(\S+) .* (G\d+):/), isUndo = text.endsWith("Undo");
+    const mark = `${id} ${garment}`, label = `${isUndo ? "Undo" : "Hand over"} ${id}`;
+    const apply = before => [...before.filter(it => it !== mark), ...isUndo ? [] : [mark]].sort();
+    return { label, apply, point: await tab.find(label) };
+  }
+
+  // `plan` gives the first press, the second, and the row that each was made on, if any.
+  async function expectAsShown(title, plan, prepare = async () => {}) {
+    console.log(title);
+    await tab.open();
+    await tab.load(copies(drive, [""]));
+    const before = await prepare().then(marks), { first, firstRow, second, secondRow } = await plan();
+    await tab.input(first, second);
+    const afterFirst = firstRow ? firstRow.apply(before) : before;
+    const expected = await isRefused() ? afterFirst : secondRow.apply(afterFirst);
+    assert.deepEqual(await marks(), expected);
+  }
+
+  const pairs = [
+    ["One row twice, as the next moves up", showOnlyPromised, 1, 1],
+    ["Two rows, as they move up", showOnlyPromised, 1, 2],
+    ["The last row, as its place is left empty", async () => { await showOnlyPromised(); await tab.click("Page 57"); }, 1, 5],
+    ["An Undo, and another row", () => tab.click("Hand over R0001"), 1, 2],
+    ["One Undo twice", () => tab.click("Hand over R0001"), 1, 1],
+  ];
+
+  for (const pointer of ["mouse", "finger"]) {
+    for (const label of ["Next page", "Warmth", "Bayangol", "Deels", "Suppose it's answered"]) {
+      await expectAsShown(`"${label}", and then a row, by ${pointer}.`, async () => {
+        const secondRow = await row(2);
+        return { first: await clickOn(label), second: tab[pointer](secondRow.point), secondRow };
+      });
+    }
+
+    for (const [title, prepare, one, other] of pairs) {
+      await expectAsShown(`${title}, by ${pointer}.`, async () => {
+        const firstRow = await row(one), secondRow = await row(other);
+        return { first: tab.mouse(firstRow.point), firstRow, second: tab[pointer](secondRow.point), secondRow };
+      }, prepare);
+    }
+  }
+
+  for (const key of ["Enter", " "]) {
+    for (const isNextRow of [false, true]) {
+      await expectAsShown(`Two presses of "${key}"${isNextRow ? ", with a Tab between" : ""}.`, async () => {
+        const firstRow = await row(1), secondRow = await row(isNextRow ? 2 : 1);
+        await tab.run(label => document.querySelector(`[aria-label="${label}"]`).focus(), firstRow.label);
+        const second = [...isNextRow ? tab.key("Tab") : [], ...tab.key(key)];
+        return { first: tab.key(key), firstRow, second, secondRow };
+      });
+    }
+  }
 });

@@ -242,6 +242,26 @@ test "a double click, or a key that's held, is one press" {
   expect_first_handed_over(tab)
 }
 
+// test/busy_page.mjs has the presses that are made while the page is busy.
+test "a press that's held while the table changes marks nothing, and the page says so" {
+  tab = open_with(small_file())
+  is_key = each(true, false)
+  if is_key {
+    tab.focus("Hand over A1")
+    tab.key_down("space")
+  } else {
+    tab.hover("Hand over A1")
+    tab.pointer_down()
+  }
+
+  wait(100ms)
+  load(tab, small_file().replace("C2", "C7"))
+  if is_key { tab.key_up("space") } else { tab.pointer_up() }
+  expect notice(tab) == "" and tab.has_text(css(".toasts"), "marked nothing")
+  tab.click("Hand over A1")
+  expect rows(tab)[0].contains("Handed over C7:")
+}
+
 test "on a phone or a tablet, both buttons are in view, and a tap doesn't move them" {
   set_time_limit(2m)
   width = each(360, 800, 1024)
