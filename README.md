@@ -10,6 +10,7 @@ has only been tried in Chromium.
 
     stet run --watch    # serves it at http://127.0.0.1:8080, and needs Node 22.15 or later
     stet test           # runs the tests, a few of them in Chromium
+    stet test --scripts # also presses buttons on a busy page, in the built site
     stet prove          # proves the claims
     stet release        # writes the site to site/dist
 
@@ -87,6 +88,13 @@ Of the buttons in a loaded drive's table:
 - **The invented drives lead back to a loaded one,** by its file's name and with its marks and trials,
   whatever the browser's history holds. Beside "Load a drive" they also count its changes, if it has
   any, and offer its download. Downloading an invented drive saves none of them.
+- **A press does what its row showed, or else nothing.** The page can't tell which row a press on a
+  busy page was meant for, so it has one rule: a press that began before the table's latest change
+  was on the screen marks nothing, and the page says so, even if its own row stayed the same.
+  - A change counts as on the screen 0.2 s after the browser has painted it. From then on, a press
+    acts on the new row, whether or not the person has noticed it.
+  - If the table has moved, such a press may land on another control, which acts as usual. The page
+    still says that it marked nothing, unless that's a field or is outside the table's panel.
 - **A double click or a held key is one press,** so it can't undo itself or mark the next row.
 - **In a window under 1,024 px, a loaded drive's rows are cards,** so that a garment and its button
   are in view together.
@@ -148,7 +156,7 @@ filter, and that each button acts on the right row, drive and plan. Other gaps a
 |-|-|-|
 | No file can get a garment promised twice, or to someone it doesn't fit. | That a good file loads at all, that ids don't repeat, and each fault's line and reason are only tested. | `loading`, `sheet` |
 | Each handover in a file is traced to the donation with the id that it gives, and none is made up. | Reading the cells, and putting what was found in the drive, are only tested. | `loading` |
-| Handing over gives a request the garment that it's promised at that moment, and never a trial's. Undo takes that mark off. Neither changes another handover, though others may then be promised a different garment. | That these are the request and garment that the row showed is only tested, and **a click while the page is busy can get either wrong** (REVIEWS.md). That the plan is this drive's is checked on every press. | `loaded`, `sheet` |
+| Handing over gives a request the garment that it's promised at that moment, and never a trial's. Undo takes that mark off. Neither changes another handover, though others may then be promised a different garment. | That these are the request and garment that the row showed is only tested, as is the refusal of a press on a busy page. That the plan is this drive's is checked on every press. | `loaded`, `sheet` |
 | Handing over never changes who is waiting. It's only refused during a trial, when it would change who waits in the real drive. | During a trial, who waits in the real drive is checked on every press. | `loaded`, `optimal` |
 | The count of changes is just the requests whose handover differs from the last load or download. | That the count starts again at a load or a download, and at no other time, is only tested. The page can't tell whether the browser saved a download. | `loaded` |
 | A download has no trial garment. A request's row has its id, says whether it's handed over, and has the id and depot of the garment that the download's plan promises it. | That this plan is the one that the page shows without trials is only tested. So are the other cells, that every row is there, and that the file loads again as the same drive. | `sheet`, `download` |
@@ -233,7 +241,7 @@ It's all in site/src.
 | The file | `sheet`, `rows`, `cells`, `loading`, `loaded`, `download` |
 | Other plain functions | `invent` |
 | The state | `session`, `kept_trials`, `kept_file` |
-| The views | `app`, `headline`, `rail`, `groups`, `summary`, `shortage_grid`, `size_chart`, `competition`, `appeal`, `trial_form`, `ledger`, `file_bar` |
+| The views | `app`, `headline`, `rail`, `groups`, `summary`, `shortage_grid`, `size_chart`, `competition`, `appeal`, `trial_form`, `ledger`, `presses`, `file_bar` |
 
 It uses Stet's look, data table, tabs, toasts, tooltips, icons and the file button of uploads. The
 charts are drawn by hand, since Stet has no part for them. The grid of shortages isn't a data table,

@@ -12,6 +12,7 @@ import ./headline { AskForFile, Headline }
 import ./kept_file
 import ./ledger { Ledger }
 import ./loaded
+import ./presses
 import ./session
 import ./shortage_grid { ShortageGrid }
 import ./size_chart { SizeChart }
@@ -31,11 +32,13 @@ view Page() {
     <TopBar/>
     if session.needs_file { <AskForFile/> } else { <Headline garment={session.filter.garment}/> }
   </header>
-  <main>
-    <FileBar/>
-    if not session.needs_file { <Dashboard/> }
-  </main>
-  <Method/>
+  <presses.Area>
+    <main>
+      <FileBar/>
+      if not session.needs_file { <Dashboard/> }
+    </main>
+    <Method/>
+  </presses.Area>
   <toasts.ToastList/>
   <tooltips.Tooltips/>
 }

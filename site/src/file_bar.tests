@@ -2,7 +2,7 @@ import csv
 import test_tabs { BrowserTab, css, open_tab, wait }
 import ./examples { small_file, untidy_file }
 import ./invent
-import ./reading { downloaded, load, open_with, totals }
+import ./reading { downloaded, load, open_with, press, totals }
 import ./sheet
 
 with test_tabs
@@ -217,7 +217,7 @@ test "a file of 10,000 rows loads in good time, and one more row is refused" {
   ])
   tab = open_with(file)
   expect tab.has_text(css("h1"), "5,000 coats for 5,000 requests. Every child has one that fits.")
-  tab.click("Hand over N1")
+  press(tab, "Hand over N1")
   load(tab, downloaded(tab), name: "again.csv")
   expect tab.is_visible("5,000 a size up, 1 handed over")
   load(tab, file + "donation,Extra,coat,M,-25,Bayangol", name: "long.csv")

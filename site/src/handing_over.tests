@@ -2,7 +2,7 @@
 import csv
 import test_tabs { BrowserTab, css, open_blank_tab, open_tab, wait }
 import ./examples { small_file }
-import ./reading { downloaded, load, open_with, totals }
+import ./reading { downloaded, load, open_with, press, totals }
 
 with test_tabs
 
@@ -31,7 +31,7 @@ fn expect_first_handed_over(tab: BrowserTab) {
 test "a request that's promised a garment can be handed it, and one that waits has no button" {
   tab = open_with(small_file())
   expect tab.texts(css("tbody button")) == ["Hand over", "Hand over"] and notice(tab) == ""
-  tab.click("Hand over A1")
+  press(tab, "Hand over A1")
   expect_first_handed_over(tab)
   expect notice(tab) == one_change
   tab.click("Deels")
@@ -40,12 +40,12 @@ test "a request that's promised a garment can be handed it, and one that waits h
 
 test "a handover is in the download, and comes back from it" {
   tab = open_with(small_file())
-  tab.click("Hand over A1")
+  press(tab, "Hand over A1")
   tab.click(each("Download the drive", "Download now"))
   file = tab.downloads()[0].text()
   expect last_cells(file) == ["C2,yes,Sükhbaatar", ",no,", "C1,no,Bayangol", ",no,"]
   expect notice(tab) == "" and not tab.is_visible("Download now")
-  tab.click("Undo A1")
+  press(tab, "Undo A1")
   expect notice(tab) == one_change
   load(tab, file)
   expect_first_handed_over(tab)
@@ -55,27 +55,27 @@ test "a handover is in the download, and comes back from it" {
 test "handovers that are undone leave no trace" {
   tab = open_with(small_file())
   before = downloaded(tab)
-  for label in ["Hand over A1", "Hand over A3"] { tab.click(label) }
+  for label in ["Hand over A1", "Hand over A3"] { press(tab, label) }
   expect notice(tab) == two_changes
-  for label in ["Undo A1", "Undo A3"] { tab.click(label) }
+  for label in ["Undo A1", "Undo A3"] { press(tab, label) }
   expect notice(tab) == "" and downloaded(tab) == before
 }
 
 test "a file's handover can be undone, which frees its garment for someone urgent" {
   tab = open_with(small_file(first: "no,C1,yes"))
   expect tab.texts(css("tbody .status")) == ["Handed over", "Waiting", "Waiting"]
-  tab.click("Undo A1")
+  press(tab, "Undo A1")
   expect rows(tab) == rows(open_with(small_file()))
   expect totals(tab) == "3 2 1 2" and tab.is_visible("0 a size up, 0 handed over")
   expect notice(tab) == one_change
-  tab.click("Hand over A1")
+  press(tab, "Hand over A1")
   expect_first_handed_over(tab)
   expect notice(tab) == one_change
 }
 
 test "the marks last through filters, a refused file and the invented drives, but no longer" {
   tab = open_with(small_file())
-  for label in ["Hand over A3", "Bayangol", "Clear filters"] { tab.click(label) }
+  for label in ["Hand over A3", "Bayangol", "Clear filters"] { press(tab, label) }
   load(tab, small_file().replace("warmth,", ""), name: "bad.csv")
   expect tab.is_visible("bad.csv wasn't loaded.")
   tab.click("Back to the invented drives")
@@ -86,7 +86,7 @@ test "the marks last through filters, a refused file and the invented drives, bu
 
   load(tab, small_file())
   expect tab.texts(css("tbody .status")) == ["Matched", "Waiting", "Matched"] and notice(tab) == ""
-  tab.click("Hand over A3")
+  press(tab, "Hand over A3")
   tab.reload()
   expect tab.texts(css("h1")) == ["Load this drive's file to see it."]
 }
@@ -94,7 +94,7 @@ test "the marks last through filters, a refused file and the invented drives, bu
 test "downloading an appeal or an invented drive doesn't save the changes" {
   tab = open_with(small_file())
   for label in ["Hand over A3", "Download", "Back to the invented drives", "Download the drive"] {
-    tab.click(label)
+    press(tab, label)
   }
 
   tab.back()
@@ -112,7 +112,7 @@ test "in a whole drive, the same people wait, and the table keeps its search and
   load(tab, first)
   tab.type("Search", "R0001")
   wait(1s)
-  tab.click("Hand over R0001")
+  press(tab, "Hand over R0001")
   expect rows(tab).size == 1 and rows(tab)[0].contains("Handed over G1314:")
   expect tab.value("Search") == "R0001" and totals(tab) == "670 565 105 259"
   expect tab.has_text(css(".totals"), "a size up, 1 handed over")
@@ -120,7 +120,7 @@ test "in a whole drive, the same people wait, and the table keeps its search and
   tab.type("Search", "")
   wait(1s)
   tab.click("Page 3")
-  tab.click(css("tbody tr:first-child button"))
+  press(tab, css("tbody tr:first-child button"))
   expect tab.is_visible("21–30 of 670") and rows(tab)[0].contains("Handed over")
   expect notice(tab) == two_changes
   expect waiting_ids(downloaded(tab)) == waiting_ids(first)
@@ -138,7 +138,7 @@ test "a trial's garment can't be handed over, but a real one beside it can" {
   try_one(tab, "122", "−25 °C")
   expect rows(tab)[1]
     == "A2 122 −25 °C Bayangol Ordinary Matched Trial garment: 122, −25 °C Sükhbaatar"
-  tab.click("Hand over A1")
+  press(tab, "Hand over A1")
   expect tab.texts(css("tbody .status")) == ["Handed over", "Matched", "Matched"]
   tab.click(css(".trials button.small"))
   expect_first_handed_over(tab)
@@ -154,7 +154,7 @@ test "a garment that only a trial frees isn't handed over" {
   tab.click("Clear filters")
   shown = rows(tab)
   expect shown[1].contains("Matched C1:")
-  tab.click("Hand over A2")
+  press(tab, "Hand over A2")
   expect tab.has_text(css(".toasts"), "A2 wasn't marked. Only a trial frees that garment")
   expect rows(tab) == shown and notice(tab) == "" and downloaded(tab) == before
 }
@@ -171,7 +171,7 @@ test "during a trial, a request is handed the garment in its row, and not the do
   expect last_cells(downloaded(tab)) == ["C1,no,Bayangol", "C2,no,Bayangol"]
   try_one(tab, "122", "−10 °C")
   expect rows(tab)[1].contains("Matched C1:")
-  tab.click("Hand over B2")
+  press(tab, "Hand over B2")
   expect rows(tab)[1].contains("Handed over C1:")
   expect last_cells(downloaded(tab)) == ["C2,no,Bayangol", "C1,yes,Bayangol"]
 }
@@ -183,7 +183,7 @@ test "after an undo, a trial helps as many as it would if the file had had no ha
   }
 
   expect tab.texts(css(".trials li strong")) == ["Meets 1 more request", "Meets 1 more request"]
-  tab.click("Undo A1")
+  press(tab, "Undo A1")
   expect tab.texts(css(".trials li strong")) == ["Meets 1 more request", "Meets no more requests"]
   tab.click("Download now")
   expect tab.texts(css(".masthead, .dashboard")) == other.texts(css(".masthead, .dashboard"))
@@ -198,9 +198,9 @@ test "the table keeps its filters and its sort, and its page for as long as that
   tab.press("escape")
   tab.click("Next page")
   expect ids(tab) == "N2 N1"
-  tab.click("Hand over N2")
+  press(tab, "Hand over N2")
   expect ids(tab) == "N1" and tab.is_visible("11–11 of 11")
-  tab.click("Hand over N1")
+  press(tab, "Hand over N1")
   expect ids(tab) == "N12 N11 N10 N9 N8 N7 N6 N5 N4 N3"
   expect tab.texts(css(".filter-chip")) == ["Bayangol"]
   try_one(tab, "M", "−25 °C")
@@ -212,15 +212,18 @@ test "both buttons work by keyboard, and keep the focus" {
   key = each("enter", "space")
   tab.focus("Hand over A3")
   tab.press("shift+tab")
+  wait(1s)
   tab.press(key)
   expect_first_handed_over(tab)
   expect tab.is_focused("Undo A1")
+  wait(1s)
   tab.press(key)
   expect tab.is_focused("Hand over A1") and notice(tab) == ""
 }
 
 test "if a press takes its own button away, the focus stays with the table" {
   tab = open_with(small_file(second: "no,C1,yes"))
+  wait(1s)
   tab.press_in("Undo A2", "enter")
   expect tab.texts(css("tbody .status")) == ["Matched", "Waiting", "Matched"]
   expect tab.count(css(".ledger:focus-within")) == 1
@@ -230,21 +233,46 @@ test "if a press takes its own button away, the focus stays with the table" {
 
 test "a double click, or a key that's held, is one press" {
   tab = open_with(small_file())
+  wait(1s)
   if each(true, false) {
     tab.double_click("Hand over A1")
   } else {
     tab.focus("Hand over A1")
     tab.key_down("enter")
+    wait(1s)
     tab.key_repeat("enter")
     tab.key_up("enter")
   }
 
   expect_first_handed_over(tab)
+  expect not tab.screen().contains("marked nothing")
+}
+
+test "a press marks nothing until a change has had time to show, and the page says so" {
+  tab = open_with(small_file())
+  press(tab, "Hand over A1")
+  wait(150ms)
+  tab.click(each("Undo A1", "Hand over A3"))
+  expect_first_handed_over(tab)
+  expect tab.has_text(css(".toasts"), "your last press marked nothing")
+  wait(100ms)
+  tab.click("Hand over A3")
+  expect notice(tab) == two_changes
+}
+
+test "a quick click on a field, a filter or an invented drive brings no warning" {
+  tab = open_with(small_file())
+  press(tab, "Hand over A1")
+  for label in ["Search", "Bayangol", "Deels", "Back to the invented drives"] { tab.click(label) }
+  wait(1s)
+  for label in ["Next page", "Warmth"] { tab.click(label) }
+  expect not tab.screen().contains("marked nothing")
 }
 
 // test/busy_page.mjs has the presses that are made while the page is busy.
 test "a press that's held while the table changes marks nothing, and the page says so" {
   tab = open_with(small_file())
+  wait(1s)
   is_key = each(true, false)
   if is_key {
     tab.focus("Hand over A1")
@@ -254,11 +282,11 @@ test "a press that's held while the table changes marks nothing, and the page sa
     tab.pointer_down()
   }
 
-  wait(100ms)
   load(tab, small_file().replace("C2", "C7"))
+  wait(1s)
   if is_key { tab.key_up("space") } else { tab.pointer_up() }
   expect notice(tab) == "" and tab.has_text(css(".toasts"), "marked nothing")
-  tab.click("Hand over A1")
+  press(tab, "Hand over A1")
   expect rows(tab)[0].contains("Handed over C7:")
 }
 
@@ -289,6 +317,7 @@ test "the notice stays in view, and never covers the button that has the focus" 
   set_time_limit(2m)
   tab = open_with(examples.file_of([(10, "request", "coat,M,-25"), (10, "donation", "coat,M,-25")]))
   tab.resize(each(360, 1400), 500)
+  wait(1s)
   tab.press_in("Hand over N1", "enter")
   for number in 2..=10 {
     tab.press("tab")
@@ -308,7 +337,7 @@ test "after many presses, the page shows what it would if they had been in the f
   tab.click("Suppose it's answered")
   for row in [1, 2, 3, 5, 2, 8, 1, 9, 10, 2] {
     button = css("tbody tr:nth-child({row}) button")
-    if tab.count(button) == 1 { tab.click(button) }
+    if tab.count(button) == 1 { press(tab, button) }
   }
 
   other = open_with(downloaded(tab))

@@ -8,6 +8,7 @@ import ./file_bar { ChangesNotice }
 import ./filter { Filter }
 import ./loaded
 import ./plan { Plan }
+import ./presses
 import ./session
 import ./sheet { serial }
 
@@ -53,6 +54,14 @@ pub view Ledger(filter: Filter) {
     restart on filter
 
     @query.page = 1
+  }
+
+  // Besides the rows themselves, these can move the buttons by changing the height of the page.
+  task follow_buttons {
+    run while @has_buttons
+    restart on @table.page, @query, filter, session.trials, session.changes
+
+    presses.note_change()
   }
 
   task follow_width {
@@ -112,15 +121,13 @@ view StatusMark(status: Status) {
 view HandoverButton(entry: Entry, on.press) {
   live label = if entry.status == :handed_over { "Undo" } else { "Hand over" }
 
-  // A double click or a held key would undo its own press, or mark the row that moved up.
-  <button
+  <presses.Button
     class="small handover"
     aria-label="{@label} {entry.request}"
-    on.click={if event.click_count <= 1 { on.press() }}
-    on.keydown.enter={if event.repeat { event.prevent_default() }}
+    on.press={on.press()}
   >
     {@label}
-  </button>
+  </presses.Button>
 }
 
 fn columns(has_buttons: Bool) -> List<data_table.Column> {

@@ -1,5 +1,5 @@
 // Gives the page a file, and reads its figures and measurements back.
-import test_tabs { BrowserTab, css, open_tab }
+import test_tabs { BrowserTab, css, open_tab, wait }
 
 // Returns the value of an element's only inline style, without its unit.
 pub fn styled(tab: BrowserTab, selector: Str) -> Text? {
@@ -19,6 +19,12 @@ pub fn open_with(file: [u8]) -> BrowserTab {
   tab = open_tab("/")
   load(tab, file)
   tab
+}
+
+// A button that marks or unmarks takes no press until the table has been still for a moment.
+pub fn press(tab: BrowserTab, button: Str) {
+  wait(1s)
+  tab.click(button)
 }
 
 pub fn downloaded(tab: BrowserTab) -> Text {

@@ -63,7 +63,9 @@ pub fn invent_another() {
   router.step(address.write(:invented(next), Filter { garment: @filter.garment }))
 }
 
-pub fn show_file() { router.step(address.write(:file, Filter { garment: @filter.garment })) }
+pub fn show_file() {
+  router.step(address.write(:file, Filter { garment: @filter.garment }))
+}
 
 // If the page was asking for this file, the filter in its address is kept, as a link's would be.
 pub fn load(name: Text, read: Sheet) {

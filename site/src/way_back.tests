@@ -3,7 +3,7 @@ import csv
 import random
 import test_tabs { BrowserTab, css, open_tab }
 import ./examples { small_file }
-import ./reading { downloaded, load }
+import ./reading { downloaded, load, press }
 
 with test_tabs
 
@@ -17,7 +17,7 @@ fn notice(tab: BrowserTab) -> Text { tab.texts(css(".file-bar .changes p")).join
 
 test "once Back and a filter have taken the loaded drive out of the history, there's still a way to it" {
   tab = open_mine()
-  for label in ["Hand over A1", "Hand over A3"] { tab.click(label) }
+  for label in ["Hand over A1", "Hand over A3"] { press(tab, label) }
   tab.back()
   tab.click("Deels")
   unsaved =
@@ -40,7 +40,7 @@ test "once Back and a filter have taken the loaded drive out of the history, the
 test "after 60 filters on an invented drive, the loaded one can be downloaded from there" {
   set_time_limit(2m)
   tab = open_mine()
-  for label in ["Hand over A1", "Back to the invented drives"] { tab.click(label) }
+  for label in ["Hand over A1", "Back to the invented drives"] { press(tab, label) }
   for _ in 0..60 { tab.click("Bayangol") }
   expect notice(tab)
     == "1 change to mine.csv hasn't been downloaded. A reload or another file would lose it."
@@ -68,7 +68,7 @@ test "on a phone, a long name stays inside the page" {
   set_time_limit(2m)
   tab = open_tab("/")
   load(tab, small_file(), name: "{"winter_drive_".repeat(8)}.csv")
-  tab.click("Hand over A1")
+  press(tab, "Hand over A1")
   tab.back()
   tab.resize(360, 800)
   expect notice(tab) != "" and not tab.overflows_horizontally(css("html, .file-bar"))
@@ -112,7 +112,7 @@ test "wherever the coordinator goes, the page counts what's unsaved, and leads t
   set_time_limit(2m)
   var rng = random.new(each(0..8)), place = 1, last_place = 1, is_saved = false
   tab = open_mine()
-  for label in ["Hand over A1", "Hand over A3"] { tab.click(label) }
+  for label in ["Hand over A1", "Hand over A3"] { press(tab, label) }
   for _ in 0..10 {
     way = ways_about[rng.below(ways_about.size)]
     if way == "Download the drive" and tab.address().contains("drive=file") { is_saved = true }

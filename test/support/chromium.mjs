@@ -77,9 +77,10 @@ class Tab {
     await this.settle();
   }
 
-  // Waits until all that has been sent is dealt with, and is on the screen.
-  settle() {
-    return this.run(async () => { for (let left = 5; left > 0; left--) await new Promise(requestAnimationFrame); });
+  // Waits until all that has been sent is dealt with, and is painted.
+  async settle() {
+    await this.run(async () => { for (let left = 3; left > 0; left--) await new Promise(requestAnimationFrame); });
+    this.settledAt = Date.now();
   }
 
   // The window is tall enough for the whole page, so that nothing has to be scrolled to.
@@ -111,15 +112,18 @@ class Tab {
     return text.trim().split(/\r?\n/).slice(1).map(line => line.replaceAll('"', "").split(","));
   }
 
-  // Returns the middle of the control whose label starts with these words.
-  find(label) {
-    return this.run(label => {
+  // Returns the middle of the control whose label starts with these words, once it takes presses.
+  async find(label) {
+    const { point, isInTable } = await this.run(label => {
       const controls = [...document.querySelectorAll("button, label")].filter(it => it.checkVisibility());
       const control = controls.find(it => (it.ariaLabel ?? it.textContent).trim().startsWith(label));
       if (!control) throw Error(`There's no ${label}.`);
       const box = control.getBoundingClientRect();
-      return { x: box.x + box.width / 2, y: box.y + box.height / 2 };
+      const point = { x: box.x + box.width / 2, y: box.y + box.height / 2 };
+      return { point, isInTable: control.matches(".ledger button") };
     }, label);
+    if (isInTable) await sleep(Math.max(0, this.settledAt + 250 - Date.now()));
+    return point;
   }
 
   // These three return the events of one press, for `input`.

@@ -1,0 +1,78 @@
+// A browser keeps a press that's made on a busy page, and then gives it to whatever has come to be
+// in its place. So a press only counts if it began after the latest change reached the screen.
+import browser
+import widgets/toasts
+
+// A browser doesn't say when what it has painted reaches the screen, so this leaves time to spare.
+const ms_to_show = 200.0
+
+data PointerDown { at: F64, is_stray: Bool }
+
+// This is none while a change is on its way to the screen.
+var shown_at: F64? = 0.0
+
+// How the press that's under way began. A screen reader's click may have neither.
+var pointer_down: PointerDown? = none
+var key_down_at: F64? = none
+
+fn is_late(began_at: F64) -> Bool {
+  if @shown_at is some(at) { began_at < at } else { true }
+}
+
+// It names no request, since the page can't tell which one was meant.
+fn say_late() {
+  toasts.show(
+    "The table was still changing, so your last press marked nothing. Check the row, and press again if you need to.",
+    kind: :warning,
+    duration: 10s,
+  )
+}
+
+// Call this whenever the buttons change or move.
+pub action note_change() {
+  restart if running
+
+  // The first frame begins before the change is painted, and the second after.
+  @shown_at = none
+  _ = await Window.next_frame()
+  @shown_at = await Window.next_frame() + ms_to_show
+}
+
+pub view Button(on.press, children: view(), ...button) {
+  // A double click or a held key would undo its own press, or mark the row that moved up.
+  <button
+    ...
+    on.keydown={
+      if event.key == "Enter" and event.repeat { event.prevent_default() }
+      if event.key is "Enter" | " " and not event.repeat { @key_down_at = event.time_stamp }
+    }
+    on.click={
+      down_at = if event.click_count == 0 { @key_down_at.take() } else { @pointer_down.take()?.at }
+      if event.click_count > 1 { return }
+      if is_late(down_at else event.time_stamp) { say_late() } else { on.press() }
+    }
+  >
+    children()
+  </button>
+}
+
+// Goes around all that a button could leave in its place, since a late click that no button takes
+// may have been meant for one.
+pub view Area(children: view()) {
+  <div
+    role="presentation"
+    on.pointerdown={
+      is_stray = is_late(event.time_stamp) and not is_on_other_control(event.handle)
+      @pointer_down = PointerDown { at: event.time_stamp, is_stray }
+    }
+    on.click={if @pointer_down.take()?.is_stray == true and event.click_count == 1 { say_late() }}
+  >
+    children()
+  </div>
+}
+
+// The table's own buttons don't count, since a row that goes leaves those for paging in its place.
+fn is_on_other_control(event: EventHandle) -> Bool {
+  target = browser.event_of(event)?.target?.as<Element>()
+  target?.closest("a, input, label, select, summary, button:not(.ledger *)") is not none
+}
