@@ -173,6 +173,16 @@ test "the table can be searched for what's been handed over" {
   expect tab.texts(css("tbody .status")) == ["Handed over"]
 }
 
+test "headings with other spaces and punctuation keep their handovers and who is urgent" {
+  usual = small_file(first: "no,C1,yes")
+  tab = open_with(usual.replace("urgent", "Urgent?").replace("handed_over", "Handed over"))
+  expect_handover(tab)
+  expect not tab.has_text(css(".file-bar"), "has no")
+  expect downloaded(tab) == downloaded(open_with(usual))
+  load(tab, usual.replace("handed_over", "handed_over,Urgent?"))
+  expect tab.texts(css(".faults li")) == ["Line 1: The header has more than one urgent column."]
+}
+
 // Each request that's promised a garment, with that garment's id.
 fn promises(file: Str) -> List<(Text, Text)> {
   csv.rows(file, ',')[1..].filter(row => row[7] != "").map(row => (row[1], row[7]))
