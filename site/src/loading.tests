@@ -37,6 +37,46 @@ test "the columns come in any order and any case, and others may repeat" {
   expect found.drive.requests == [asks(:m)] and found.request_ids == ["a"]
 }
 
+// The small file with a handover, and with this in place of one column's heading.
+fn headed(column: Column, heading: Str) -> Text {
+  headings = Column.all.map(it => if it == column { heading } else { it.heading })
+  rows_below = small_file(first: "no,C1,yes")[header.size..]
+  headings.map(it => "\"{it.replace("\"", "\"\"")}\"").join(",") + rows_below
+}
+
+fn with_inserted(text: Str, place: u8, more: Str) -> Text {
+  at = Int(place) % (text.size + 1)
+  "{text[..at]}{more}{text[at..]}"
+}
+
+const separators = " \t\n\u{a0}\u{200b}\u{3000}_-–—?!.,:;*#+/'\"’«»()[]…？"
+
+test "a heading is found whatever its capitals, spaces and punctuation" (
+  column: Column,
+  changes: [(Bool, u8, u8); 12],
+) {
+  choices = separators.chars.list()
+  var heading = ""
+  for at, letter in column.heading.replace("_", "").bytes {
+    (is_capital, before, after) = changes[at]
+    if before < 128 { heading.push_char(choices[Int(before) % choices.size]) }
+    heading.push(if is_capital { letter.upper_ascii() } else { letter })
+    if after > 200 { heading.push_char(choices[Int(after) % choices.size]) }
+  }
+
+  expect read(headed(column, heading)) == read(small_file(first: "no,C1,yes"))
+}
+
+fn outcome(file: Str) -> Sheet? {
+  read(file) catch _ { return none }
+}
+
+test "no other spelling of a heading is guessed at" (column: Column, place: u8) {
+  heading = with_inserted(column.heading, place, each("s", "2", "я", "\u{301}", "✗"))
+  expect outcome(headed(column, heading)) == outcome(headed(column, "note"))
+  expect outcome(headed(column, heading)) != outcome(headed(column, column.heading))
+}
+
 test "a row may stop short, or run on with blank cells, but have nothing beyond the header" {
   start = "{header}\nrequest,A1,coat,M,-25,Bayangol"
   expect faults_of(start) == [] and faults_of("{start},,,,,") == []
