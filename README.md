@@ -117,11 +117,13 @@ columns come in any order, and the last three may be missing.
 | handed_over | yes, no or blank (no) |
 
 A donation's last three cells are ignored. So are empty rows, spaces around a cell, and case outside
-ids. A download has the requests and then the donations, in those nine columns and then from_depot,
-which is where a request's promised garment was left.
+ids. In a heading, all spaces and punctuation are ignored too, so "Handed over" and "Urgent?" will
+do, but no other spelling is guessed at. A download has the requests and then the donations, in
+those nine columns and then from_depot, which is where a request's promised garment was left.
 
 The ticket left these open:
 
+- A heading's punctuation is Unicode's, and any other mark on an English keyboard, such as + or $.
 - An id's letters and digits may be of any alphabet.
 - A download puts a ' before an id that a spreadsheet would turn into a number, such as 007 or 1-2,
   and loading takes it off. An id such as MAR12 isn't marked, and Excel may take it for a date.

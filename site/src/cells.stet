@@ -7,6 +7,23 @@ const longest_id = 20
 
 pub type RowType = request | donation
 
+// Returns what a heading is known by, so that "Handed over" is the same as "handed_over".
+pub fn heading(cell: Str) -> Text {
+  var kept = ""
+  for char in cell.chars {
+    if not is_space_or_punctuation(char) { kept.push_char(char.lower_ascii()) }
+  }
+
+  kept
+}
+
+// Every mark on an English keyboard counts, though Unicode calls some, such as +, symbols.
+fn is_space_or_punctuation(char: Char) -> Bool {
+  if char.utf8_size() == 1 { return not (unicode.is_letter(char) or char.is_digit()) }
+  category = unicode.category(char)
+  category.label.starts_with("P") or category is :space_separator | :format
+}
+
 pub fn row_type(cell: Str) -> RowType? { RowType.from_name(cell.lower_ascii()) }
 
 // The letters may be of any alphabet, since a sheet may be kept in Mongolian.

@@ -123,7 +123,7 @@ view Guide() {
   <details class="guide">
     <summary>"How to lay out the file"</summary>
     <p>
-      "Save your sheet as CSV UTF-8, with a header and up to {most_rows.with_commas()} rows, and its requests in order of arrival. These columns can be in any order, and the last three may be missing."
+      "Save your sheet as CSV UTF-8, with a header and up to {most_rows.with_commas()} rows, and its requests in order of arrival. These columns can be in any order, and the last three may be missing. Capitals, spaces and punctuation in a heading don't matter."
     </p>
     <dl>
       for column in Column.all {

@@ -49,14 +49,16 @@ fn read_header(found: [Row], unreadable: [Fault]) -> Header {
 
   row = found.first() else fail Refusal([Fault { line: 1, reason: "There's no header." }])
   var positions = Map<Column, Size>(), reasons = List<Text>()
+  headings = row.cells.map(cells.heading)
   for column in Column.all {
-    if row.cells.find_where(cell => is_heading(cell, column)) is some(at) {
+    wanted = cells.heading(column.heading)
+    if headings.find(wanted) is some(at) {
       positions[column] = at
     } else if column.is_required {
       reasons.push("The header has no {column.heading} column.")
     }
 
-    if row.cells.count(cell => is_heading(cell, column)) > 1 {
+    if headings.count(heading => heading == wanted) > 1 {
       reasons.push("The header has more than one {column.heading} column.")
     }
   }
@@ -67,8 +69,6 @@ fn read_header(found: [Row], unreadable: [Fault]) -> Header {
 
   Header { positions, width: row.cells.size }
 }
-
-fn is_heading(cell: Str, column: Column) -> Bool { cell.equals_no_case_ascii(column.heading) }
 
 // A cell is blank if the file doesn't have its column, or if the row stops short of it.
 fn Header.cell(self, row: Row, column: Column) -> Text {
