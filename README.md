@@ -65,6 +65,8 @@ Of a real drive:
 - **A bad file is refused whole,** with the line and the reason for its first ten faults, and the
   page stays as it was. A handover is a fault if its garment is missing, doesn't fit, or was handed
   over on an earlier line.
+- **The page says when a file has no urgent column, or no handed_over column,** and what follows from
+  that, until it's dismissed or another file is loaded. A refused file doesn't count as another.
 - **The file stays in the tab's memory.** It isn't sent, stored or put in the address, so after a
   reload or from a link the page asks for it, and shows no figures. It starts with no trials.
 - **Requests stay anonymous.** No other column of a file is shown or downloaded.

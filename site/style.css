@@ -17,6 +17,7 @@
   --pale-red: #fadfd6;
   --red-text: #b03018;
   --amber: #e5a72e;
+  --pale-amber: #fbe3ad;
   --sage: #b4c4c0;
   --pale-sage: #dbe5e2;
 
@@ -38,6 +39,7 @@
     --pale-blue: #a9c9f0;
     --pale-red: #46231c;
     --red-text: #ff9673;
+    --pale-amber: #453613;
     --sage: #566a69;
     --pale-sage: #2b3a3b;
   }

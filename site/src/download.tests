@@ -45,7 +45,7 @@ test "the first invented drive's download has its whole plan" {
   expect requests.count(row => row[7] != "" and row[9] != row[5]) == 334
 }
 
-expect loading.read(text(sheet.numbered(invent.drive(1)))) == sheet.numbered(invent.drive(1))
+expect loading.read(text(sheet.numbered(invent.drive(1)))).sheet == sheet.numbered(invent.drive(1))
 
 // Ids are made of these, so that many look like a number, a date or a truth value.
 const id_parts: List<Text> = ["", "0", "1-", "1E", "true", "a", "A", "Ж", "٣", "123456789"]
@@ -79,5 +79,5 @@ test "a download loads again as the same drive, with the same handovers and plan
   }
 
   written = Sheet(drive, request_ids, donation_ids)
-  expect loading.read(text(written)) == written
+  expect loading.read(text(written)).sheet == written
 }

@@ -1,7 +1,8 @@
 .file-bar { display: grid; grid-template-columns: minmax(0, 1fr); gap: 0.6rem; margin: 1rem var(--gutter); padding-block: 0.6rem; outline: none }
 p { margin: 0 }
 
-.faults { display: grid; gap: 0.4rem; justify-items: start; padding: 0.75rem 1rem; border-radius: 8px; background: var(--pale-red); overflow-wrap: anywhere }
+.faults, .warnings { display: grid; gap: 0.4rem; justify-items: start; padding: 0.75rem 1rem; border-radius: 8px; background: var(--pale-red); overflow-wrap: anywhere }
+.warnings { background: var(--pale-amber) }
 .faults ul { margin: 0; padding: 0; list-style: none }
 .faults li { margin: 0.15rem 0 }
 

@@ -4,7 +4,7 @@ import uploads
 import widgets/toasts
 import ./download
 import ./kept_file
-import ./loading
+import ./loading { Reading }
 import ./rows { Fault, Refusal, most_rows }
 import ./session
 import ./sheet { Column, Sheet }
@@ -13,6 +13,7 @@ data Refused { name: Text, refusal: Refusal }
 
 pub view FileBar() {
   var refused: Refused? = none
+  var warnings: List<Text> = []
 
   action load(file: File) {
     restart if running
@@ -24,7 +25,7 @@ pub view FileBar() {
       return
     }
 
-    sheet = loading.read(bytes) catch refusal {
+    Reading { sheet, missing } = loading.read(bytes) catch refusal {
       @refused = Refused { name, refusal }
       return
     }
@@ -35,6 +36,7 @@ pub view FileBar() {
       kind: :success,
     )
     session.load(name, sheet)
+    @warnings = missing.filter_map(column => warning(name, column))
   }
 
   <section class="panel file-bar" aria-label="The drive's file" tabindex="-1">
@@ -57,6 +59,7 @@ pub view FileBar() {
     </div>
     if session.source != :file and kept_file.loaded is some(file) { <WayBack name={file.name}/> }
     if @refused is some(found) { <Faults refused={found} on.dismiss={@refused = none}/> }
+    <Warnings warnings={@warnings} on.dismiss={@warnings = []}/>
     <Guide/>
   </section>
 }
@@ -117,6 +120,28 @@ view Faults(refused: Refused, on.dismiss) {
     if refused.refusal.has_more { <p>"These are only its first ten faults."</p> }
     <button class="small" on.click={on.dismiss()}>"Dismiss"</button>
   </div>
+}
+
+// It names the file, since it stays through a refused one and a visit to the invented drives.
+fn warning(name: Str, missing: Column) -> Text? {
+  outcome = match missing {
+    :urgent => "nobody in it counts as urgent, and its requests are served in order of arrival"
+    :handed_over => "none of its rows counts as handed over unless you mark it here. A garment that has gone home may be promised again"
+    else => return none
+  }
+
+  "{name} has no {missing.heading} column, so {outcome}."
+}
+
+view Warnings(warnings: List<Text>, on.dismiss) {
+  if not warnings.is_empty() {
+    <div class="warnings" role="alert">
+      for text in warnings { <p>{text}</p> }
+      <button class="small" aria-label="Dismiss the warning" on.click={on.dismiss()}>
+        "Dismiss"
+      </button>
+    </div>
+  }
 }
 
 view Guide() {

@@ -177,10 +177,52 @@ test "headings with other spaces and punctuation keep their handovers and who is
   usual = small_file(first: "no,C1,yes")
   tab = open_with(usual.replace("urgent", "Urgent?").replace("handed_over", "Handed over"))
   expect_handover(tab)
-  expect not tab.has_text(css(".file-bar"), "has no")
+  expect warnings(tab) == []
   expect downloaded(tab) == downloaded(open_with(usual))
   load(tab, usual.replace("handed_over", "handed_over,Urgent?"))
   expect tab.texts(css(".faults li")) == ["Line 1: The header has more than one urgent column."]
+}
+
+fn warnings(tab: BrowserTab) -> List<Text> { tab.texts(css(".warnings p")) }
+
+const no_handovers = "winter.csv has no handed_over column, so none of its rows counts as handed over unless you mark it here. A garment that has gone home may be promised again."
+
+test "a file with no handed_over column loads, and the page says what follows" {
+  tab = open_with(small_file(first: "no,C1,yes").replace("handed_over", "taken_home"))
+  expect_small_drive(tab)
+  wait(1m)
+  expect warnings(tab) == [no_handovers] and not tab.screen().contains("taken")
+}
+
+test "with only six columns, the page also says that nobody is urgent" {
+  rows = csv.rows(small_file(first: "no,C1,yes"), ',').map(row => row[..6].join(","))
+  tab = open_with(rows.join("\n"))
+  expect tab.texts(css("tbody tr"))[1].contains("A2 122 −25 °C Bayangol Ordinary Matched C1:")
+  expect warnings(tab) == [
+    "winter.csv has no urgent column, so nobody in it counts as urgent, and its requests are served in order of arrival.",
+    no_handovers,
+  ]
+}
+
+test "a missing column is mentioned until that's dismissed, or another file is loaded" {
+  tab = open_with(untidy_file())
+  press(tab, "Hand over A1")
+  for label in ["Download the drive", "Back to the invented drives", "Back to winter.csv"] {
+    tab.click(label)
+    expect warnings(tab) == [no_handovers]
+  }
+
+  load(tab, "type,id", name: "bad.csv")
+  expect warnings(tab) == [no_handovers]
+  if each(true, false) {
+    tab.click("Dismiss the warning")
+  } else {
+    load(tab, small_file().replace("promised", "note"))
+  }
+
+  expect tab.count(css(".warnings")) == 0
+  load(tab, untidy_file())
+  expect warnings(tab) == [no_handovers]
 }
 
 // Each request that's promised a garment, with that garment's id.

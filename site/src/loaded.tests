@@ -55,5 +55,5 @@ test "through any presses, a handover is refused only if it would change who rea
     expect file.changes() == drive.requests.count(request => request.handed_over is not none)
   }
 
-  expect loading.read(download.text(file.sheet)) == file.sheet
+  expect loading.read(download.text(file.sheet)).sheet == file.sheet
 }

@@ -21,7 +21,10 @@ data Entry {
   handover: Text? = none,
 }
 
-pub fn read(file: [u8]) -> Sheet {
+// `missing` has those of our columns that the file did without.
+pub data Reading { sheet: Sheet, missing: List<Column> }
+
+pub fn read(file: [u8]) -> Reading {
   var faults = List<Fault>(), entries = List<Entry>()
   found = rows.of(file, edit faults)
   header = read_header(found, faults)
@@ -38,7 +41,10 @@ pub fn read(file: [u8]) -> Sheet {
 
   requests = List.filled_by(asked.size, at => asked[at].as_request(handovers[at]))
   drive = Drive { requests, donations: given.map(entry => entry.as_donation()) }
-  Sheet(drive, asked.map(entry => entry.id), given.map(entry => entry.id))
+  Reading {
+    sheet: Sheet(drive, asked.map(entry => entry.id), given.map(entry => entry.id)),
+    missing: Column.all.filter(column => not header.positions.has(column)),
+  }
 }
 
 // No row can be judged without a good header, so this refuses the file at once.

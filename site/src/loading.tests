@@ -12,7 +12,7 @@ fn faults_of(file: Str) -> List<Text> {
 fn fault_lines(file: Str) -> List<Text> { faults_of(file).map(fault => Text(fault.cut(':').0)) }
 
 test "a file is read as its requests and donations, in order" {
-  found = read(small_file())
+  found = read(small_file()).sheet
   expect found.request_ids == ["A1", "A2", "A3", "A4"]
   expect found.donation_ids == ["C1", "C2", "C3", "C4"]
   expect found.drive.requests == [
@@ -29,11 +29,11 @@ test "a file is read as its requests and donations, in order" {
   ]
 }
 
-expect read(untidy_file()) == read(small_file())
-expect read(header).drive == Drive { requests: [], donations: [] }
+expect read(untidy_file()).sheet == read(small_file()).sheet
+expect read(header).sheet.drive == Drive { requests: [], donations: [] }
 
 test "the columns come in any order and any case, and others may repeat" {
-  found = read("\nDistrict,note,WARMTH, Size ,garment,ID,type,note\nBayangol,,-25,m,coat,a,request")
+  found = read("\nDistrict,note,WARMTH, Size ,garment,ID,type,note\nBayangol,,-25,m,coat,a,request").sheet
   expect found.drive.requests == [asks(:m)] and found.request_ids == ["a"]
 }
 
@@ -68,7 +68,13 @@ test "a heading is found whatever its capitals, spaces and punctuation" (
 }
 
 fn outcome(file: Str) -> Sheet? {
-  read(file) catch _ { return none }
+  (read(file).sheet) catch _ { return none }
+}
+
+test "a column is missing just when no heading is its own, even if its cells are all blank" {
+  column: Column = each(:urgent, :promised, :handed_over)
+  expect read(header).missing == [] and read(small_file()).missing == []
+  expect read(small_file().replace(column.heading, "note")).missing == [column]
 }
 
 test "no other spelling of a heading is guessed at" (column: Column, place: u8) {
@@ -84,7 +90,7 @@ test "a row may stop short, or run on with blank cells, but have nothing beyond 
 }
 
 test "only a request that's marked as handed over has its promised cell read" {
-  expect read(small_file(first: "no,C1,Yes")).drive.requests[0].handed_over == 0
+  expect read(small_file(first: "no,C1,Yes")).sheet.drive.requests[0].handed_over == 0
   ending = each("no,C1,no", "no,C1,", "no,C9,no", ",not an id!,")
   expect read(small_file(first: ending)) == read(small_file())
 }
@@ -170,13 +176,13 @@ test "a damaged file is refused with its lines, or else loads and survives a dow
     return
   }
 
-  expect read(download.text(found)) == found
+  expect read(download.text(found.sheet)).sheet == found.sheet
 }
 
 test "a file can have 10,000 rows, apart from empty ones, and no more" {
   set_time_limit(2m)
   full = file_of([(1, "request", "coat,M,-25"), (9999, "donation", "coat,M,-25")]) + ",,\n"
-  expect read(full).drive.donations.size == 9999
+  expect read(full).sheet.drive.donations.size == 9999
 
   handed = full.replace("N1,coat,M,-25,Bayangol,,,", "N1,coat,M,-25,Bayangol,,Last,yes")
   expect faults_of(handed + "donation,Next,coat,M,-25,Bayangol\ndonation,Last,coat,M,-25,Bayangol")
