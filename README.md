@@ -82,6 +82,11 @@ Of the buttons in a loaded drive's table:
 - **A trial garment can't be handed over,** since it doesn't exist. Its row has no button.
 - **"Undo" takes one mark off,** whether it came from a click or from the file. That request and its
   garment are matched again with the rest, so the request may then wait.
+- **The last Undo can be put back.** Under the table the page offers that, by the request's and the
+  garment's ids, whatever rows are showing. It leaves the handovers just as they were before that
+  Undo, even if someone else then waits again. The offer lasts until it's taken, the next "Hand
+  over" or Undo takes effect, or another file is loaded. So it outlasts a refused press, a download
+  and a visit to the invented drives, though it isn't shown there.
 - **The page shows what it would if the same handovers had been in the file,** down to how many each
   trial helps. The table keeps its search, filters, sort and page, as far as rows remain.
 - **The page says what would be lost.** Under the table it counts the requests, of any garment, whose

@@ -18,6 +18,3 @@ dt, dd { margin: 0 }
 
 .changes:has(p) { display: flex; flex-wrap: wrap; gap: 0.4rem 1rem; align-items: center; padding: 0.5rem 0.75rem; border-radius: 8px; background: #fbe3ad; color: #3d2b00; font-size: 0.87rem; overflow-wrap: anywhere }
 .changes:not(:has(p)) { position: absolute }
-
-/* Above the table, it would move the rows under the pointer as it came and went. */
-.changes:has(p):not(.file-bar *) { position: sticky; z-index: 3; bottom: 0.5rem }

@@ -102,7 +102,7 @@ fn download_shown() {
 fn download_loaded() {
   file = kept_file.loaded else panic("it's only offered while a file is loaded")
   save(file.sheet, "drive-plan.csv")
-  session.note_download(file)
+  session.note_download()
 }
 
 fn save(sheet: Sheet, name: Str) {

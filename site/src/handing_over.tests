@@ -186,7 +186,9 @@ test "after an undo, a trial helps as many as it would if the file had had no ha
   press(tab, "Undo A1")
   expect tab.texts(css(".trials li strong")) == ["Meets 1 more request", "Meets no more requests"]
   tab.click("Download now")
-  expect tab.texts(css(".masthead, .dashboard")) == other.texts(css(".masthead, .dashboard"))
+  offer = " {tab.texts(css(".put-back"))[0]}"
+  expect tab.texts(css(".masthead, .dashboard")).map(text => text.replace(offer, ""))
+    == other.texts(css(".masthead, .dashboard"))
 }
 
 fn ids(tab: BrowserTab) -> Text { rows(tab).map(row => Text(row.cut(' ').0)).join(" ") }

@@ -6,5 +6,12 @@
 /* Both of its labels get the same width, so that a press doesn't move the columns. */
 .handover { min-width: 6.25rem }
 
-/* The notice of changes sticks to the foot of the window, and mustn't cover the focus. */
+/* Above the table, the notices would move the rows under the pointer as they came and went. */
+.notices { position: sticky; z-index: 3; bottom: 0.5rem; display: grid; gap: 0.3rem }
+.notices:not(:has(p)), .put-back:not(:has(p)) { position: absolute }
+.put-back:has(p) { display: flex; flex-wrap: wrap; gap: 0.4rem 1rem; align-items: center; padding: 0.5rem 0.75rem; border-radius: 8px; background: var(--pale-sage); font-size: 0.87rem; overflow-wrap: anywhere }
+.put-back p { margin: 0 }
+
+/* They stick to the foot of the window, and mustn't cover the focus. */
 .handover { scroll-margin-bottom: 7rem }
+.ledger:has(.put-back p) .handover { scroll-margin-bottom: 14rem }

@@ -6,7 +6,8 @@ import widgets/toasts
 import ./clothes { ClothingSize }
 import ./file_bar { ChangesNotice }
 import ./filter { Filter }
-import ./loaded
+import ./kept_file
+import ./loaded { Handover }
 import ./plan { Plan }
 import ./presses
 import ./session
@@ -38,6 +39,7 @@ pub view Ledger(filter: Filter) {
   var query = Query { page_size: 10 }
   var is_narrow = false
   live has_buttons = session.source == :file
+  live undone = kept_file.loaded?.undone
   live entries = entries_of(session.plan, filter)
   live table = data_table.table(
     @entries,
@@ -59,7 +61,7 @@ pub view Ledger(filter: Filter) {
   // Besides the rows themselves, these can move the buttons by changing the height of the page.
   task follow_buttons {
     run while @has_buttons
-    restart on @table.page, @query, filter, session.trials, session.changes
+    restart on @table.page, @query, filter, session.trials, session.changes, @undone
 
     presses.note_change()
   }
@@ -81,9 +83,11 @@ pub view Ledger(filter: Filter) {
       )
     }
 
-    // If the last page has gone, the table mustn't jump back to it when there are more rows again.
-    @query.page = @table.page_number
+    keep_page()
   }
+
+  // If the last page has gone, the table mustn't jump back to it when there are more rows again.
+  fn keep_page() { @query.page = @table.page_number }
 
   <section class="panel ledger" tabindex="-1">
     <h2>"Request by request"</h2>
@@ -105,7 +109,12 @@ pub view Ledger(filter: Filter) {
         }
       }
     </DataTable>
-    if @has_buttons { <ChangesNotice/> }
+    if @has_buttons {
+      <div class="notices">
+        <PutBackOffer undone={@undone} on.press={session.put_back_handover(); keep_page()}/>
+        <ChangesNotice/>
+      </div>
+    }
   </section>
 }
 
@@ -128,6 +137,24 @@ view HandoverButton(entry: Entry, on.press) {
   >
     {@label}
   </presses.Button>
+}
+
+// It stays on the page while it's empty, so that a screen reader hears when it's filled.
+view PutBackOffer(undone: Handover?, on.press) {
+  <div class="put-back" role="status">
+    if undone is some(mark) {
+      kind = session.sheet.drive.donations[mark.garment].kind
+      <p>
+        <strong>
+          "You undid {session.sheet.request_ids[mark.request]}'s handover of {garment_id(mark.garment)},"
+        </strong>
+        " a {kind.garment.singular} in size {kind.size.label} for {kind.warmth.rating()}."
+      </p>
+      <presses.Button class="small" on.press={on.press()}>
+        <Icon name={icons.redo_2}/>"Put the mark back"
+      </presses.Button>
+    }
+  </div>
 }
 
 fn columns(has_buttons: Bool) -> List<data_table.Column> {

@@ -5,19 +5,41 @@ import ./optimal { have_same_waiting, is_fair }
 import ./plan { Plan }
 import ./sheet { Sheet }
 
+pub data Handover { request: Size, garment: Size }
+
 pub type Loaded {
   pub readonly name: Text,
   pub readonly sheet: Sheet,
   // Each request's handover when the drive was last loaded or downloaded.
   pub readonly saved: List<Size?>,
+  // The mark that the last press took off, if that was an Undo.
+  pub readonly undone: Handover? = none,
 }
   claim @saved.size == @sheet.drive.requests.size
+  // So putting it back can't replace a mark, or take a garment that has since gone to another.
+  claim if @undone is some(mark) { is_open(mark, @sheet) }
+
+spec fn is_open(mark: Handover, sheet: Sheet) -> Bool {
+  sheet.drive.requests.get(mark.request) is some(request)
+    and sheet.drive.donations.get(mark.garment) is some(donation)
+    and request.handed_over is none
+    and donation.kind.fits(request.kind)
+    and every other in sheet.drive.requests { other.handed_over != mark.garment }
+}
 
 pub fn Loaded.new(name: Text, sheet: Sheet) -> Loaded {
-  claim result.name == name and result.sheet == sheet
+  claim result.name == name and result.sheet == sheet and result.undone is none
   claim every at, request in sheet.drive.requests { result.saved[at] == request.handed_over }
 
   Loaded { name, sheet, saved: sheet.drive.requests.map(request => request.handed_over) }
+}
+
+// From here on, changes are counted from the download.
+pub fn Loaded.note_download(edit self) {
+  claim @name == old @name and @sheet == old @sheet and @undone == old @undone
+  claim every at, request in @sheet.drive.requests { @saved[at] == request.handed_over }
+
+  @saved = @sheet.drive.requests.map(request => request.handed_over)
 }
 
 // How many requests have a handover that no file has yet, or have lost one that a file still has.
@@ -41,7 +63,7 @@ pub fn Loaded.changes(self) -> Int {
 pub fn Loaded.hand_over(edit self, shown: Plan, request: Size) -> Bool {
   require is_plan_for(shown, @sheet) and can_hand_over(shown, request)
   claim if result {
-    @sheet.is_marked(old @sheet, request, shown.promised[request])
+    @sheet.is_marked(old @sheet, request, shown.promised[request]) and @undone is none
   } else {
     identical(self, old self)
   }
@@ -65,7 +87,7 @@ pub fn Loaded.hand_over(edit self, shown: Plan, request: Size) -> Bool {
   proof if is_fair(shown) { optimal.promises_can_be_kept(shown, marked.drive.requests) }
   has_trials = shown.donations.size > @sheet.drive.donations.size
   if has_trials and not wait_alike(@sheet, marked) { return false }
-  @sheet = marked
+  (@sheet, @undone) = (marked, none)
   true
 }
 
@@ -99,8 +121,23 @@ pub fn can_hand_over(shown: Plan, request: Size) -> Bool {
 }
 
 pub fn Loaded.undo(edit self, request: Size) {
-  require request < @sheet.drive.requests.size
+  require @sheet.drive.requests.get(request)?.handed_over is not none
   claim @sheet.is_marked(old @sheet, request, none) and @saved == old @saved
+  claim @undone is some(mark)
+    and mark.request == request
+    and mark.garment == (old @sheet).drive.requests[request].handed_over
 
+  garment = @sheet.drive.requests[request].handed_over else panic("it was handed over")
   @sheet.mark(request, none)
+  @undone = Handover { request, garment }
+}
+
+// Unlike handing over, this may make someone wait, as the same mark in a file would.
+pub fn Loaded.put_back(edit self) {
+  require @undone is not none
+  claim old @undone is some(mark) and @sheet.is_marked(old @sheet, mark.request, mark.garment)
+  claim @undone is none and @saved == old @saved
+
+  mark = @undone.take() else panic("there's a mark to put back")
+  @sheet.mark(mark.request, mark.garment)
 }

@@ -40,7 +40,11 @@ test "through any presses, a handover is refused only if it would change who rea
     has_real_garment = shown.promised[pick] is some(garment) and garment < given.size
     expect can_hand_over(shown, pick) == has_real_garment
     if drive.requests[pick].handed_over is not none {
+      before = copy file
       file.undo(pick)
+      var put_right = copy file
+      put_right.put_back()
+      expect put_right.sheet == before.sheet and put_right.changes() == before.changes()
       drive.requests[pick].handed_over = none
     } else if has_real_garment {
       var marked = copy drive

@@ -89,6 +89,12 @@ pub fn undo_handover(request: Size) {
   keep_handovers(file)
 }
 
+pub fn put_back_handover() {
+  var file = file_shown()
+  file.put_back()
+  keep_handovers(file)
+}
+
 // How many a trial helps depends on the handovers, so each one is tried again.
 fn keep_handovers(file: Loaded) {
   earlier = copy @trials
@@ -97,8 +103,11 @@ fn keep_handovers(file: Loaded) {
   for tried in earlier { _ = add_trial(tried) }
 }
 
-// From here on, changes are counted as if the download had been loaded.
-pub fn note_download(file: Loaded) { kept_file.keep(Loaded(file.name, file.sheet)) }
+pub fn note_download() {
+  var file = copy kept_file.loaded else panic("a file was downloaded")
+  file.note_download()
+  kept_file.keep(file)
+}
 
 fn file_shown() -> Loaded {
   (:file, some(file)) = (@source, kept_file.loaded) else panic("the page is showing a file")
