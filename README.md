@@ -167,6 +167,7 @@ filter, and that each button acts on the right row, drive and plan. Other gaps a
 | Each handover in a file is traced to the donation with the id that it gives, and none is made up. | Reading the cells, and putting what was found in the drive, are only tested. | `loading` |
 | Handing over gives a request the garment that it's promised at that moment, and never a trial's. Undo takes that mark off. Neither changes another handover, though others may then be promised a different garment. | That these are the request and garment that the row showed is only tested, as is the refusal of a press on a busy page. That the plan is this drive's is checked on every press. | `loaded`, `sheet` |
 | Handing over never changes who is waiting. It's only refused during a trial, when it would change who waits in the real drive. | During a trial, who waits in the real drive is checked on every press. | `loaded`, `optimal` |
+| Putting a mark back leaves the handovers just as they were before that Undo. The offer comes with each Undo, and goes when it's taken or something is handed over. A download or a refused handover leaves it. | That the page's offer names this request and garment is only tested. | `loaded`, `sheet` |
 | The count of changes is just the requests whose handover differs from the last load or download. | That the count starts again at a load or a download, and at no other time, is only tested. The page can't tell whether the browser saved a download. | `loaded` |
 | A download has no trial garment. A request's row has its id, says whether it's handed over, and has the id and depot of the garment that the download's plan promises it. | That this plan is the one that the page shows without trials is only tested. So are the other cells, that every row is there, and that the file loads again as the same drive. | `sheet`, `download` |
 

@@ -111,7 +111,13 @@ pub view Ledger(filter: Filter) {
     </DataTable>
     if @has_buttons {
       <div class="notices">
-        <PutBackOffer undone={@undone} on.press={session.put_back_handover(); keep_page()}/>
+        <PutBackOffer
+          undone={@undone}
+          on.press={
+            session.put_back_handover()
+            keep_page()
+          }
+        />
         <ChangesNotice/>
       </div>
     }

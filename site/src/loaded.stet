@@ -141,3 +141,19 @@ pub fn Loaded.put_back(edit self) {
   mark = @undone.take() else panic("there's a mark to put back")
   @sheet.mark(mark.request, mark.garment)
 }
+
+spec fn undone_and_put_back(file: Loaded, request: Size) -> Loaded {
+  require file.sheet.drive.requests.get(request)?.handed_over is not none
+
+  var after = file
+  after.undo(request)
+  after.put_back()
+  after
+}
+
+// A mistaken Undo needn't cost anything, whatever the matching has done with the garment since.
+pub proof fn undo_can_be_put_right(file: Loaded, request: Size) {
+  require file.sheet.drive.requests.get(request)?.handed_over is not none
+  claim undone_and_put_back(file, request).sheet == file.sheet
+  claim undone_and_put_back(file, request).saved == file.saved
+}

@@ -33,7 +33,8 @@ expect read(untidy_file()).sheet == read(small_file()).sheet
 expect read(header).sheet.drive == Drive { requests: [], donations: [] }
 
 test "the columns come in any order and any case, and others may repeat" {
-  found = read("\nDistrict,note,WARMTH, Size ,garment,ID,type,note\nBayangol,,-25,m,coat,a,request").sheet
+  found =
+    read("\nDistrict,note,WARMTH, Size ,garment,ID,type,note\nBayangol,,-25,m,coat,a,request").sheet
   expect found.drive.requests == [asks(:m)] and found.request_ids == ["a"]
 }
 
