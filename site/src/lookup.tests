@@ -1,5 +1,7 @@
 // A search for a request whose row is hidden.
+import random { Rng }
 import test_tabs { BrowserTab, css, open_tab, wait }
+import unicode
 import ./examples { small_file }
 import ./reading { open_with }
 
@@ -48,4 +50,59 @@ test "an invented drive's search does the same" {
   tab.click("Show R0007")
   expect garment_shown(tab) == "Snow trousers" and rows(tab).size == 1
   expect rows(tab)[0].starts_with("R0007 ") and rows(tab)[0].contains("G0179:")
+}
+
+// Many ids are part of others, two differ only in capitals, and some are in Cyrillic. The short
+// ones come last, so that their rows are on a later page of what's found.
+fn crowded_ids() -> List<Text> {
+  List.filled_by(40, at => "N{139 - at}") + ["N13", "N12", "N1", "n1", "Өр-1", "Й7", "И7"]
+}
+
+fn crowded_file(edit rng: Rng) -> Text {
+  var text = "{examples.header}\n"
+  for id in crowded_ids() {
+    garment = ["coat", "coat", "deel"][rng.below(3)]
+    (size, district) = (["110", "M"][rng.below(2)], ["Bayangol", "Khan-Uul"][rng.below(2)])
+    text.add("request,{id},{garment},{size},-25,{district},{["yes", "no"][rng.below(2)]}\n")
+  }
+
+  for number in 0..12 { text.add("donation,C{number},coat,M,-25,Bayangol\n") }
+  text
+}
+
+fn choose_at_random(tab: BrowserTab, edit rng: Rng) {
+  for label in ["Deels", "Bayangol", "Under 5", "Size M", "Size 110, −40 °C", "Request"] {
+    if rng.below(4) == 0 { tab.click(label) }
+  }
+
+  for (column, value) in [("Status", "Waiting"), ("Priority", "Urgent")] {
+    if rng.below(3) > 0 { continue }
+    tab.click("Filter by {column}")
+    option = css("label", showing: value)
+    if tab.is_visible(option) { tab.click(option) }
+    tab.press("escape")
+  }
+}
+
+fn has_row(tab: BrowserTab, id: Str) -> Bool { rows(tab).any(row => row.starts_with("{id} ")) }
+
+test "whatever is chosen, a search for a request's id finds its row, or leads to it in one click" {
+  set_time_limit(2m)
+  var rng = random.new(each(0..30))
+  tab = open_with(crowded_file(edit rng))
+  choose_at_random(tab, edit rng)
+  id = crowded_ids()[38 + rng.below(9)]
+  typed = [unicode.lower(id), unicode.upper(id), " {id} "][rng.below(3)]
+  search(tab, typed)
+  if tab.is_visible("Show {id}") {
+    expect not has_row(tab, id)
+    tab.click("Show {id}")
+  } else {
+    while not has_row(tab, id) and tab.is_visible("Next page") and tab.is_enabled("Next page") {
+      tab.click("Next page")
+    }
+  }
+
+  expect has_row(tab, id) and tab.value("Search") == typed and not tab.is_visible("Show {id}")
+  expect not tab.is_visible(if id == "И7" { "Show Й7" } else { "Show И7" })
 }
