@@ -51,6 +51,10 @@ On the page itself:
 - **The competition shows the stock that was really promised,** by size, and by warmth too if a size
   is chosen. What a group "got" counts only the stock shown, and its label says so.
 - **A group in which nobody waits shows no competition.**
+- **A search never denies a request that exists.** If it's a request's whole id, capitals aside, and
+  the garment or any filter hides that row, the page says so and names its garment, even if other
+  rows are found. One click goes to that garment, clears every filter, keeps the search and turns to
+  the row's page.
 - **Trials last until a reload, and stay out of links.**
 - **Every sentence is true of an untidy drive,** with too little stock, none spare, one request or
   none. Thousands have commas.

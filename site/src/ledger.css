@@ -8,10 +8,12 @@
 
 /* Above the table, the notices would move the rows under the pointer as they came and went. */
 .notices { position: sticky; z-index: 3; bottom: 0.5rem; display: grid; gap: 0.3rem }
-.notices:not(:has(p)), .put-back:not(:has(p)) { position: absolute }
-.put-back:has(p) { display: flex; flex-wrap: wrap; gap: 0.4rem 1rem; align-items: center; padding: 0.5rem 0.75rem; border-radius: 8px; background: var(--pale-sage); font-size: 0.87rem; overflow-wrap: anywhere }
-.put-back p { margin: 0 }
 
-/* They stick to the foot of the window, and mustn't cover the focus. */
-.handover { scroll-margin-bottom: 7rem }
-.ledger:has(.put-back p) .handover { scroll-margin-bottom: 14rem }
+:is(.notices, .put-back, .hidden-requests):not(:has(p)) { position: absolute }
+.hidden-requests { display: grid; gap: 0.3rem }
+.put-back:has(p), .hidden-requests > div { display: flex; flex-wrap: wrap; gap: 0.4rem 1rem; align-items: center; padding: 0.5rem 0.75rem; border-radius: 8px; background: var(--pale-sage); font-size: 0.87rem; overflow-wrap: anywhere }
+p { margin: 0 }
+
+/* The notices stick to the foot of the window, and mustn't cover the focus or a row that's sought. */
+.handover, .request, .hidden-requests button { scroll-margin-bottom: 7rem }
+.ledger:has(.put-back p) :is(.handover, .request, .hidden-requests button) { scroll-margin-bottom: 14rem }

@@ -1,7 +1,9 @@
 // Every request in the filter beside what it was promised, so that any total can be checked.
 import fields
 import icons { Icon }
-import extra/data_table { DataTable, Query }
+import text_search
+import unicode
+import extra/data_table { Query }
 import widgets/toasts
 import ./clothes { ClothingSize }
 import ./file_bar { ChangesNotice }
@@ -38,6 +40,9 @@ Entry is fields.Fields
 pub view Ledger(filter: Filter) {
   var query = Query { page_size: 10 }
   var is_narrow = false
+
+  // The request whose row is about to be shown.
+  var sought: Size? = none
   live has_buttons = session.source == :file
   live undone = kept_file.loaded?.undone
   live entries = entries_of(session.plan, filter)
@@ -51,11 +56,33 @@ pub view Ledger(filter: Filter) {
     on.query: @query = value,
   )
 
-  // Another filter has other rows, so it starts from their first page.
+  live hidden = requests_named(@query.search).filter(at => place_of(at) is none)
+
+  // Where a request is among all the rows that the table has found, on any of its pages.
+  fn place_of(request: Size) -> Size? {
+    @table.matching_rows().find_where(entry => entry.position == request)
+  }
+
+  fn show_row(request: Size) {
+    session.choose(Filter { garment: session.plan.requests[request].kind.garment })
+    (@query.filter, @sought) = ("", request)
+  }
+
+  // Another filter has other rows, so it starts from their first page, unless it's to show one.
   task first_page {
     restart on filter
 
-    @query.page = 1
+    if @sought is none { @query.page = 1 }
+  }
+
+  task turn_to_sought {
+    restart on @sought
+
+    request = @sought else return
+    if place_of(request) is some(place) { @query.page = place / @query.page_size + 1 }
+    Window.scroll_into_view("request-{request}")
+    await next_draw()
+    @sought = none
   }
 
   // Besides the rows themselves, these can move the buttons by changing the height of the page.
@@ -91,24 +118,37 @@ pub view Ledger(filter: Filter) {
 
   <section class="panel ledger" tabindex="-1">
     <h2>"Request by request"</h2>
-    <DataTable
+    <data_table.Toolbar table={@table}/>
+    <HiddenRequests hidden={@hidden} on.show={show_row(value)}/>
+    <data_table.Table
       table={@table}
       label="Requests"
       empty="There are no requests here."
       class.has-buttons={@has_buttons}
       class.in-pane={@has_buttons and @is_narrow}
     >
-      view cell(entry, field) {
-        match field {
-          "size" => "{entry.size.label}"
-          "status" => <StatusMark status={entry.status}/>
-          "actions" => if entry.has_real_garment {
-            <HandoverButton entry={entry} on.press={press(entry)}/>
+      view row(index, row) {
+        <data_table.TableRow
+          table={@table}
+          index={index}
+          row={row}
+          class="request"
+          id="request-{row.record.position}"
+        >
+          view cell(entry, field) {
+            match field {
+              "size" => "{entry.size.label}"
+              "status" => <StatusMark status={entry.status}/>
+              "actions" => if entry.has_real_garment {
+                <HandoverButton entry={entry} on.press={press(entry)}/>
+              }
+              else => "{@table.cell_text(entry, field)}"
+            }
           }
-          else => "{@table.cell_text(entry, field)}"
-        }
+        </data_table.TableRow>
       }
-    </DataTable>
+    </data_table.Table>
+    <data_table.Footer table={@table}/>
     if @has_buttons {
       <div class="notices">
         <PutBackOffer
@@ -122,6 +162,33 @@ pub view Ledger(filter: Filter) {
       </div>
     }
   </section>
+}
+
+// There may be several, since ids can differ just in their capitals.
+fn requests_named(search: Str) -> List<Size> {
+  id = unicode.trim(search)
+  if id.is_empty() { return [] }
+  var named = List<Size>()
+  for at, other in session.sheet.request_ids {
+    if text_search.equals_no_case(other, id) { named.push(at) }
+  }
+
+  named
+}
+
+// It stays on the page while it's empty, so that a screen reader hears when it's filled.
+view HiddenRequests(hidden: List<Size>, on.show: Size) {
+  <div class="hidden-requests" role="status">
+    for at in hidden {
+      (id, garment) = (session.sheet.request_ids[at], session.plan.requests[at].kind.garment)
+      <div>
+        <p>
+          <strong>"{id} has asked for a {garment.singular},"</strong>" but its row is hidden here."
+        </p>
+        <button class="small" on.click={on.show(at)}>"Show {id}"</button>
+      </div>
+    }
+  </div>
 }
 
 // A handover has a tick in place of the dot, so it doesn't rely on color.

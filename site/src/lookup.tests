@@ -52,6 +52,20 @@ test "an invented drive's search does the same" {
   expect rows(tab)[0].starts_with("R0007 ") and rows(tab)[0].contains("G0179:")
 }
 
+test "a row that's far down what's found is brought into the window" {
+  set_time_limit(2m)
+  file = examples.file_of([(30, "request", "deel,M,-25"), (1, "request", "coat,M,-25")])
+  tab = open_with(file.replace(",N", ",N3").replace("N318,", "N3,"))
+  tab.resize(each(360, 1400), 500)
+  search(tab, "n3")
+  expect rows(tab).size == 1 and hints(tab).size == 1
+  tab.press_in("Show N3", "enter")
+  wait(1s)
+  box = tab.bounding_box(css("tbody tr:nth-child(8)"))
+  expect rows(tab)[7].starts_with("N3 ") and 0.0 <= box.y and box.y + box.height <= 500.0
+  expect tab.count(css(".ledger:focus-within")) == 1
+}
+
 // Many ids are part of others, two differ only in capitals, and some are in Cyrillic. The short
 // ones come last, so that their rows are on a later page of what's found.
 fn crowded_ids() -> List<Text> {
