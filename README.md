@@ -104,6 +104,8 @@ Of the buttons in a loaded drive's table:
   was on the screen marks nothing, and the page says so, even if its own row stayed the same.
   - A change counts as on the screen 0.2 s after the browser has painted it. From then on, a press
     acts on the new row, whether or not the person has noticed it.
+  - A click on any other control counts as a change, since it may move the table. Scrolling and
+    resizing the window don't.
   - If the table has moved, such a press may land on another control, which acts as usual. The page
     still says that it marked nothing, unless that's a field or is outside the table's panel.
 - **A double click or a held key is one press,** so it can't undo itself or mark the next row.

@@ -88,7 +88,7 @@ await withTab(async tab => {
   ];
 
   for (const pointer of ["mouse", "finger"]) {
-    for (const label of ["Next page", "Warmth", "Bayangol", "Deels", "Suppose it's answered"]) {
+    for (const label of ["Next page", "Warmth", "Bayangol", "Deels", "Suppose it's answered", "Every garment"]) {
       await expectAsShown(`"${label}", and then a row, by ${pointer}.`, async () => {
         const secondRow = await row(2);
         return { first: await clickOn(label), second: tab[pointer](secondRow.point), secondRow };

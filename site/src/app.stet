@@ -32,7 +32,7 @@ view Page() {
     <TopBar/>
     if session.needs_file { <AskForFile/> } else { <Headline garment={session.filter.garment}/> }
   </header>
-  <presses.Area>
+  <presses.Area has_buttons={session.source == :file and not session.needs_file}>
     <main>
       <FileBar/>
       if not session.needs_file { <Dashboard/> }

@@ -15,5 +15,5 @@
 p { margin: 0 }
 
 /* The notices stick to the foot of the window, and mustn't cover the focus or a row that's sought. */
-.handover, .request, .hidden-requests button { scroll-margin-bottom: 7rem }
-.ledger:has(.put-back p) :is(.handover, .request, .hidden-requests button) { scroll-margin-bottom: 14rem }
+.handover, .request, .hidden-requests button { scroll-margin-bottom: var(--notices-height, 7rem) }
+.ledger:has(.put-back p) { --notices-height: 14rem }

@@ -88,7 +88,7 @@ pub view Ledger(filter: Filter) {
   // Besides the rows themselves, these can move the buttons by changing the height of the page.
   task follow_buttons {
     run while @has_buttons
-    restart on @table.page, @query, filter, session.trials, session.changes, @undone
+    restart on @table.page, @query, filter, session.trials, kept_file.loaded
 
     presses.note_change()
   }

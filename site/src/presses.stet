@@ -58,14 +58,19 @@ pub view Button(on.press, children: view(), ...button) {
 
 // Goes around all that a button could leave in its place, since a late click that no button takes
 // may have been meant for one.
-pub view Area(children: view()) {
+pub view Area(has_buttons: Bool, children: view()) {
   <div
     role="presentation"
     on.pointerdown={
       is_stray = is_late(event.time_stamp) and not is_on_other_control(event.handle)
       @pointer_down = PointerDown { at: event.time_stamp, is_stray }
     }
-    on.click={if @pointer_down.take()?.is_stray == true and event.click_count == 1 { say_late() }}
+    on.click={
+      if @pointer_down.take()?.is_stray == true and event.click_count == 1 { say_late() }
+
+      // Any control may move the buttons, by changing the height of what's above them.
+      if has_buttons and is_on_other_control(event.handle) { note_change() }
+    }
   >
     children()
   </div>
