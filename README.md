@@ -173,7 +173,7 @@ filter, and that each button acts on the right row, drive and plan. Other gaps a
 | Each handover in a file is traced to the donation with the id that it gives, and none is made up. | Reading the cells, and putting what was found in the drive, are only tested. | `loading` |
 | Handing over gives a request the garment that it's promised at that moment, and never a trial's. Undo takes that mark off. Neither changes another handover, though others may then be promised a different garment. | That these are the request and garment that the row showed is only tested, as is the refusal of a press on a busy page. That the plan is this drive's is checked on every press. | `loaded`, `sheet` |
 | Handing over never changes who is waiting. It's only refused during a trial, when it would change who waits in the real drive. | During a trial, who waits in the real drive is checked on every press. | `loaded`, `optimal` |
-| Putting a mark back leaves the handovers just as they were before that Undo. The offer comes with each Undo, and goes when it's taken or something is handed over. A download or a refused handover leaves it. | That the page's offer names this request and garment is only tested. | `loaded`, `sheet` |
+| Putting a mark back leaves the handovers just as they were before that Undo. The offer comes with each Undo, and goes when it's taken or something is handed over. A download or a refused handover leaves it. | That the page's offer names this request and garment, and goes with its file, is only tested. | `loaded`, `sheet` |
 | The count of changes is just the requests whose handover differs from the last load or download. | That the count starts again at a load or a download, and at no other time, is only tested. The page can't tell whether the browser saved a download. | `loaded` |
 | A download has no trial garment. A request's row has its id, says whether it's handed over, and has the id and depot of the garment that the download's plan promises it. | That this plan is the one that the page shows without trials is only tested. So are the other cells, that every row is there, and that the file loads again as the same drive. | `sheet`, `download` |
 
@@ -217,6 +217,10 @@ tested:
 - That the page matches the drive that it names, with that drive's trials.
 - That the page shows after a press what it would if the handovers had been in the file. A press
   changes the same sheet that a file is read into, and tests compare the two pages.
+- That a press on a busy page does what its row showed, or nothing. test/busy_page.mjs sends clicks,
+  taps and keys to Chromium behind each sort of change, since a page test waits for each to be drawn.
+- That the invented drives lead back to a loaded one, and that a search leads to a hidden request.
+- Which headings are read, and that the page says when a column is missing.
 - That the table keeps its place after a press, and that the buttons work by keyboard and by touch.
 - That the matching prefers the right size, then the least spare warmth, then the district's own depot.
 - That everyone without a handover gets just what they would if the handovers weren't in the drive.
@@ -264,4 +268,5 @@ charts are drawn by hand, since Stet has no part for them. The grid of shortages
 because it's a chart whose cells are buttons, lined up with the size chart's columns, and it has no
 rows to sort or search. The guide's columns are a list of definitions, for that last reason. The
 guide and a file's faults aren't in a dialog, so that the page can be used while they're showing.
+The offer to put a mark back isn't a toast with a button, because the next press has to withdraw it.
 The queue of uploads is left out, since nothing is sent.
