@@ -41,8 +41,8 @@ export async function withTab(use) {
   const server = serve(process.env.SITE);
   await once(server, "listening");
   const profile = mkdtempSync(join(tmpdir(), "coats-"));
-  const flags = ["--headless", "--remote-debugging-pipe", `--user-data-dir=${profile}`];
-  if (process.getuid() === 0) flags.push("--no-sandbox");
+  // Chromium's sandbox often can't start in a container, and this only opens our own page.
+  const flags = ["--headless", "--no-sandbox", "--remote-debugging-pipe", `--user-data-dir=${profile}`];
   const program = process.env.CHROME_PATH ?? process.env.CHROME ?? "chromium";
   const browser = spawn(program, flags, { stdio: ["ignore", "ignore", "ignore", "pipe", "pipe"] });
   const send = connect(browser), closed = once(browser, "close");
