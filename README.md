@@ -152,6 +152,15 @@ The ticket left these open:
   the other filters. A loaded drive downloads as drive-plan.csv.
 - Closing the tab, or leaving the page for another site, counts as a reload.
 
+## Limits
+
+- One row is one garment, so a quantity column is ignored. Only commas separate cells.
+- In a file typed by hand, a bare " as a ditto mark can make one row part of another's cell.
+- A trial can take a real garment's button until it's undone.
+- One handover can move other promises to another depot, so loads sorted from an earlier download
+  can go out of date.
+- With long ids, "Hand over" can need a sideways scroll.
+
 ## What's proved, and what's tested
 
 The rules below are proved for any drive. **The proofs cover what's worked out, and not the screen.**
