@@ -1,7 +1,7 @@
 // These figures were counted from the drives' requests one by one, apart from the page's tallies.
 import test_tabs { BrowserTab, css, open_tab }
 import ./examples
-import ./reading
+import ./steps { open_with, try_donation }
 
 with test_tabs
 
@@ -53,17 +53,9 @@ test "adults who are waiting aren't counted as children" {
   expect tab.has_text(css(".appeal"), "73 requests for children and adults")
 }
 
-fn try_warmest(tab: BrowserTab, sizes: [Str]) {
-  tab.type("Made for", "−40 °C")
-  for size in sizes {
-    tab.type("In size", size)
-    tab.click("Try this donation")
-  }
-}
-
 test "an adult who is the only one waiting isn't said to be waiting too" {
   tab = open_tab("/?drive=17&garment=deel")
-  try_warmest(tab, ["86", "98", "110", "122", "134"])
+  for size in ["86", "98", "110", "122", "134"] { try_donation(tab, "50", size, "−40 °C") }
   expect tab.has_text(css("h1"), "Every child has one that fits.")
   expect tab.has_text(css("hgroup"), "1 adult is still waiting.")
 }
@@ -71,8 +63,10 @@ test "an adult who is the only one waiting isn't said to be waiting too" {
 test "the headline has the right words, whether children wait, or adults, or both, or nobody" {
   (children_wait, adults_wait) = (each(true, false), each(true, false))
   tab = open_tab("/?drive=17&garment=deel")
-  if not children_wait { try_warmest(tab, ["86", "98", "110", "122", "134"]) }
-  if not adults_wait { try_warmest(tab, ["S", "M", "L", "XL"]) }
+  var sizes = List<Text>()
+  if not children_wait { sizes += ["86", "98", "110", "122", "134"] }
+  if not adults_wait { sizes += ["S", "M", "L", "XL"] }
+  for size in sizes { try_donation(tab, "50", size, "−40 °C") }
   expect tab.has_text(css("h1"), "children still have none") == children_wait
   expect tab.texts(css("hgroup > p"))[0].starts_with(match (children_wait, adults_wait) {
     (true, true) => "1 adult is waiting too. The "
@@ -191,7 +185,7 @@ test "in a drive of thousands, every figure has its commas" {
     (1100, "donation", "coat,122,-25"),
     (1100, "donation", "coat,XL,-25"),
   ])
-  tab = reading.open_with(file.replace("Bayangol,,,", "Bayangol,yes,,"))
+  tab = open_with(file.replace("Bayangol,,,", "Bayangol,yes,,"))
   expect tab.texts(css(".appeal li")).first() == "1,200 × size 110, for −25 °C 1,200 urgent"
   tab.click("Copy the appeal")
   expect bare_thousands(tab.copied() else panic("it was copied")) == []
@@ -205,7 +199,7 @@ test "in a drive of thousands, every figure has its commas" {
 
 test "on a phone, figures in thousands stay inside their columns" {
   set_time_limit(2m)
-  tab = reading.open_with(examples.file_of([
+  tab = open_with(examples.file_of([
     (1000, "request", "coat,122,-25"), (1000, "donation", "coat,XL,-25"),
   ]))
   tab.resize(360, 800)

@@ -5,19 +5,13 @@ import ./drive { District }
 import ./invent
 import ./matching
 import ./plain
+import ./steps { try_donation }
 
 with test_tabs
 
 fn asked_for(tab: BrowserTab) -> Int {
   tab.texts(css(".appeal li strong"))
     .sum(text => text.to_int() else panic("a quantity is a number"))
-}
-
-fn try_warmest(tab: BrowserTab, size: Str) {
-  tab.type("How many", "200")
-  tab.type("In size", size)
-  tab.type("Made for", "−40 °C")
-  tab.click("Try this donation")
 }
 
 test "the appeal lists each shortage, and what there's enough of" {
@@ -109,7 +103,7 @@ test "there's nothing to copy if nobody is waiting" {
 
 test "an appeal that's copied during a trial says so" {
   tab = open_tab("/")
-  try_warmest(tab, "122")
+  try_donation(tab, "200", "122", "−40 °C")
   tab.click("Copy the appeal")
   copied = tab.copied() else panic("it was copied")
   expect copied.starts_with("Wanted: 57 coats\n")
@@ -143,9 +137,9 @@ test "an appeal for one size names no warmth" {
 test "an appeal stops being a part once nobody else in the city waits" {
   tab = open_tab("/?age=primary")
   expect says(tab, "Wanted: 55 coats") and says(tab, "In the whole city, 105 requests")
-  try_warmest(tab, "122")
+  try_donation(tab, "200", "122", "−40 °C")
   expect says(tab, "Wanted: 32 coats") and says(tab, "In the whole city, 57 requests")
-  try_warmest(tab, "158")
+  try_donation(tab, "200", "158", "−40 °C")
   expect says(tab, "Wanted: 32 coats") and not says(tab, "a part") and not says(tab, "whole city")
 }
 

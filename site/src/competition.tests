@@ -5,7 +5,8 @@ import ./examples
 import ./invent
 import ./matching
 import ./plain
-import ./reading { bar_count, open_with, styled }
+import ./shown { bar_count, styled }
+import ./steps { open_with }
 
 with test_tabs
 

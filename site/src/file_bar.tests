@@ -2,7 +2,8 @@ import csv
 import test_tabs { BrowserTab, css, open_tab, wait }
 import ./examples { small_file, untidy_file }
 import ./invent
-import ./reading { downloaded, load, open_with, press, totals }
+import ./shown { totals }
+import ./steps { downloaded, load, open_with, press, search, try_donation }
 import ./sheet
 
 with test_tabs
@@ -149,10 +150,7 @@ fn expect_handover(tab: BrowserTab) {
 test "a handover stays through a trial and a filter, and comes back from the download" {
   tab = open_with(small_file(first: "no,C1,yes"))
   expect_handover(tab)
-  tab.type("How many", "1")
-  tab.type("In size", "122")
-  tab.type("Made for", "−40 °C")
-  tab.click("Try this donation")
+  try_donation(tab, "1", "122", "−40 °C")
   expect tab.texts(css("tbody .status")) == ["Handed over", "Waiting", "Matched"]
   tab.click("Chingeltei")
   expect tab.texts(css("tbody tr"))[0].contains("Handed over C1:")
@@ -168,8 +166,7 @@ test "a handover stays through a trial and a filter, and comes back from the dow
 
 test "the table can be searched for what's been handed over" {
   tab = open_with(small_file(first: "no,C1,yes"))
-  tab.type("Search", "handed over")
-  wait(1s)
+  search(tab, "handed over")
   expect tab.texts(css("tbody .status")) == ["Handed over"]
 }
 

@@ -1,5 +1,5 @@
 import test_tabs { css, open_tab }
-import ./reading { bar_count }
+import ./shown { bar_count }
 
 with test_tabs
 

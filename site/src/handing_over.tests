@@ -2,7 +2,8 @@
 import csv
 import test_tabs { BrowserTab, css, open_blank_tab, open_tab, wait }
 import ./examples { small_file }
-import ./reading { downloaded, load, open_with, press, totals }
+import ./shown { totals }
+import ./steps { downloaded, load, open_with, press, search, try_donation }
 
 with test_tabs
 
@@ -110,15 +111,13 @@ test "in a whole drive, the same people wait, and the table keeps its search and
   tab = open_tab("/")
   first = downloaded(tab)
   load(tab, first)
-  tab.type("Search", "R0001")
-  wait(1s)
+  search(tab, "R0001")
   press(tab, "Hand over R0001")
   expect rows(tab).size == 1 and rows(tab)[0].contains("Handed over G1314:")
   expect tab.value("Search") == "R0001" and totals(tab) == "670 565 105 259"
   expect tab.has_text(css(".totals"), "a size up, 1 handed over")
 
-  tab.type("Search", "")
-  wait(1s)
+  search(tab, "")
   tab.click("Page 3")
   press(tab, css("tbody tr:first-child button"))
   expect tab.is_visible("21–30 of 670") and rows(tab)[0].contains("Handed over")
@@ -126,16 +125,9 @@ test "in a whole drive, the same people wait, and the table keeps its search and
   expect waiting_ids(downloaded(tab)) == waiting_ids(first)
 }
 
-fn try_one(tab: BrowserTab, size: Str, warmth: Str) {
-  tab.type("How many", "1")
-  tab.type("In size", size)
-  tab.type("Made for", warmth)
-  tab.click("Try this donation")
-}
-
 test "a trial's garment can't be handed over, but a real one beside it can" {
   tab = open_with(small_file())
-  try_one(tab, "122", "−25 °C")
+  try_donation(tab, "1", "122", "−25 °C")
   expect rows(tab)[1]
     == "A2 122 −25 °C Bayangol Ordinary Matched Trial garment: 122, −25 °C Sükhbaatar"
   press(tab, "Hand over A1")
@@ -150,7 +142,7 @@ test "a garment that only a trial frees isn't handed over" {
   tab = open_with(small_file())
   before = downloaded(tab)
   tab.click("Chingeltei")
-  try_one(tab, "122", "−40 °C")
+  try_donation(tab, "1", "122", "−40 °C")
   tab.click("Clear filters")
   shown = rows(tab)
   expect shown[1].contains("Matched C1:")
@@ -169,7 +161,7 @@ test "during a trial, a request is handed the garment in its row, and not the do
     donation,C2,coat,134,-25,Bayangol
     """)
   expect last_cells(downloaded(tab)) == ["C1,no,Bayangol", "C2,no,Bayangol"]
-  try_one(tab, "122", "−10 °C")
+  try_donation(tab, "1", "122", "−10 °C")
   expect rows(tab)[1].contains("Matched C1:")
   press(tab, "Hand over B2")
   expect rows(tab)[1].contains("Handed over C1:")
@@ -179,7 +171,7 @@ test "during a trial, a request is handed the garment in its row, and not the do
 test "after an undo, a trial helps as many as it would if the file had had no handover" {
   (tab, other) = (open_with(small_file(first: "no,C1,yes")), open_with(small_file()))
   for it in [tab, other] {
-    for _ in 0..2 { try_one(it, "122", "−40 °C") }
+    for _ in 0..2 { try_donation(it, "1", "122", "−40 °C") }
   }
 
   expect tab.texts(css(".trials li strong")) == ["Meets 1 more request", "Meets 1 more request"]
@@ -205,7 +197,7 @@ test "the table keeps its filters and its sort, and its page for as long as that
   press(tab, "Hand over N1")
   expect ids(tab) == "N12 N11 N10 N9 N8 N7 N6 N5 N4 N3"
   expect tab.texts(css(".filter-chip")) == ["Bayangol"]
-  try_one(tab, "M", "−25 °C")
+  try_donation(tab, "1", "M", "−25 °C")
   expect tab.is_visible("1–10 of 11")
 }
 

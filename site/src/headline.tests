@@ -1,6 +1,7 @@
 import test_tabs { BrowserTab, css, open_tab }
 import ./examples { file_of, header, small_file }
-import ./reading { load, open_with }
+import ./shown
+import ./steps { load, open_with }
 
 with test_tabs
 
@@ -23,7 +24,7 @@ test "a garment with no stock, or with no requests, is said to have none" {
 test "the header alone is a drive with nothing in it" {
   tab = open_with(header)
   expect said(tab) == "No requests for coats yet. | No coats have been donated so far."
-  expect reading.totals(tab) == "0 0 0 0" and tab.is_visible("There are no requests here.")
+  expect shown.totals(tab) == "0 0 0 0" and tab.is_visible("There are no requests here.")
 }
 
 // The counts are of children who ask, adults who ask, coats for those children and coats for those

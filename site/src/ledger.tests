@@ -3,7 +3,7 @@ import ./examples { small_file }
 import ./invent
 import ./matching
 import ./plain
-import ./reading { open_with }
+import ./steps { open_with, search }
 
 with test_tabs
 
@@ -48,8 +48,7 @@ test "another filter starts from its first page" {
 
 test "a search for a warmth finds those who are waiting for it" {
   tab = open_tab("/?size=cm122&warmth=deep&depot=chingeltei")
-  tab.type("Search", "122 −40")
-  wait(1s)
+  search(tab, "122 −40")
   expect tab.texts(css("tbody .status")) == ["Matched", "Matched", "Waiting", "Waiting"]
 }
 

@@ -3,14 +3,9 @@ import random { Rng }
 import test_tabs { BrowserTab, css, open_tab, wait }
 import unicode
 import ./examples { small_file }
-import ./reading { open_with }
+import ./steps { open_with, search }
 
 with test_tabs
-
-fn search(tab: BrowserTab, text: Str) {
-  tab.type("Search", text)
-  wait(1s)
-}
 
 fn hints(tab: BrowserTab) -> List<Text> { tab.texts(css(".hidden-requests p")) }
 

@@ -1,7 +1,7 @@
 // The offer to put a mark back after an Undo.
 import test_tabs { BrowserTab, css, wait }
 import ./examples { small_file }
-import ./reading { downloaded, load, open_with, press }
+import ./steps { downloaded, load, open_with, press }
 
 with test_tabs
 

@@ -7,7 +7,7 @@ import ./clothes { AgeGroup, ClothingSize, Garment, Kind, Warmth }
 import ./download
 import ./drive { District, Donation }
 import ./plain
-import ./reading
+import ./steps { try_donation }
 
 with test_tabs
 
@@ -160,16 +160,14 @@ fn expect_one_plan(number: DriveNumber, choices: [Choice], is_loaded: Bool = fal
   tab = open_tab("/?drive={number}")
   if is_loaded {
     hand_some_over(edit given)
-    reading.load(tab, download.text(numbered(given)))
+    steps.load(tab, download.text(numbered(given)))
   }
 
   kind = Kind { garment: :coat, size: :cm122, warmth: :winter }
   given.donations.grow_by(9, Donation { kind, depot: :sukhbaatar, is_trial: true })
   whole = matching.best_plan(given)
 
-  tab.type("How many", "9")
-  tab.type("In size", "122")
-  tab.click("Try this donation")
+  try_donation(tab, "9", "122", "−25 °C")
 
   var chosen = Filter {}
   expect_page(tab, whole, chosen, is_loaded)

@@ -1,10 +1,10 @@
 import test_tabs { BrowserTab, css, open_tab }
-import ./reading
+import ./shown { bar_count }
 
 with test_tabs
 
 fn drawn(tab: BrowserTab, size: Str, bar: Str) -> Int? {
-  reading.bar_count(tab, "[aria-label='Size {size}'] {bar}")
+  bar_count(tab, "[aria-label='Size {size}'] {bar}")
 }
 
 test "the charts have each size's requests and stock" {

@@ -1,16 +1,10 @@
 import test_tabs { BrowserTab, css, open_tab }
 import ./clothes { Garment }
 import ./invent
-import ./reading { totals }
+import ./shown { totals }
+import ./steps { try_donation }
 
 with test_tabs
-
-fn try_donation(tab: BrowserTab, quantity: Str, size: Str, warmth: Str) {
-  tab.type("How many", quantity)
-  tab.type("In size", size)
-  tab.type("Made for", warmth)
-  tab.click("Try this donation")
-}
 
 fn still_wanted(tab: BrowserTab) -> Int {
   tab.texts(css(".appeal li strong")).sum(text => text.to_int() else panic("it's a number"))
@@ -34,6 +28,14 @@ test "fifty adult coats help nobody, and ten in a child's size help ten" {
   tab.click(css(".appeal .trial-notice button"))
   expect totals(tab) == "670 565 105 259"
   expect tab.count(css(".trial-notice")) == 0
+}
+
+test "the form keeps what was tried, for the next donation" {
+  tab = open_tab("/")
+  try_donation(tab, "10", "122", "−40 °C")
+  tab.click("Try this donation")
+  expect tab.texts(css(".trials li")).map(it => it.starts_with("10 coats, size 122, −40 °C "))
+    == [true, true]
 }
 
 test "a quantity that's blank or out of range adds nothing" {

@@ -3,20 +3,14 @@ import csv
 import random
 import test_tabs { BrowserTab, css, open_tab }
 import ./examples { small_file }
-import ./reading { downloaded, load, press }
+import ./steps { downloaded, load, open_with, press }
 
 with test_tabs
-
-fn open_mine() -> BrowserTab {
-  tab = open_tab("/")
-  load(tab, small_file(), name: "mine.csv")
-  tab
-}
 
 fn notice(tab: BrowserTab) -> Text { tab.texts(css(".file-bar .changes p")).join("") }
 
 test "once Back and a filter have taken the loaded drive out of the history, there's still a way to it" {
-  tab = open_mine()
+  tab = open_with(small_file(), name: "mine.csv")
   for label in ["Hand over A1", "Hand over A3"] { press(tab, label) }
   tab.back()
   tab.click("Deels")
@@ -39,7 +33,7 @@ test "once Back and a filter have taken the loaded drive out of the history, the
 
 test "after 60 filters on an invented drive, the loaded one can be downloaded from there" {
   set_time_limit(2m)
-  tab = open_mine()
+  tab = open_with(small_file(), name: "mine.csv")
   for label in ["Hand over A1", "Back to the invented drives"] { press(tab, label) }
   for _ in 0..60 { tab.click("Bayangol") }
   expect notice(tab)
@@ -54,7 +48,7 @@ test "after 60 filters on an invented drive, the loaded one can be downloaded fr
 }
 
 test "the way back keeps the loaded drive's trials, and is there with nothing to download" {
-  tab = open_mine()
+  tab = open_with(small_file(), name: "mine.csv")
   tab.click("Suppose it's answered")
   shown = tab.texts(css(".masthead, .dashboard"))
   tab.back()
@@ -66,8 +60,7 @@ test "the way back keeps the loaded drive's trials, and is there with nothing to
 
 test "on a phone, a long name stays inside the page" {
   set_time_limit(2m)
-  tab = open_tab("/")
-  load(tab, small_file(), name: "{"winter_drive_".repeat(8)}.csv")
+  tab = open_with(small_file(), name: "{"winter_drive_".repeat(8)}.csv")
   press(tab, "Hand over A1")
   tab.back()
   tab.resize(360, 800)
@@ -111,7 +104,7 @@ fn go(tab: BrowserTab, way: Str, edit place: Int, edit last_place: Int) {
 test "wherever the coordinator goes, the page counts what's unsaved, and leads to every handover" {
   set_time_limit(2m)
   var rng = random.new(each(0..8)), place = 1, last_place = 1, is_saved = false
-  tab = open_mine()
+  tab = open_with(small_file(), name: "mine.csv")
   for label in ["Hand over A1", "Hand over A3"] { press(tab, label) }
   for _ in 0..10 {
     way = ways_about[rng.below(ways_about.size)]
