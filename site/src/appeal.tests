@@ -5,14 +5,10 @@ import ./drive { District }
 import ./invent
 import ./matching
 import ./plain
+import ./shown { asked_for }
 import ./steps { try_donation }
 
 with test_tabs
-
-fn asked_for(tab: BrowserTab) -> Int {
-  tab.texts(css(".appeal li strong"))
-    .sum(text => text.to_int() else panic("a quantity is a number"))
-}
 
 test "the appeal lists each shortage, and what there's enough of" {
   tab = open_tab("/")

@@ -50,7 +50,7 @@ pub fn small_drive() -> Drive {
 
 pub const header = "type,id,garment,size,warmth,district,urgent,promised,handed_over"
 
-// The file that the ticket's cases start from, with its last three cells for A1 and for A2.
+// The file that most page tests start from, with its last three cells for A1 and for A2.
 pub fn small_file(first: Str = "no,,", second: Str = "no,,") -> Text {
   """
     {header}

@@ -2,9 +2,9 @@ import csv
 import test_tabs { BrowserTab, css, open_tab, wait }
 import ./examples { small_file, untidy_file }
 import ./invent
-import ./shown { totals }
-import ./steps { downloaded, load, open_with, press, search, try_donation }
 import ./sheet
+import ./shown { rows, statuses, totals }
+import ./steps { downloaded, load, open_with, press, search, try_donation }
 
 with test_tabs
 
@@ -19,7 +19,7 @@ test "an invented drive's download is named as one, and has no filter or trial i
 
 fn expect_small_drive(tab: BrowserTab) {
   expect totals(tab) == "3 2 1 2"
-  expect tab.texts(css("tbody tr")) == [
+  expect rows(tab) == [
     "A1 110 −25 °C Chingeltei Ordinary Matched C2: 110, −25 °C Sükhbaatar Hand over",
     "A2 122 −25 °C Bayangol Ordinary Waiting",
     "A3 122 −40 °C Chingeltei Urgent Matched C1: 122, −40 °C Bayangol Hand over",
@@ -84,7 +84,7 @@ test "each file that's loaded starts with no trials, and shows the whole city" {
   tab = open_with(small_file())
   tab.click("Bayangol")
   tab.click("Suppose it's answered")
-  expect tab.texts(css("tbody tr"))
+  expect rows(tab)
     == ["A2 122 −25 °C Bayangol Ordinary Matched Trial garment: 122, −25 °C Bayangol"]
   load(tab, small_file())
   expect_small_drive(tab)
@@ -124,7 +124,7 @@ test "the first ten faults show until they're dismissed, or a good file is loade
 
 test "the table has a file's requests in their order of arrival" {
   tab = open_with(small_file().replace("A1", "Z1"))
-  expect tab.texts(css("tbody tr")).map(row => Text(row.cut(' ').0)) == ["Z1", "A2", "A3"]
+  expect rows(tab).map(row => Text(row.cut(' ').0)) == ["Z1", "A2", "A3"]
 }
 
 test "the guide has each column" {
@@ -136,7 +136,7 @@ test "the guide has each column" {
 fn expect_handover(tab: BrowserTab) {
   expect tab.texts(css(".totals dd")).join("|")
     == "3|4 donated|1|1 a size up, 1 handed over|2|1 urgent|3|on the shelves"
-  expect tab.texts(css("tbody tr")) == [
+  expect rows(tab) == [
     "A1 110 −25 °C Chingeltei Ordinary Handed over C1: 122, −40 °C Bayangol Undo",
     "A2 122 −25 °C Bayangol Ordinary Waiting",
     "A3 122 −40 °C Chingeltei Urgent Waiting",
@@ -151,9 +151,9 @@ test "a handover stays through a trial and a filter, and comes back from the dow
   tab = open_with(small_file(first: "no,C1,yes"))
   expect_handover(tab)
   try_donation(tab, "1", "122", "−40 °C")
-  expect tab.texts(css("tbody .status")) == ["Handed over", "Waiting", "Matched"]
+  expect statuses(tab) == ["Handed over", "Waiting", "Matched"]
   tab.click("Chingeltei")
-  expect tab.texts(css("tbody tr"))[0].contains("Handed over C1:")
+  expect rows(tab)[0].contains("Handed over C1:")
 
   tab.click("Bayangol")
   expect tab.is_visible("0 a size up, 0 handed over") and tab.is_visible("1 donated here")
@@ -167,7 +167,7 @@ test "a handover stays through a trial and a filter, and comes back from the dow
 test "the table can be searched for what's been handed over" {
   tab = open_with(small_file(first: "no,C1,yes"))
   search(tab, "handed over")
-  expect tab.texts(css("tbody .status")) == ["Handed over"]
+  expect statuses(tab) == ["Handed over"]
 }
 
 test "headings with other spaces and punctuation keep their handovers and who is urgent" {
@@ -192,9 +192,9 @@ test "a file with no handed_over column loads, and the page says what follows" {
 }
 
 test "with only six columns, the page also says that nobody is urgent" {
-  rows = csv.rows(small_file(first: "no,C1,yes"), ',').map(row => row[..6].join(","))
-  tab = open_with(rows.join("\n"))
-  expect tab.texts(css("tbody tr"))[1].contains("A2 122 −25 °C Bayangol Ordinary Matched C1:")
+  lines = csv.rows(small_file(first: "no,C1,yes"), ',').map(row => row[..6].join(","))
+  tab = open_with(lines.join("\n"))
+  expect rows(tab)[1].contains("A2 122 −25 °C Bayangol Ordinary Matched C1:")
   expect warnings(tab) == [
     "winter.csv has no urgent column, so nobody in it counts as urgent, and its requests are served in order of arrival.",
     no_handovers,
@@ -255,7 +255,7 @@ test "the first drive loads with its plan, which a new request changes until it'
   expect tab.texts(css(".appeal li")).has("13 × size 122, for −40 °C 1 urgent")
 }
 
-// Half of these requests can only be met by moving someone up a size, which once took minutes.
+// Half of these requests can only be met by moving someone up a size, which is slow to search for.
 test "a file of 10,000 rows loads in good time, and one more row is refused" {
   set_time_limit(60s)
   file = examples.file_of([

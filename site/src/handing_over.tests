@@ -1,23 +1,16 @@
-// The buttons in a loaded drive's table. The cases are the ticket's.
+// The buttons in a loaded drive's table.
 import csv
 import test_tabs { BrowserTab, css, open_blank_tab, open_tab, wait }
 import ./examples { small_file }
-import ./shown { totals }
+import ./shown { notice, one_change, rows, statuses, totals, two_changes }
 import ./steps { downloaded, load, open_with, press, search, try_donation }
 
 with test_tabs
-
-fn rows(tab: BrowserTab) -> List<Text> { tab.texts(css("tbody tr")) }
 
 // The last three cells of each request.
 fn last_cells(file: Str) -> List<Text> {
   csv.rows(file, ',').filter(row => row[0] == "request").map(row => row[7..].join(","))
 }
-
-const one_change = "1 change hasn't been downloaded. A reload or another file would lose it."
-const two_changes = "2 changes haven't been downloaded. A reload or another file would lose them."
-
-fn notice(tab: BrowserTab) -> Text { tab.texts(css(".ledger .changes p")).join("") }
 
 fn expect_first_handed_over(tab: BrowserTab) {
   expect rows(tab) == [
@@ -64,7 +57,7 @@ test "handovers that are undone leave no trace" {
 
 test "a file's handover can be undone, which frees its garment for someone urgent" {
   tab = open_with(small_file(first: "no,C1,yes"))
-  expect tab.texts(css("tbody .status")) == ["Handed over", "Waiting", "Waiting"]
+  expect statuses(tab) == ["Handed over", "Waiting", "Waiting"]
   press(tab, "Undo A1")
   expect rows(tab) == rows(open_with(small_file()))
   expect totals(tab) == "3 2 1 2" and tab.is_visible("0 a size up, 0 handed over")
@@ -86,7 +79,7 @@ test "the marks last through filters, a refused file and the invented drives, bu
   expect rows(tab)[2] == "A3 122 −40 °C Chingeltei Urgent Handed over C1: 122, −40 °C Bayangol Undo"
 
   load(tab, small_file())
-  expect tab.texts(css("tbody .status")) == ["Matched", "Waiting", "Matched"] and notice(tab) == ""
+  expect statuses(tab) == ["Matched", "Waiting", "Matched"] and notice(tab) == ""
   press(tab, "Hand over A3")
   tab.reload()
   expect tab.texts(css("h1")) == ["Load this drive's file to see it."]
@@ -131,7 +124,7 @@ test "a trial's garment can't be handed over, but a real one beside it can" {
   expect rows(tab)[1]
     == "A2 122 −25 °C Bayangol Ordinary Matched Trial garment: 122, −25 °C Sükhbaatar"
   press(tab, "Hand over A1")
-  expect tab.texts(css("tbody .status")) == ["Handed over", "Matched", "Matched"]
+  expect statuses(tab) == ["Handed over", "Matched", "Matched"]
   tab.click(css(".trials button.small"))
   expect_first_handed_over(tab)
 }
@@ -219,7 +212,7 @@ test "if a press takes its own button away, the focus stays with the table" {
   tab = open_with(small_file(second: "no,C1,yes"))
   wait(1s)
   tab.press_in("Undo A2", "enter")
-  expect tab.texts(css("tbody .status")) == ["Matched", "Waiting", "Matched"]
+  expect statuses(tab) == ["Matched", "Waiting", "Matched"]
   expect tab.count(css(".ledger:focus-within")) == 1
   tab.press_in("Download now", "enter")
   expect notice(tab) == "" and tab.count(css(".ledger:focus-within")) == 1
@@ -299,12 +292,12 @@ test "on a phone or a tablet, both buttons are in view, and a tap doesn't move t
   tab.focus("Hand over A1")
   before = tab.bounding_box("Hand over A1")
   tab.tap("Hand over A1")
-  expect tab.texts(css("tbody .status"))[0] == "Handed over" and notice(tab) == one_change
+  expect statuses(tab)[0] == "Handed over" and notice(tab) == one_change
   expect tab.bounding_box("Undo A1").overlaps(before)
     and not tab.overflows_horizontally(css("html"))
   wait(1s)
   tab.tap("Undo A1")
-  expect tab.texts(css("tbody .status"))[0] == "Matched" and notice(tab) == ""
+  expect statuses(tab)[0] == "Matched" and notice(tab) == ""
 }
 
 test "the notice stays in view, and never covers the button that has the focus" {

@@ -3,13 +3,14 @@ import ./examples { small_file }
 import ./invent
 import ./matching
 import ./plain
+import ./shown { rows, statuses }
 import ./steps { open_with, search }
 
 with test_tabs
 
 test "the ledger has each request in the filter, and what it was promised" {
   tab = open_tab("/?size=cm122&warmth=deep&depot=chingeltei")
-  expect tab.texts(css("tbody tr")) == [
+  expect rows(tab) == [
     "R0335 122 −40 °C Chingeltei Urgent Matched G0321: 122, −40 °C Bayangol",
     "R0359 122 −40 °C Chingeltei Urgent Matched G0809: 122, −40 °C Bayangol",
     "R0651 122 −40 °C Chingeltei Ordinary Waiting",
@@ -23,7 +24,7 @@ test "a request has the same garment whatever the filter" {
   for choice in ["Ages 5–9", "Songinokhairkhan", "Size 134, −25 °C", "Clear filters"] {
     tab.click(choice)
     wait(1s)
-    expect tab.texts(css("tbody tr"))
+    expect rows(tab)
       == ["R0022 134 −25 °C Songinokhairkhan Ordinary A size up G0961: 146, −25 °C Bayangol"]
   }
 }
@@ -49,7 +50,7 @@ test "another filter starts from its first page" {
 test "a search for a warmth finds those who are waiting for it" {
   tab = open_tab("/?size=cm122&warmth=deep&depot=chingeltei")
   search(tab, "122 −40")
-  expect tab.texts(css("tbody .status")) == ["Matched", "Matched", "Waiting", "Waiting"]
+  expect statuses(tab) == ["Matched", "Matched", "Waiting", "Waiting"]
 }
 
 // One row of each size, warmth and status is tried, since a promised garment repeats some words.
@@ -67,16 +68,16 @@ test "a search for all that a row shows finds that row" {
     tab.type("Search", "")
     tab.paste("Search", row)
     wait(1s)
-    expect tab.texts(css("tbody tr")) == [row]
+    expect rows(tab) == [row]
   }
 }
 
 test "the warmths sort from the lightest to the warmest" {
   tab = open_tab("/")
   tab.click("Warmth")
-  expect tab.texts(css("tbody tr"))[0].starts_with("R0015 134 −10 °C")
+  expect rows(tab)[0].starts_with("R0015 134 −10 °C")
   tab.click("Warmth")
-  expect tab.texts(css("tbody tr"))[0].starts_with("R0002 98 −40 °C")
+  expect rows(tab)[0].starts_with("R0002 98 −40 °C")
 }
 
 test "a handover has a tick, and a match has only its green dot" {

@@ -3,13 +3,12 @@ import random { Rng }
 import test_tabs { BrowserTab, css, open_tab, wait }
 import unicode
 import ./examples { small_file }
+import ./shown { rows, statuses }
 import ./steps { open_with, search }
 
 with test_tabs
 
 fn hints(tab: BrowserTab) -> List<Text> { tab.texts(css(".hidden-requests p")) }
-
-fn rows(tab: BrowserTab) -> List<Text> { tab.texts(css("tbody tr:has(.status)")) }
 
 fn garment_shown(tab: BrowserTab) -> Text { tab.texts(css("[role=tab][aria-selected=true]"))[0] }
 
@@ -35,7 +34,7 @@ test "a search for anything but a request's whole id offers nothing" {
   tab = open_with(small_file())
   tab.click("Snow trousers")
   search(tab, each("A9", "A", "C1", "A1 A2"))
-  expect rows(tab) == [] and hints(tab) == [] and tab.count(css(".hidden-requests button")) == 0
+  expect statuses(tab) == [] and hints(tab) == [] and tab.count(css(".hidden-requests button")) == 0
 }
 
 test "an invented drive's search does the same" {
@@ -43,7 +42,7 @@ test "an invented drive's search does the same" {
   search(tab, "R0007")
   expect hints(tab) == ["R0007 has asked for a pair of snow trousers, but its row is hidden here."]
   tab.click("Show R0007")
-  expect garment_shown(tab) == "Snow trousers" and rows(tab).size == 1
+  expect garment_shown(tab) == "Snow trousers" and statuses(tab).size == 1
   expect rows(tab)[0].starts_with("R0007 ") and rows(tab)[0].contains("G0179:")
 }
 
@@ -53,7 +52,7 @@ test "a row that's far down what's found is brought into the window" {
   tab = open_with(file.replace(",N", ",N3").replace("N318,", "N3,"))
   tab.resize(each(360, 1400), 500)
   search(tab, "n3")
-  expect rows(tab).size == 1 and hints(tab).size == 1
+  expect statuses(tab).size == 1 and hints(tab).size == 1
   tab.press_in("Show N3", "enter")
   wait(1s)
   box = tab.bounding_box(css("tbody tr:nth-child(8)"))

@@ -130,7 +130,7 @@ fn fingerprint(plan: Plan) -> Int {
   hash
 }
 
-// These were recorded when the search still went through every holder.
+// A link to an invented drive should go on showing the same plan, however the search is changed.
 test "invented drives keep their plans, garment for garment" {
   expect [1, 2, 8, 37, 9999].map(number => fingerprint(best_plan(invent.drive(number))))
     == [331341879, 897197247, 938629230, 736886904, 79506423]

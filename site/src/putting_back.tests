@@ -1,6 +1,7 @@
 // The offer to put a mark back after an Undo.
 import test_tabs { BrowserTab, css, wait }
 import ./examples { small_file }
+import ./shown { notice, one_change, rows, statuses, two_changes }
 import ./steps { downloaded, load, open_with, press }
 
 with test_tabs
@@ -9,10 +10,6 @@ const put_back = "Put the mark back"
 const offer_for_second = "You undid A2's handover of C1, a coat in size 122 for −40 °C."
 
 fn offer(tab: BrowserTab) -> Text { tab.texts(css(".put-back p")).join("") }
-
-fn changes(tab: BrowserTab) -> Text { tab.texts(css(".changes strong")).join("") }
-
-fn statuses(tab: BrowserTab) -> List<Text> { tab.texts(css("tbody .status")) }
 
 fn open_and_undo() -> BrowserTab {
   tab = open_with(small_file(second: "no,C1,yes"))
@@ -23,20 +20,21 @@ fn open_and_undo() -> BrowserTab {
 test "a mark is put back with its row hidden, though someone urgent then waits again" {
   tab = open_and_undo()
   expect statuses(tab) == ["Matched", "Waiting", "Matched"]
-  expect changes(tab) == "1 change hasn't been downloaded."
+  expect notice(tab, place: "main") == one_change
+  expect tab.texts(css(".changes strong")) == ["1 change hasn't been downloaded."]
   tab.click("Chingeltei")
   expect offer(tab) == offer_for_second
   press(tab, put_back)
   tab.click("Clear filters")
-  expect tab.texts(css("tbody tr"))[1..] == [
+  expect rows(tab)[1..] == [
     "A2 122 −25 °C Bayangol Ordinary Handed over C1: 122, −40 °C Bayangol Undo",
     "A3 122 −40 °C Chingeltei Urgent Waiting",
   ]
-  expect changes(tab) == "" and offer(tab) == "" and not tab.is_visible(put_back)
+  expect notice(tab, place: "main") == "" and offer(tab) == "" and not tab.is_visible(put_back)
   expect tab.texts(css(".appeal li")) == ["1 × size 122, for −40 °C 1 urgent"]
 
   for label in ["Undo A2", "Hand over A3"] { press(tab, label) }
-  expect offer(tab) == "" and changes(tab) == "2 changes haven't been downloaded."
+  expect offer(tab) == "" and notice(tab, place: "main") == two_changes
 }
 
 test "the offer outlasts a download, a refused file or press, and a visit to the invented drives" {
@@ -48,9 +46,9 @@ test "the offer outlasts a download, a refused file or press, and a visit to the
   tab.click("Back to the invented drives")
   expect offer(tab) == ""
   for label in ["Back to winter.csv", "Deels"] { tab.click(label) }
-  expect offer(tab) == offer_for_second and changes(tab) == ""
+  expect offer(tab) == offer_for_second and notice(tab, place: "main") == ""
   press(tab, put_back)
-  expect changes(tab) == "1 change hasn't been downloaded."
+  expect notice(tab, place: "main") == one_change
   expect downloaded(tab) == downloaded(open_with(small_file(second: "no,C1,yes")))
 }
 

@@ -12,3 +12,25 @@ pub fn bar_count(tab: BrowserTab, selector: Str) -> Int? { (try styled(tab, sele
 
 // The requests, and how many are matched, waiting and spare.
 pub fn totals(tab: BrowserTab) -> Text { tab.texts(css(".totals .figure")).join(" ") }
+
+// The sum of the appeal's lines.
+pub fn asked_for(tab: BrowserTab) -> Int {
+  tab.texts(css(".appeal li strong"))
+    .sum(text => text.to_int() else panic("a quantity is a number"))
+}
+
+// An empty table has one row, which says so, and no statuses.
+pub fn rows(tab: BrowserTab) -> List<Text> { tab.texts(css("tbody tr")) }
+
+pub fn statuses(tab: BrowserTab) -> List<Text> { tab.texts(css("tbody .status")) }
+
+pub const one_change = "1 change hasn't been downloaded. A reload or another file would lose it."
+
+pub const two_changes =
+  "2 changes haven't been downloaded. A reload or another file would lose them."
+
+// What's said of changes that haven't been downloaded. A loaded drive says it under the table, and
+// an invented one in the file bar.
+pub fn notice(tab: BrowserTab, place: Str = ".ledger") -> Text {
+  tab.texts(css("{place} .changes p")).join("")
+}

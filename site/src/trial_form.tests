@@ -1,14 +1,10 @@
 import test_tabs { BrowserTab, css, open_tab }
 import ./clothes { Garment }
 import ./invent
-import ./shown { totals }
+import ./shown { asked_for, totals }
 import ./steps { try_donation }
 
 with test_tabs
-
-fn still_wanted(tab: BrowserTab) -> Int {
-  tab.texts(css(".appeal li strong")).sum(text => text.to_int() else panic("it's a number"))
-}
 
 test "fifty adult coats help nobody, and ten in a child's size help ten" {
   tab = open_tab("/")
@@ -82,9 +78,9 @@ test "if the appeal for every garment is answered, nobody waits for any" {
 test "with a shortage chosen, only those who waited for it count as helped here" {
   tab = open_tab("/?size=cm134&warmth=winter")
   tab.click("Every garment")
-  before = still_wanted(tab)
+  before = asked_for(tab)
   tab.click("Suppose it's answered")
-  left = still_wanted(tab)
+  left = asked_for(tab)
   expect 0 < left < before
   expect tab.is_visible(
     "That meets {before} more requests: {before - left} here, and {left} outside this filter."

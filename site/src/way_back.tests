@@ -3,11 +3,10 @@ import csv
 import random
 import test_tabs { BrowserTab, css, open_tab }
 import ./examples { small_file }
+import ./shown { notice, rows }
 import ./steps { downloaded, load, open_with, press }
 
 with test_tabs
-
-fn notice(tab: BrowserTab) -> Text { tab.texts(css(".file-bar .changes p")).join("") }
 
 test "once Back and a filter have taken the loaded drive out of the history, there's still a way to it" {
   tab = open_with(small_file(), name: "mine.csv")
@@ -16,19 +15,19 @@ test "once Back and a filter have taken the loaded drive out of the history, the
   tab.click("Deels")
   unsaved =
     "2 changes to mine.csv haven't been downloaded. A reload or another file would lose them."
-  expect notice(tab) == unsaved
+  expect notice(tab, place: ".file-bar") == unsaved
   _ = downloaded(tab)
   expect tab.downloads().map(file => file.name) == ["invented-drive-1.csv"]
-  expect notice(tab) == unsaved
+  expect notice(tab, place: ".file-bar") == unsaved
 
   for label in ["Back to mine.csv", "Coats"] { tab.click(label) }
-  expect tab.texts(css("tbody tr")) == [
+  expect rows(tab) == [
     "A1 110 −25 °C Chingeltei Ordinary Handed over C2: 110, −25 °C Sükhbaatar Undo",
     "A2 122 −25 °C Bayangol Ordinary Waiting",
     "A3 122 −40 °C Chingeltei Urgent Handed over C1: 122, −40 °C Bayangol Undo",
   ]
   expect tab.has_text(css(".ledger .changes"), "2 changes haven't been downloaded.")
-  expect notice(tab) == "" and not tab.is_visible("Back to mine.csv")
+  expect notice(tab, place: ".file-bar") == "" and not tab.is_visible("Back to mine.csv")
 }
 
 test "after 60 filters on an invented drive, the loaded one can be downloaded from there" {
@@ -36,13 +35,13 @@ test "after 60 filters on an invented drive, the loaded one can be downloaded fr
   tab = open_with(small_file(), name: "mine.csv")
   for label in ["Hand over A1", "Back to the invented drives"] { press(tab, label) }
   for _ in 0..60 { tab.click("Bayangol") }
-  expect notice(tab)
+  expect notice(tab, place: ".file-bar")
     == "1 change to mine.csv hasn't been downloaded. A reload or another file would lose it."
   tab.click("Download now")
-  rows = csv.rows(tab.downloads()[0].text(), ',')[1..]
-  expect tab.downloads()[0].name == "drive-plan.csv" and rows.size == 8
-  expect rows[0].join(",") == "request,A1,coat,110,-25,Chingeltei,no,C2,yes,Sükhbaatar"
-  expect notice(tab) == "" and tab.is_visible("Back to mine.csv")
+  saved = csv.rows(tab.downloads()[0].text(), ',')[1..]
+  expect tab.downloads()[0].name == "drive-plan.csv" and saved.size == 8
+  expect saved[0].join(",") == "request,A1,coat,110,-25,Chingeltei,no,C2,yes,Sükhbaatar"
+  expect notice(tab, place: ".file-bar") == "" and tab.is_visible("Back to mine.csv")
   tab.reload()
   expect not tab.screen().contains("mine.csv") and not tab.is_visible("Download now")
 }
@@ -53,7 +52,7 @@ test "the way back keeps the loaded drive's trials, and is there with nothing to
   shown = tab.texts(css(".masthead, .dashboard"))
   tab.back()
   tab.click("Invent another drive")
-  expect notice(tab) == "" and tab.count(css(".trials li")) == 0
+  expect notice(tab, place: ".file-bar") == "" and tab.count(css(".trials li")) == 0
   tab.click("Back to mine.csv")
   expect tab.texts(css(".masthead, .dashboard")) == shown and tab.count(css(".trials li")) == 1
 }
@@ -64,7 +63,8 @@ test "on a phone, a long name stays inside the page" {
   press(tab, "Hand over A1")
   tab.back()
   tab.resize(360, 800)
-  expect notice(tab) != "" and not tab.overflows_horizontally(css("html, .file-bar"))
+  expect notice(tab, place: ".file-bar") != ""
+    and not tab.overflows_horizontally(css("html, .file-bar"))
 }
 
 const ways_about: List<Text> = [
