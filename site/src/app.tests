@@ -1,7 +1,8 @@
 // These figures were counted from the drives' requests one by one, apart from the page's tallies.
 import test_tabs { BrowserTab, css, open_tab }
 import ./examples
-import ./steps { open_with, try_donation }
+import ./shown { filters_shown }
+import ./steps { open_with, press, try_donation }
 
 with test_tabs
 
@@ -30,6 +31,13 @@ test "another drive can be invented, and Back returns to the first" {
     == ["768 coats for 610 requests. 119 children still have none that fits."]
   tab.back()
   expect tab.has_text(css("h1"), "824 coats")
+}
+
+test "inventing another drive keeps the garment, and no other filter" {
+  tab = open_tab("/?drive=5&garment=deel&depot=bayangol")
+  press(tab, "Invent another drive")
+  expect tab.is_visible("Ulaanbaatar · invented drive no. 6") and filters_shown(tab) == []
+  expect tab.texts(css("h1"))[0].starts_with("185 deels for 152 requests.")
 }
 
 test "an address that makes no sense shows the first drive's coats" {

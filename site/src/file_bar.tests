@@ -3,7 +3,7 @@ import test_tabs { BrowserTab, css, open_tab, wait }
 import ./examples { small_file, untidy_file }
 import ./invent
 import ./sheet
-import ./shown { rows, statuses, totals }
+import ./shown { filters_shown, rows, statuses, totals }
 import ./steps { downloaded, load, open_with, press, search, try_donation }
 
 with test_tabs
@@ -62,7 +62,7 @@ test "after a reload, or from a link, the page asks for the file and shows no fi
     expect tab.texts(css("h1")) == ["Load this drive's file to see it."]
     expect tab.count(css(".dashboard, figure")) == 0 and not tab.is_visible("Download the drive")
     load(tab, small_file())
-    expect tab.texts(css(".filter-chip")) == ["Bayangol"] and totals(tab) == "1 0 1 0"
+    expect filters_shown(tab) == ["Bayangol"] and totals(tab) == "1 0 1 0"
   }
 }
 

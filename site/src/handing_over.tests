@@ -2,7 +2,7 @@
 import csv
 import test_tabs { BrowserTab, css, open_blank_tab, open_tab, wait }
 import ./examples { small_file }
-import ./shown { notice, one_change, rows, statuses, totals, two_changes }
+import ./shown { filters_shown, notice, one_change, rows, statuses, totals, two_changes }
 import ./steps { downloaded, load, open_with, press, search, try_donation }
 
 with test_tabs
@@ -189,7 +189,7 @@ test "the table keeps its filters and its sort, and its page for as long as that
   expect ids(tab) == "N1" and tab.is_visible("11–11 of 11")
   press(tab, "Hand over N1")
   expect ids(tab) == "N12 N11 N10 N9 N8 N7 N6 N5 N4 N3"
-  expect tab.texts(css(".filter-chip")) == ["Bayangol"]
+  expect filters_shown(tab) == ["Bayangol"]
   try_donation(tab, "1", "M", "−25 °C")
   expect tab.is_visible("1–10 of 11")
 }

@@ -3,14 +3,12 @@ import random { Rng }
 import test_tabs { BrowserTab, css, open_tab, wait }
 import unicode
 import ./examples { small_file }
-import ./shown { rows, statuses }
-import ./steps { open_with, search }
+import ./shown { garment_shown, notice, one_change, rows, statuses }
+import ./steps { open_with, press, search }
 
 with test_tabs
 
 fn hints(tab: BrowserTab) -> List<Text> { tab.texts(css(".hidden-requests p")) }
-
-fn garment_shown(tab: BrowserTab) -> Text { tab.texts(css("[role=tab][aria-selected=true]"))[0] }
 
 test "a search for a request under another garment names it, and one click shows its row" {
   tab = open_with(small_file())
@@ -44,6 +42,45 @@ test "an invented drive's search does the same" {
   tab.click("Show R0007")
   expect garment_shown(tab) == "Snow trousers" and statuses(tab).size == 1
   expect rows(tab)[0].starts_with("R0007 ") and rows(tab)[0].contains("G0179:")
+}
+
+test "ids that differ only in their capitals are both named, and each leads to its own row" {
+  tab = open_with(small_file().replace("A4", "a1"))
+  press(tab, "Snow trousers")
+  search(tab, "A1")
+  expect hints(tab) == [
+    "A1 has asked for a coat, but its row is hidden here.",
+    "a1 has asked for a deel, but its row is hidden here.",
+  ]
+  press(tab, "Show a1")
+  expect rows(tab) == ["a1 M −10 °C Khan-Uul Ordinary Waiting"] and garment_shown(tab) == "Deels"
+  expect hints(tab) == ["A1 has asked for a coat, but its row is hidden here."]
+}
+
+test "a row that a handover takes out of the table's own filter is said to be hidden" {
+  tab = open_with(small_file())
+  press(tab, "Filter by Status")
+  tab.click(css("label", showing: "Matched"))
+  tab.press("escape")
+  search(tab, "A1")
+  press(tab, "Hand over A1")
+  expect statuses(tab) == [] and notice(tab) == one_change
+  expect hints(tab) == ["A1 has asked for a coat, but its row is hidden here."]
+  press(tab, "Show A1")
+  expect rows(tab)
+    == ["A1 110 −25 °C Chingeltei Ordinary Handed over C2: 110, −25 °C Sükhbaatar Undo"]
+  expect tab.value("Search") == "A1"
+}
+
+test "after a row has been shown, another filter still starts from its first page" {
+  tab = open_tab("/")
+  search(tab, "R0007")
+  press(tab, "Show R0007")
+  search(tab, "")
+  press(tab, "Next page")
+  expect tab.is_visible("11–20 of 272")
+  press(tab, "Bayangol")
+  expect tab.is_visible("1–10 of 30")
 }
 
 test "a row that's far down what's found is brought into the window" {

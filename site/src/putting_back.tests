@@ -1,8 +1,9 @@
 // The offer to put a mark back after an Undo.
-import test_tabs { BrowserTab, css, wait }
+import csv
+import test_tabs { BrowserTab, css, open_tab, wait }
 import ./examples { small_file }
 import ./shown { notice, one_change, rows, statuses, two_changes }
-import ./steps { downloaded, load, open_with, press }
+import ./steps { downloaded, load, open_with, press, search }
 
 with test_tabs
 
@@ -76,6 +77,21 @@ test "putting a mark back counts the trials again, and a double click is one pre
   wait(1s)
   tab.double_click(put_back)
   expect tab.texts(css(".masthead, .dashboard")) == before
+}
+
+test "a whole drive's last request is handed over, undone and put back, and no other is marked" {
+  set_time_limit(2m)
+  tab = open_tab("/")
+  load(tab, downloaded(tab))
+  search(tab, "R1086")
+  press(tab, "Hand over R1086")
+  expect rows(tab).size == 1 and rows(tab)[0].starts_with("R1086 ")
+  expect rows(tab)[0].contains("Handed over G1021:") and notice(tab) == one_change
+  press(tab, "Undo R1086")
+  expect offer(tab).starts_with("You undid R1086's handover of G1021,")
+  press(tab, put_back)
+  marked = csv.rows(downloaded(tab), ',').filter(row => row[8] == "yes")
+  expect marked.map(row => "{row[1]} {row[7]}") == ["R1086 G1021"]
 }
 
 test "it works by keyboard, and the focus stays with the table" {

@@ -34,3 +34,10 @@ pub const two_changes =
 pub fn notice(tab: BrowserTab, place: Str = ".ledger") -> Text {
   tab.texts(css("{place} .changes p")).join("")
 }
+
+pub fn garment_shown(tab: BrowserTab) -> Text {
+  tab.texts(css("[role=tab][aria-selected=true]"))[0]
+}
+
+// All that's chosen besides the garment.
+pub fn filters_shown(tab: BrowserTab) -> List<Text> { tab.texts(css(".filter-chip")) }

@@ -3,7 +3,7 @@ import csv
 import random
 import test_tabs { BrowserTab, css, open_tab }
 import ./examples { small_file }
-import ./shown { notice, rows }
+import ./shown { filters_shown, garment_shown, notice, rows, statuses }
 import ./steps { downloaded, load, open_with, press }
 
 with test_tabs
@@ -55,6 +55,46 @@ test "the way back keeps the loaded drive's trials, and is there with nothing to
   expect notice(tab, place: ".file-bar") == "" and tab.count(css(".trials li")) == 0
   tab.click("Back to mine.csv")
   expect tab.texts(css(".masthead, .dashboard")) == shown and tab.count(css(".trials li")) == 1
+}
+
+test "loading a file, leaving it and going back to it each keep the garment, and no other filter" {
+  tab = open_tab("/?drive=5&garment=deel&depot=bayangol")
+  expect filters_shown(tab) == ["Bayangol"]
+  load(tab, small_file(), name: "mine.csv")
+  expect garment_shown(tab) == "Deels" and filters_shown(tab) == []
+  expect rows(tab) == ["A4 M −10 °C Khan-Uul Ordinary Waiting"]
+
+  for label in ["Khan-Uul", "Back to the invented drives"] { press(tab, label) }
+  expect tab.is_visible("Ulaanbaatar · invented drive no. 1") and filters_shown(tab) == []
+  expect tab.texts(css("h1"))[0].starts_with("185 deels for 144 requests.")
+
+  for label in ["Snow trousers", "Under 5", "Back to mine.csv"] { press(tab, label) }
+  expect tab.texts(css("h1")) == ["No requests for snow trousers yet."] and filters_shown(tab) == []
+}
+
+test "a file that's loaded from the invented drives leaves nothing of the last, even through Back" {
+  tab = open_with(small_file(), name: "mine.csv")
+  for label in ["Hand over A1", "Hand over A3", "Undo A3", "Suppose it's answered"] {
+    press(tab, label)
+  }
+
+  expect tab.count(css(".trials li")) == 1 and tab.is_visible("Put the mark back")
+  press(tab, "Back to the invented drives")
+  expect notice(tab, place: ".file-bar").starts_with("1 change to mine.csv hasn't")
+
+  load(tab, small_file(first: "no,C1,yes"), name: "two.csv")
+  expect statuses(tab) == ["Handed over", "Waiting", "Waiting"]
+  expect rows(tab)[0].contains("Handed over C1:") and notice(tab) == ""
+  expect tab.count(css(".trials li, .trial-notice")) == 0
+  expect not tab.is_visible("Put the mark back")
+  second = tab.texts(css(".masthead, .dashboard"))
+
+  tab.back()
+  expect tab.is_visible("Ulaanbaatar · invented drive no. 1") and tab.is_visible("Back to two.csv")
+  expect notice(tab, place: "main") == ""
+  tab.back()
+  expect tab.is_visible("Ulaanbaatar · two.csv") and not tab.screen().contains("mine.csv")
+  expect tab.texts(css(".masthead, .dashboard")) == second
 }
 
 test "on a phone, a long name stays inside the page" {
