@@ -7,5 +7,7 @@ limits site
   nobody may use Http, Storage, Dom.load
   // So `choose`, whose claims keep the plan as it is, is the only way to change the filter.
   only site/src/session may use router.step, router.push, router.replace, router.return_to, Nav
+  // So the views learn of the file and the trials only from the session.
+  only site/src/session may use site/src/kept_file.stet, site/src/kept_trials.stet
 
 ui site/

@@ -9,7 +9,6 @@ import ./download
 import ./file_bar { FileBar }
 import ./groups { AgeGroups, Depots }
 import ./headline { AskForFile, Headline }
-import ./kept_file
 import ./ledger { Ledger }
 import ./loaded
 import ./presses
@@ -32,7 +31,7 @@ view Page() {
     <TopBar/>
     if session.needs_file { <AskForFile/> } else { <Headline garment={session.filter.garment}/> }
   </header>
-  <presses.Area has_buttons={session.source == :file and not session.needs_file}>
+  <presses.Area>
     <main>
       <FileBar/>
       if not session.needs_file { <Dashboard/> }
@@ -46,7 +45,7 @@ view Page() {
 view TopBar() {
   live title = match session.source {
     :invented(number) => "invented drive no. {number}"
-    :file => kept_file.loaded?.name else "no file loaded"
+    :file => session.file_name else "no file loaded"
   }
 
   <div class="top-bar">
@@ -62,9 +61,15 @@ view TopBar() {
         view label(garment) { {garment.title} }
       </tabs.Tabs>
     }
-    <button class="small" on.click={session.invent_another()}>
+    // One button does both jobs, so that it keeps the focus.
+    <button
+      class="small"
+      on.click={
+        if session.is_invented { session.invent_another() } else { session.show_invented() }
+      }
+    >
       <Icon name={icons.dices}/>
-      if session.source == :file { "Back to the invented drives" } else { "Invent another drive" }
+      if session.is_invented { "Invent another drive" } else { "Back to the invented drives" }
     </button>
   </div>
 }
@@ -105,7 +110,7 @@ view Method() {
       <h2>"Who's served first"</h2>
       <p>
         "Urgent requests come first, and then the rest in order of arrival. People move up a size when that makes room for someone else, so no other plan could meet more requests"
-        if session.source == :file {
+        if not session.is_invented {
           " without taking back what's been handed over. That stays with its request, even if someone urgent waits"
         }
         "."
@@ -114,10 +119,10 @@ view Method() {
     <section>
       <h2>"What's real"</h2>
       <p>
-        if session.source == :file {
-          "The requests and donations come from your file. A donation that you try here isn't real, and is left out of the download."
-        } else {
+        if session.is_invented {
           "Only the districts are. Every request and donation is invented by this page, so please don't send these appeals out as real ones."
+        } else {
+          "The requests and donations come from your file. A donation that you try here isn't real, and is left out of the download."
         }
       </p>
     </section>

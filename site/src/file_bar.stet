@@ -3,7 +3,6 @@ import icons { Icon }
 import uploads
 import widgets/toasts
 import ./download
-import ./kept_file
 import ./loading { Reading }
 import ./rows { Fault, Refusal, most_rows }
 import ./session
@@ -57,7 +56,7 @@ pub view FileBar() {
       }
       <p class="hint">"Your file never leaves this browser, and isn't stored."</p>
     </div>
-    if session.source != :file and kept_file.loaded is some(file) { <WayBack name={file.name}/> }
+    if session.is_invented and session.file_name is some(name) { <WayBack name={name}/> }
     if @refused is some(found) { <Faults refused={found} on.dismiss={@refused = none}/> }
     <Warnings warnings={@warnings} on.dismiss={@warnings = []}/>
     <Guide/>
@@ -99,11 +98,7 @@ fn download_shown() {
   }
 }
 
-fn download_loaded() {
-  file = kept_file.loaded else panic("it's only offered while a file is loaded")
-  save(file.sheet, "drive-plan.csv")
-  session.note_download()
-}
+fn download_loaded() { save(session.sheet_to_download(), "drive-plan.csv") }
 
 fn save(sheet: Sheet, name: Str) {
   Files.download(Files.from_bytes(name, "text/csv;charset=utf-8", download.text(sheet)))

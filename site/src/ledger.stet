@@ -8,7 +8,6 @@ import widgets/toasts
 import ./clothes { ClothingSize }
 import ./file_bar { ChangesNotice }
 import ./filter { Filter }
-import ./kept_file
 import ./loaded { Handover }
 import ./plan { Plan }
 import ./presses
@@ -43,16 +42,14 @@ pub view Ledger(filter: Filter) {
 
   // The request whose row is about to be shown.
   var sought: Size? = none
-  live has_buttons = session.source == :file
-  live undone = kept_file.loaded?.undone
   live entries = entries_of(session.plan, filter)
   live table = data_table.table(
     @entries,
     entry => entry.request,
-    columns(@has_buttons),
+    columns(session.is_loaded),
     @query,
     // A file's ids needn't sort into the order of arrival, which the rows are in already.
-    default_sort: if session.source == :file { "" } else { "request" },
+    default_sort: if session.is_loaded { "" } else { "request" },
     on.query: @query = value,
   )
 
@@ -87,8 +84,9 @@ pub view Ledger(filter: Filter) {
 
   // Besides the rows themselves, these can move the buttons by changing the height of the page.
   task follow_buttons {
-    run while @has_buttons
-    restart on @table.page, @query, filter, session.trials, kept_file.loaded
+    run while session.is_loaded
+    restart on @table.page, @query, filter, session.trials
+    restart on session.sheet, session.file_name, session.changes, session.undone
 
     presses.note_change()
   }
@@ -124,8 +122,8 @@ pub view Ledger(filter: Filter) {
       table={@table}
       label="Requests"
       empty="There are no requests here."
-      class.has-buttons={@has_buttons}
-      class.in-pane={@has_buttons and @is_narrow}
+      class.has-buttons={session.is_loaded}
+      class.in-pane={session.is_loaded and @is_narrow}
     >
       view row(index, row) {
         <data_table.TableRow
@@ -149,10 +147,10 @@ pub view Ledger(filter: Filter) {
       }
     </data_table.Table>
     <data_table.Footer table={@table}/>
-    if @has_buttons {
+    if session.is_loaded {
       <div class="notices">
         <PutBackOffer
-          undone={@undone}
+          undone={session.undone}
           on.press={
             session.put_back_handover()
             keep_page()
@@ -230,7 +228,7 @@ view PutBackOffer(undone: Handover?, on.press) {
   </div>
 }
 
-fn columns(has_buttons: Bool) -> List<data_table.Column> {
+fn columns(is_loaded: Bool) -> List<data_table.Column> {
   statuses =
     Status.all.map(status => data_table.FilterOption { value: status.name, label: status.label })
   var shown: List<data_table.Column> = [
@@ -243,7 +241,7 @@ fn columns(has_buttons: Bool) -> List<data_table.Column> {
     data_table.column("garment", "Garment promised"),
     data_table.column("depot", "From depot"),
   ]
-  if has_buttons {
+  if is_loaded {
     shown.push(data_table.actions_column("Handover", width: 120))
   }
 
@@ -291,5 +289,5 @@ fn entry_for(plan: Plan, at: Size) -> Entry {
 // Trial garments come after the sheet's own. Numbering them could repeat one of a file's ids.
 fn garment_id(at: Size) -> Text {
   if session.sheet.donation_ids.get(at) is some(id) { return id }
-  if session.source == :file { "Trial garment" } else { serial("G", at) }
+  if session.is_loaded { "Trial garment" } else { serial("G", at) }
 }

@@ -2,6 +2,7 @@
 // in its place. So a press only counts if it began after the latest change reached the screen.
 import browser
 import widgets/toasts
+import ./session
 
 // A browser doesn't say when what it has painted reaches the screen, so this leaves time to spare.
 const ms_to_show = 200.0
@@ -58,7 +59,7 @@ pub view Button(on.press, children: view(), ...button) {
 
 // Goes around all that a button could leave in its place, since a late click that no button takes
 // may have been meant for one.
-pub view Area(has_buttons: Bool, children: view()) {
+pub view Area(children: view()) {
   <div
     role="presentation"
     on.pointerdown={
@@ -69,7 +70,7 @@ pub view Area(has_buttons: Bool, children: view()) {
       if @pointer_down.take()?.is_stray == true and event.click_count == 1 { say_late() }
 
       // Any control may move the buttons, by changing the height of what's above them.
-      if has_buttons and is_on_other_control(event.handle) { note_change() }
+      if session.is_loaded and is_on_other_control(event.handle) { note_change() }
     }
   >
     children()

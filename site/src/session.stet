@@ -6,7 +6,7 @@ import ./filter { Filter }
 import ./invent
 import ./kept_file
 import ./kept_trials
-import ./loaded { Loaded }
+import ./loaded { Handover, Loaded }
 import ./matching
 import ./plan { Plan }
 import ./sheet { Sheet, numbered }
@@ -16,7 +16,10 @@ pub live source = source_in_address()
 pub live filter = address.read_filter(name => router.query(name) else "")
 pub live trials = kept_trials.of(@source)
 
-// After a reload, or from a link, the address asks for a file that the page doesn't have.
+// Just one of these three is true. The page needs a file after a reload, or from a link, when the
+// address asks for one that it doesn't have.
+pub live is_invented = @source != :file
+pub live is_loaded = @source == :file and kept_file.loaded is not none
 pub live needs_file = @source == :file and kept_file.loaded is none
 
 pub live sheet: Sheet = match @source {
@@ -25,6 +28,8 @@ pub live sheet: Sheet = match @source {
 }
 
 // These are the loaded drive's, whichever drive is showing.
+pub live file_name: Text? = kept_file.loaded?.name
+pub live undone: Handover? = kept_file.loaded?.undone
 pub live changes = kept_file.loaded?.changes() else 0
 
 live drive = trial.added_to(@sheet.drive, @trials)
@@ -59,20 +64,26 @@ pub fn choose(chosen: Filter) {
 }
 
 pub fn invent_another() {
-  next = if @source is :invented(number) { address.number_after(number) } else { 1 }
-  router.step(address.write(:invented(next), Filter { garment: @filter.garment }))
+  :invented(number) = @source else panic("the page is showing an invented drive")
+  show(:invented(address.number_after(number)))
 }
 
-pub fn show_file() {
-  router.step(address.write(:file, Filter { garment: @filter.garment }))
+pub fn show_invented() { show(:invented(1)) }
+
+pub fn show_file() { show(:file) }
+
+// Going to another drive keeps the garment, and clears the other filters.
+fn show(next: Source) {
+  router.step(address.write(next, Filter { garment: @filter.garment }))
 }
 
-// If the page was asking for this file, the filter in its address is kept, as a link's would be.
 pub fn load(name: Text, read: Sheet) {
-  is_there = @needs_file or @source == :file and not @filter.is_narrowed()
+  // If the page was asking for this file, the filter in its address is kept, as a link's would be.
+  // If there's no filter to clear, a step to the same place would only give Back nothing to undo.
+  keeps_address = @needs_file or @is_loaded and not @filter.is_narrowed()
   kept_file.keep(Loaded(name, read))
   kept_trials.keep(:file, [])
-  if not is_there { show_file() }
+  if not keeps_address { show_file() }
 }
 
 // Returns false, and changes nothing, if it's only a trial that makes room for this.
@@ -103,10 +114,12 @@ fn keep_handovers(file: Loaded) {
   for tried in earlier { _ = add_trial(tried) }
 }
 
-pub fn note_download() {
-  var file = copy kept_file.loaded else panic("a file was downloaded")
+// Returns the loaded drive's sheet, whichever drive is showing, and counts its changes as saved.
+pub fn sheet_to_download() -> Sheet {
+  var file = copy kept_file.loaded else panic("it's only offered while a file is loaded")
   file.note_download()
   kept_file.keep(file)
+  file.sheet
 }
 
 fn file_shown() -> Loaded {
@@ -117,6 +130,9 @@ fn file_shown() -> Loaded {
 // Returns how many more requests are met.
 pub fn add_trial(tried: Trial) -> Int {
   (earlier, unmet_before) = (copy @trials, copy @unmet)
+
+  // Only the page's one plan can say how many it helps, and that follows the trials that are kept.
+  // So the trial is kept once to be matched, and then again with its count.
   kept_trials.keep(@source, earlier + [tried])
   helped = unmet_before - @unmet
   kept_trials.keep(@source, earlier + [tried.having_helped(helped)])

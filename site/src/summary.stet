@@ -7,7 +7,6 @@ import ./tally
 pub view Summary(filter: Filter) {
   live demand = tally.demand(session.plan, filter)
   live supply = tally.supply(session.plan, filter)
-  live is_loaded = session.source == :file
 
   <div class="chosen" tabindex="-1">
     <h2>"{filter.garment.title}, size by size"</h2>
@@ -30,11 +29,11 @@ pub view Summary(filter: Filter) {
   </div>
   <dl class="totals">
     <Total title="Requests" count={@demand.total()}>
-      "{@supply.total().with_commas()} {stock_words(@is_loaded, filter.depot is not none)}"
+      "{@supply.total().with_commas()} {stock_words(session.is_loaded, filter.depot is not none)}"
     </Total>
     <Total title="Matched" count={@demand.matched()}>
       "{@demand.size_up.with_commas()} a size up"
-      if @is_loaded { ", {@demand.handed_over.with_commas()} handed over" }
+      if session.is_loaded { ", {@demand.handed_over.with_commas()} handed over" }
     </Total>
     <Total title="Waiting" count={@demand.waiting} is_short={@demand.waiting > 0}>
       "{@demand.urgent_waiting.with_commas()} urgent"
