@@ -1,40 +1,15 @@
 // Every request in the filter beside what it was promised, so that any total can be checked.
-import fields
 import icons { Icon }
 import text_search
 import unicode
 import extra/data_table { Query }
 import widgets/toasts
-import ./clothes { ClothingSize }
+import ./entries { Entry, Status }
 import ./file_bar { ChangesNotice }
 import ./filter { Filter }
 import ./loaded { Handover }
-import ./plan { Plan }
 import ./presses
 import ./session
-import ./sheet { serial }
-
-table Status  | label: Str    | tone: Literal {
-  waiting     | "Waiting"     | "danger"
-  size_up     | "A size up"   | "primary"
-  matched     | "Matched"     | "success"
-  handed_over | "Handed over" | "handed-over"
-}
-
-data Entry {
-  position: Size,
-  request: Text,
-  size: ClothingSize,
-  warmth: Text,
-  district: Text,
-  priority: Text,
-  status: Status,
-  garment: Text = "",
-  depot: Text = "",
-  has_real_garment: Bool = false,
-}
-
-Entry is fields.Fields
 
 pub view Ledger(filter: Filter) {
   var query = Query { page_size: 10 }
@@ -42,9 +17,9 @@ pub view Ledger(filter: Filter) {
 
   // The request whose row is about to be shown.
   var sought: Size? = none
-  live entries = entries_of(session.plan, filter)
+  live in_filter = entries.of(session.sheet, session.plan, filter, session.is_loaded)
   live table = data_table.table(
-    @entries,
+    @in_filter,
     entry => entry.request,
     columns(session.is_loaded),
     @query,
@@ -217,7 +192,7 @@ view PutBackOffer(undone: Handover?, on.press) {
       kind = session.sheet.drive.donations[mark.garment].kind
       <p>
         <strong>
-          "You undid {session.sheet.request_ids[mark.request]}'s handover of {garment_id(mark.garment)},"
+          "You undid {session.sheet.request_ids[mark.request]}'s handover of {session.sheet.donation_ids[mark.garment]},"
         </strong>
         " a {kind.garment.singular} in size {kind.size.label} for {kind.warmth.rating()}."
       </p>
@@ -246,48 +221,4 @@ fn columns(is_loaded: Bool) -> List<data_table.Column> {
   }
 
   shown
-}
-
-fn entries_of(plan: Plan, filter: Filter) -> List<Entry> {
-  var entries = List<Entry>()
-  for at, request in plan.requests {
-    if filter.has_request(request) { entries.push(entry_for(plan, at)) }
-  }
-
-  entries
-}
-
-fn entry_for(plan: Plan, at: Size) -> Entry {
-  request = plan.requests[at]
-  waiting = Entry {
-    position: at,
-    request: session.sheet.request_ids[at],
-    size: request.kind.size,
-    warmth: request.kind.warmth.rating(),
-    district: request.district.title,
-    priority: if request.is_urgent { "Urgent" } else { "Ordinary" },
-    status: :waiting,
-  }
-
-  promised = plan.promised[at] else return waiting
-  (kind, depot) = (plan.donations[promised].kind, plan.donations[promised].depot)
-  Entry {
-    ..waiting,
-    status: if request.handed_over is not none {
-      :handed_over
-    } else if kind.size == request.kind.size {
-      :matched
-    } else {
-      :size_up
-    },
-    garment: "{garment_id(promised)}: {kind.size.label}, {kind.warmth.rating()}",
-    depot: depot.title,
-    has_real_garment: loaded.can_hand_over(plan, at),
-  }
-}
-
-// Trial garments come after the sheet's own. Numbering them could repeat one of a file's ids.
-fn garment_id(at: Size) -> Text {
-  if session.sheet.donation_ids.get(at) is some(id) { return id }
-  if session.is_loaded { "Trial garment" } else { serial("G", at) }
 }
