@@ -94,7 +94,7 @@ view Dashboard() {
       <Appeal filter={session.filter}/>
       <TrialForm filter={session.filter}/>
     </div>
-    <Ledger filter={session.filter}/>
+    <Ledger/>
   </tabs.Panel>
 }
 

@@ -6,11 +6,11 @@ import ./loaded
 import ./plan { Plan }
 import ./sheet { Sheet, serial }
 
-pub table Status  | label: Str    | tone: Literal {
-  waiting     | "Waiting"     | "danger"
-  size_up     | "A size up"   | "primary"
-  matched     | "Matched"     | "success"
-  handed_over | "Handed over" | "handed-over"
+pub table Status | label: Str    | tone: Literal {
+  waiting        | "Waiting"     | "danger"
+  size_up        | "A size up"   | "primary"
+  matched        | "Matched"     | "success"
+  handed_over    | "Handed over" | "handed-over"
 }
 
 // `position` is the request's place in the drive, and `request` is its id.

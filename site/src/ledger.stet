@@ -2,65 +2,29 @@
 import icons { Icon }
 import text_search
 import unicode
-import extra/data_table { Query }
+import extra/data_table
 import widgets/toasts
 import ./entries { Entry, Status }
 import ./file_bar { ChangesNotice }
-import ./filter { Filter }
+import ./listing { listing }
 import ./loaded { Handover }
 import ./presses
 import ./session
 
-pub view Ledger(filter: Filter) {
-  var query = Query { page_size: 10 }
+pub view Ledger() {
   var is_narrow = false
-
-  // The request whose row is about to be shown.
-  var sought: Size? = none
-  live in_filter = entries.of(session.sheet, session.plan, filter, session.is_loaded)
-  live table = data_table.table(
-    @in_filter,
-    entry => entry.request,
-    columns(session.is_loaded),
-    @query,
-    // A file's ids needn't sort into the order of arrival, which the rows are in already.
-    default_sort: if session.is_loaded { "" } else { "request" },
-    on.query: @query = value,
-  )
-
-  live hidden = requests_named(@query.search).filter(at => place_of(at) is none)
-
-  // Where a request is among all the rows that the table has found, on any of its pages.
-  fn place_of(request: Size) -> Size? {
-    @table.matching_rows().find_where(entry => entry.position == request)
-  }
+  live list = listing()
+  live hidden = requests_named(@list.query.search).filter(at => @list.place_of(at) is none)
 
   fn show_row(request: Size) {
-    session.choose(Filter { garment: session.plan.requests[request].kind.garment })
-    (@query.filter, @sought) = ("", request)
-  }
-
-  // Another filter has other rows, so it starts from their first page, unless it's to show one.
-  task first_page {
-    restart on filter
-
-    if @sought is none { @query.page = 1 }
-  }
-
-  task turn_to_sought {
-    restart on @sought
-
-    request = @sought else return
-    if place_of(request) is some(place) { @query.page = place / @query.page_size + 1 }
+    @list.turn_to_row(request)
     Window.scroll_into_view("request-{request}")
-    await next_draw()
-    @sought = none
   }
 
   // Besides the rows themselves, these can move the buttons by changing the height of the page.
   task follow_buttons {
     run while session.is_loaded
-    restart on @table.page, @query, filter, session.trials
+    restart on @list.table.page, @list.query, session.filter, session.trials
     restart on session.sheet, session.file_name, session.changes, session.undone
 
     presses.note_change()
@@ -83,18 +47,15 @@ pub view Ledger(filter: Filter) {
       )
     }
 
-    keep_page()
+    @list.keep_page()
   }
-
-  // If the last page has gone, the table mustn't jump back to it when there are more rows again.
-  fn keep_page() { @query.page = @table.page_number }
 
   <section class="panel ledger" tabindex="-1">
     <h2>"Request by request"</h2>
-    <data_table.Toolbar table={@table}/>
+    <data_table.Toolbar table={@list.table}/>
     <HiddenRequests hidden={@hidden} on.show={show_row(value)}/>
     <data_table.Table
-      table={@table}
+      table={@list.table}
       label="Requests"
       empty="There are no requests here."
       class.has-buttons={session.is_loaded}
@@ -102,7 +63,7 @@ pub view Ledger(filter: Filter) {
     >
       view row(index, row) {
         <data_table.TableRow
-          table={@table}
+          table={@list.table}
           index={index}
           row={row}
           class="request"
@@ -115,20 +76,20 @@ pub view Ledger(filter: Filter) {
               "actions" => if entry.has_real_garment {
                 <HandoverButton entry={entry} on.press={press(entry)}/>
               }
-              else => "{@table.cell_text(entry, field)}"
+              else => "{@list.table.cell_text(entry, field)}"
             }
           }
         </data_table.TableRow>
       }
     </data_table.Table>
-    <data_table.Footer table={@table}/>
+    <data_table.Footer table={@list.table}/>
     if session.is_loaded {
       <div class="notices">
         <PutBackOffer
           undone={session.undone}
           on.press={
             session.put_back_handover()
-            keep_page()
+            @list.keep_page()
           }
         />
         <ChangesNotice/>
@@ -201,24 +162,4 @@ view PutBackOffer(undone: Handover?, on.press) {
       </presses.Button>
     }
   </div>
-}
-
-fn columns(is_loaded: Bool) -> List<data_table.Column> {
-  statuses =
-    Status.all.map(status => data_table.FilterOption { value: status.name, label: status.label })
-  var shown: List<data_table.Column> = [
-    data_table.column("request", "Request"),
-    data_table.column("size", "Size"),
-    data_table.column("warmth", "Warmth"),
-    data_table.column("district", "District"),
-    data_table.column("priority", "Priority", filter: true),
-    data_table.column("status", "Status", filter: true, options: statuses),
-    data_table.column("garment", "Garment promised"),
-    data_table.column("depot", "From depot"),
-  ]
-  if is_loaded {
-    shown.push(data_table.actions_column("Handover", width: 120))
-  }
-
-  shown
 }

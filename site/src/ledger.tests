@@ -1,5 +1,6 @@
 import test_tabs { css, open_tab, wait }
 import ./examples { small_file }
+import ./filter { Filter }
 import ./invent
 import ./matching
 import ./plain
