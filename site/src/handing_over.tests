@@ -310,7 +310,7 @@ test "the notice stays in view, and never covers the button that has the focus" 
     tab.press("tab")
     (button, shown) = (tab.bounding_box("Hand over N{number}"), tab.bounding_box(css(".changes")))
     expect tab.is_focused("Hand over N{number}") and not button.overlaps(shown)
-    expect shown.y + shown.height <= 500.0
+    expect shown.y >= 0.0 and shown.y + shown.height <= 500.0
   }
 }
 

@@ -9,7 +9,7 @@
 /* Above the table, the notices would move the rows under the pointer as they came and went. */
 .notices { position: sticky; z-index: 3; bottom: 0.5rem; display: grid; gap: 0.3rem }
 
-:is(.notices, .put-back, .hidden-requests):not(:has(p)) { position: absolute }
+:is(.notices, .put-back, .hidden-requests):not(:has(:global(p))) { position: absolute }
 .hidden-requests { display: grid; gap: 0.3rem }
 .put-back:has(p), .hidden-requests > div { display: flex; flex-wrap: wrap; gap: 0.4rem 1rem; align-items: center; padding: 0.5rem 0.75rem; border-radius: 8px; background: var(--pale-sage); font-size: 0.87rem; overflow-wrap: anywhere }
 p { margin: 0 }
