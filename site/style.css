@@ -97,6 +97,10 @@ html, body { margin: 0; background: var(--paper) }
 /* Figures with commas need wider columns than a phone has room for, so then a chart scrolls. */
 .by-size.thousands, .by-size:has(.thousands) { grid-template-columns: 3.2rem repeat(11, minmax(2.75rem, 1fr)); overflow-x: auto; padding: 4px }
 
+/* A sentence with a button that acts on it. */
+.offer { display: flex; flex-wrap: wrap; gap: 0.4rem 1rem; align-items: center; padding: 0.5rem 0.75rem; border-radius: 8px; background: var(--pale-sage); font-size: 0.87rem; overflow-wrap: anywhere }
+.offer p { margin: 0 }
+
 .all-met { display: flex; gap: 0.5rem; margin: 0; padding: 1rem; border-radius: 8px; background: var(--pale-sage) }
 .all-met svg { flex: none; margin-top: 0.2rem }
 

@@ -1,4 +1,3 @@
-// The buttons in a loaded drive's table.
 import csv
 import test_tabs { BrowserTab, css, open_blank_tab, open_tab, wait }
 import ./examples { small_file }

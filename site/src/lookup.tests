@@ -1,4 +1,3 @@
-// A search for a request whose row is hidden.
 import random { Rng }
 import test_tabs { BrowserTab, css, open_tab, wait }
 import unicode

@@ -1,4 +1,3 @@
-// The offer to put a mark back after an Undo.
 import csv
 import test_tabs { BrowserTab, css, open_tab, wait }
 import ./examples { small_file }

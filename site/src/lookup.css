@@ -1,0 +1,2 @@
+.hidden-requests { display: grid; gap: 0.3rem }
+.hidden-requests:not(:has(p)) { position: absolute }

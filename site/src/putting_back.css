@@ -1,0 +1,1 @@
+.put-back:not(:has(p)) { position: absolute }
