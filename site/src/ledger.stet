@@ -13,16 +13,7 @@ import ./session
 pub view Ledger() {
   live list = listing()
 
-  // Besides the rows themselves, these can move the buttons by changing the height of the page.
-  task follow_buttons {
-    run while session.is_loaded
-    restart on @list.table.page, @list.query, session.filter, session.trials
-    restart on session.sheet, session.file_name, session.changes, session.undone
-
-    presses.note_change()
-  }
-
-  <section class="panel ledger" tabindex="-1">
+  <presses.TablePanel list={@list} class="panel ledger" tabindex="-1">
     <h2>"Request by request"</h2>
     <data_table.Toolbar table={@list.table}/>
     <HiddenRequests list={@list} on.show={show_row(@list, value)}/>
@@ -34,7 +25,7 @@ pub view Ledger() {
         <ChangesNotice/>
       </div>
     }
-  </section>
+  </presses.TablePanel>
 }
 
 fn show_row(list: listing, request: Size) {
