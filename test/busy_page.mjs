@@ -79,12 +79,20 @@ await withTab(async tab => {
     assert.deepEqual(await marks(), expected);
   }
 
+  async function showLastPage() {
+    await showOnlyPromised();
+    await tab.click("Page 57");
+  }
+
+  const handOverFirst = () => tab.click("Hand over R0001");
+
+  // Two presses on the table's rows, which are numbered from 1.
   const pairs = [
-    ["One row twice, as the next moves up", showOnlyPromised, 1, 1],
-    ["Two rows, as they move up", showOnlyPromised, 1, 2],
-    ["The last row, as its place is left empty", async () => { await showOnlyPromised(); await tab.click("Page 57"); }, 1, 5],
-    ["An Undo, and another row", () => tab.click("Hand over R0001"), 1, 2],
-    ["One Undo twice", () => tab.click("Hand over R0001"), 1, 1],
+    { title: "One row twice, as the next moves up", prepare: showOnlyPromised, firstNumber: 1, secondNumber: 1 },
+    { title: "Two rows, as they move up", prepare: showOnlyPromised, firstNumber: 1, secondNumber: 2 },
+    { title: "The last row, as its place is left empty", prepare: showLastPage, firstNumber: 1, secondNumber: 5 },
+    { title: "An Undo, and another row", prepare: handOverFirst, firstNumber: 1, secondNumber: 2 },
+    { title: "One Undo twice", prepare: handOverFirst, firstNumber: 1, secondNumber: 1 },
   ];
 
   for (const pointer of ["mouse", "finger"]) {
@@ -95,9 +103,9 @@ await withTab(async tab => {
       });
     }
 
-    for (const [title, prepare, one, other] of pairs) {
+    for (const { title, prepare, firstNumber, secondNumber } of pairs) {
       await expectAsShown(`${title}, by ${pointer}.`, async () => {
-        const firstRow = await row(one), secondRow = await row(other);
+        const firstRow = await row(firstNumber), secondRow = await row(secondNumber);
         return { first: tab.mouse(firstRow.point), firstRow, second: tab[pointer](secondRow.point), secondRow };
       }, prepare);
     }

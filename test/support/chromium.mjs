@@ -84,8 +84,8 @@ class Tab {
   }
 
   // The window is tall enough for the whole page, so that nothing has to be scrolled to.
-  async open(width = 1400, height = 3000) {
-    await this.send("Emulation.setDeviceMetricsOverride", { width, height, deviceScaleFactor: 1, mobile: false });
+  async open() {
+    await this.send("Emulation.setDeviceMetricsOverride", { width: 1400, height: 3000, deviceScaleFactor: 1, mobile: false });
     await this.send("Page.navigate", { url: `http://127.0.0.1:${this.port}/` });
     await this.until(() => !!document.querySelector("tbody .status"));
   }
@@ -127,8 +127,8 @@ class Tab {
   }
 
   // These three return the events of one press, for `input`.
-  mouse(point, clickCount = 1) {
-    return ["mousePressed", "mouseReleased"].map(type => ["Mouse", { type, ...point, button: "left", clickCount }]);
+  mouse(point) {
+    return ["mousePressed", "mouseReleased"].map(type => ["Mouse", { type, ...point, button: "left", clickCount: 1 }]);
   }
 
   finger(point) {
