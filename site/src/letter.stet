@@ -6,6 +6,7 @@ import ./filter { Filter }
 import ./needs { Need }
 import ./optimal { wastes_nothing }
 import ./plan { Plan }
+import ./prose { listed }
 import ./tally { Shelf }
 
 const shared_stock = "Gifts go to whoever is first in line in the city, urgent requests first, so yours may go to another district."
@@ -200,7 +201,7 @@ pub fn write(plan: Plan, filter: Filter, has_every_garment: Bool = false) -> Let
   }
 
   Letter {
-    title: "Wanted: {in_words(sections.map(wanted))}",
+    title: "Wanted: {prose.with_and(sections.map(wanted))}",
     opening: opening(filter, lines) + caveat(tally.trial_stock(plan, garments)),
     wider_need: wider_need(plan, garments, lines.sum(need => need.quantity)),
     sections,
@@ -352,7 +353,7 @@ fn wider_need(plan: Plan, garments: [Garment], asked: Int) -> Text? {
 
   in_city = tally.waiting_in_city(plan, garments)
   if asked >= in_city { return none }
-  names = in_words(garments.map(garment => garment.title.lower_ascii()))
+  names = prose.with_and(garments.map(garment => garment.title.lower_ascii()))
   "This is only a part of the need. In the whole city, {in_city.with_commas()} requests for {names} are waiting."
 }
 
@@ -415,23 +416,5 @@ fn has_enough(plan: Plan, garment: Garment, size: ClothingSize) -> Bool {
 fn plenty(plan: Plan, garment: Garment) -> Text? {
   labels = spare_sizes(plan, garment).map(size => Text(size.label))
   if labels.is_empty() { return none }
-  "We have enough {garment.title.lower_ascii()} in {if labels.size == 1 { "size" } else { "sizes" }} {in_words(labels)}, thank you."
-}
-
-// A title has at most three garments.
-spec fn listed(items: [[u8]]) -> [u8] {
-  match items {
-    [only] => only
-    [first, second] => first + " and " + second
-    [first, second, third] => first + ", " + second + " and " + third
-    else => []
-  }
-}
-
-// Joins a list as a sentence would, as in "86, L and XL".
-fn in_words(items: [Text]) -> Text {
-  claim if items.size <= 3 { result == listed(items.map(item => item.bytes)) }
-
-  if items.size < 2 { return items.join("") }
-  "{items[..items.size - 1].join(", ")} and {items[items.size - 1]}"
+  "We have enough {garment.title.lower_ascii()} in {if labels.size == 1 { "size" } else { "sizes" }} {prose.with_and(labels)}, thank you."
 }

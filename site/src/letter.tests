@@ -137,5 +137,3 @@ test "whatever is chosen, a letter's text is true on its own" {
     }
   }
 }
-
-expect in_words(["86", "L", "XL"]) == "86, L and XL"

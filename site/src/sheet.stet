@@ -2,6 +2,7 @@
 // nothing else that was in a file, and for no trial.
 import ./clothes { ClothingSize, Garment, Warmth }
 import ./drive { District, Drive, Request, are_sound_handovers }
+import ./prose
 
 // A download has the columns in this order.
 pub table Column | heading: Str  | is_required: Bool {
@@ -21,17 +22,13 @@ pub fn Column.holds(self) -> Text {
   match self {
     :row_type => "request or donation"
     :id => "1 to 20 letters, digits or inner hyphens"
-    :garment => one_of(Garment.all.map(garment => Text(garment.name)))
-    :size => one_of(ClothingSize.all.map(size => Text(size.label)))
-    :warmth => one_of(Warmth.all.map(warmth => "-{warmth.frost}"))
-    :district => one_of(District.all.map(district => Text(district.title)))
+    :garment => prose.with_or(Garment.all.map(garment => Text(garment.name)))
+    :size => prose.with_or(ClothingSize.all.map(size => Text(size.label)))
+    :warmth => prose.with_or(Warmth.all.map(warmth => "-{warmth.frost}"))
+    :district => prose.with_or(District.all.map(district => Text(district.title)))
     :urgent | :handed_over => "yes, no or blank"
     :promised => "a donation's id, or blank"
   }
-}
-
-fn one_of(words: [Text]) -> Text {
-  "{words[..words.size - 1].join(", ")} or {words[words.size - 1]}"
 }
 
 pub type Sheet {
