@@ -2,8 +2,7 @@
 import unicode
 import ./clothes { ClothingSize, Garment, Warmth }
 import ./drive { District }
-
-const longest_id = 20
+import ./layout { longest_id }
 
 pub type RowType = request | donation
 

@@ -2,9 +2,10 @@
 import csv
 import ./clothes { Kind }
 import ./drive { District }
+import ./layout { Column }
 import ./matching
 import ./plan { Plan }
-import ./sheet { Column, Sheet }
+import ./sheet { Sheet }
 
 // This matches the sheet's own drive, so no trial or filter can reach the file.
 pub fn text(sheet: Sheet) -> Text {
@@ -12,46 +13,60 @@ pub fn text(sheet: Sheet) -> Text {
 
   // A spreadsheet would turn an id such as 007 or 1-2 into a number or a date, so that gets a '.
   formats: List<csv.ColumnFormat> =
-    Column.all.map(column => if column is :id | :promised { :words } else { :general })
+    Column.all.map(column => if column.holds_an_id { :words } else { :general })
   var writer = csv.Writer.for_people(',', formats)
-  writer.write_row(Column.all.map(column => Text(column.heading)) + ["from_depot"])
+  writer.write_row(Column.all.map(column => Text(column.heading)))
   for at in 0..plan.requests.size { writer.write_row(request_row(sheet, plan, at)) }
   for at, donation in sheet.drive.donations {
-    cells = first_cells("donation", sheet.donation_ids[at], donation.kind, donation.depot)
-    writer.write_row(cells + ["", "", "", ""])
+    id = sheet.donation_ids[at]
+    writer.write_row(
+      Column.all.map(column => shared_cell(column, "donation", id, donation.kind, donation.depot))
+    )
   }
 
   // Without a byte-order mark, Excel garbles the ü in Sükhbaatar.
   "\u{feff}{writer.take_text()}"
 }
 
+spec fn under(row: [Text], column: Column) -> Text? { row.get(Int(column)) }
+
 fn request_row(sheet: Sheet, plan: Plan, at: Size) -> List<Text> {
   proved require plan.requests == sheet.drive.requests and plan.donations == sheet.drive.donations
   proved require at < plan.requests.size
-  claim result.size == 10 and result[1] == sheet.request_ids[at]
-  claim (result[8] == "yes") == (sheet.drive.requests[at].handed_over is not none)
+  claim result.size == Column.all.size and under(result, :id) == sheet.request_ids[at]
+  claim (under(result, :handed_over) == "yes") == (sheet.drive.requests[at].handed_over is not none)
 
   // Whatever is promised is one of the sheet's own donations, which are never a trial's.
   claim if plan.promised[at] is some(given) {
-    result[7] == sheet.donation_ids[given]
-      and result[9] == sheet.drive.donations[given].depot.title
+    under(result, :promised) == sheet.donation_ids[given]
+      and under(result, :from_depot) == sheet.drive.donations[given].depot.title
       and not sheet.drive.donations[given].is_trial
   } else {
-    result[7] == "" and result[9] == ""
+    under(result, :promised) == "" and under(result, :from_depot) == ""
   }
 
-  request = plan.requests[at]
-  first_cells("request", sheet.request_ids[at], request.kind, request.district) + [
-    yes_or_no(request.is_urgent),
-    if plan.promised[at] is some(given) { sheet.donation_ids[given] } else { "" },
-    yes_or_no(request.handed_over is not none),
-    if plan.promised[at] is some(given) { plan.donations[given].depot.title } else { "" },
-  ]
+  (request, promised) = (plan.requests[at], plan.promised[at])
+  Column.all.map(column => match column {
+    :urgent => yes_or_no(request.is_urgent)
+    :promised => if promised is some(given) { sheet.donation_ids[given] } else { "" }
+    :handed_over => yes_or_no(request.handed_over is not none)
+    :from_depot => if promised is some(given) { plan.donations[given].depot.title } else { "" }
+    else => shared_cell(column, "request", sheet.request_ids[at], request.kind, request.district)
+  })
 }
 
-// The warmth has a plain hyphen, which a spreadsheet reads as a minus.
-fn first_cells(row_type: Str, id: Str, kind: Kind, district: District) -> List<Text> {
-  [row_type, id, kind.garment.name, kind.size.label, "-{kind.warmth.frost}", district.title]
+// Fills the columns that requests and donations both have, and leaves the others blank.
+fn shared_cell(column: Column, row_type: Str, id: Str, kind: Kind, district: District) -> Text {
+  match column {
+    :row_type => row_type
+    :id => id
+    :garment => kind.garment.name
+    :size => kind.size.label
+    // This has a plain hyphen, which a spreadsheet reads as a minus.
+    :warmth => "-{kind.warmth.frost}"
+    :district => district.title
+    :urgent | :promised | :handed_over | :from_depot => ""
+  }
 }
 
 fn yes_or_no(is_so: Bool) -> Text {

@@ -3,10 +3,12 @@ import icons { Icon }
 import uploads
 import widgets/toasts
 import ./download
+import ./layout { Column, most_faults, most_rows, read_columns, remark }
 import ./loading { Reading }
-import ./rows { Fault, Refusal, most_rows }
+import ./prose
+import ./rows { Fault, Refusal }
 import ./session
-import ./sheet { Column, Sheet }
+import ./sheet { Sheet }
 
 data Refused { name: Text, refusal: Refusal }
 
@@ -112,7 +114,9 @@ view Faults(refused: Refused, on.dismiss) {
         <li>"Line {fault.line.with_commas()}: {fault.reason}"</li>
       }
     </ul>
-    if refused.refusal.has_more { <p>"These are only its first ten faults."</p> }
+    if refused.refusal.has_more {
+      <p>"These are only its first {prose.number(most_faults)} faults."</p>
+    }
     <button class="small" on.click={on.dismiss()}>"Dismiss"</button>
   </div>
 }
@@ -146,7 +150,7 @@ view Guide() {
       "Save your sheet as CSV UTF-8, with a header and up to {most_rows.with_commas()} rows, and its requests in order of arrival. These columns can be in any order, and the last three may be missing. Capitals, spaces and punctuation in a heading don't matter."
     </p>
     <dl>
-      for column in Column.all {
+      for column in read_columns {
         <dt>{column.heading}</dt>
         <dd>"{column.holds()}{remark(column)}"</dd>
       }
@@ -158,12 +162,4 @@ view Guide() {
       "Download the drive to get its plan, with the depot that each garment comes from. As garments go out, press Hand over in the table of requests and download the drive again, or put yes under handed_over. Add new rows at the end, and load it again. What's been handed over stays with its request, and everyone else is matched again."
     </p>
   </details>
-}
-
-table remark(column: Column) -> Str {
-  :id                     => ", on no other row"
-  :district               => ". For a donation, its depot"
-  :urgent or :handed_over => ", which means no"
-  :promised               => ". It only counts once it's handed over"
-  else                    => ""
 }

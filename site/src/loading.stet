@@ -3,8 +3,9 @@ import csv
 import ./cells { RowType }
 import ./clothes { Kind }
 import ./drive { District, Donation, Drive, Request }
+import ./layout { Column, read_columns }
 import ./rows { Fault, Refusal, Row }
-import ./sheet { Column, Sheet }
+import ./sheet { Sheet }
 
 // Where each of our columns is. Any other is left behind here.
 data Header { positions: Map<Column, Size>, width: Size }
@@ -43,7 +44,7 @@ pub fn read(file: [u8]) -> Reading {
   drive = Drive { requests, donations: given.map(entry => entry.as_donation()) }
   Reading {
     sheet: Sheet(drive, asked.map(entry => entry.id), given.map(entry => entry.id)),
-    missing: Column.all.filter(column => not header.positions.has(column)),
+    missing: read_columns.filter(column => not header.positions.has(column)),
   }
 }
 
@@ -56,11 +57,11 @@ fn read_header(found: [Row], unreadable: [Fault]) -> Header {
   row = found.first() else fail Refusal([Fault { line: 1, reason: "There's no header." }])
   var positions = Map<Column, Size>(), reasons = List<Text>()
   headings = row.cells.map(cells.heading)
-  for column in Column.all {
+  for column in read_columns {
     wanted = cells.heading(column.heading)
     if headings.find(wanted) is some(at) {
       positions[column] = at
-    } else if column.is_required {
+    } else if column.role == :required {
       reasons.push("The header has no {column.heading} column.")
     }
 
@@ -82,7 +83,7 @@ fn Header.cell(self, row: Row, column: Column) -> Text {
   cell = row.cells.get(at) else return ""
 
   // A download marks the ids that a spreadsheet would change.
-  if column is :id | :promised { csv.unescape_formula(cell) } else { cell }
+  if column.holds_an_id { csv.unescape_formula(cell) } else { cell }
 }
 
 // Reads one cell, and notes a fault if it doesn't hold what its column should.

@@ -38,9 +38,11 @@ test "the columns come in any order and any case, and others may repeat" {
   expect found.drive.requests == [asks(:m)] and found.request_ids == ["a"]
 }
 
+type ReadColumn = Column where it != :from_depot
+
 // The small file with a handover, and with this in place of one column's heading.
 fn headed(column: Column, heading: Str) -> Text {
-  headings = Column.all.map(it => if it == column { heading } else { it.heading })
+  headings = read_columns.map(it => if it == column { heading } else { it.heading })
   rows_below = small_file(first: "no,C1,yes")[header.size..]
   headings.map(it => "\"{it.replace("\"", "\"\"")}\"").join(",") + rows_below
 }
@@ -53,7 +55,7 @@ fn with_inserted(text: Str, place: u8, more: Str) -> Text {
 const separators = " \t\n\u{a0}\u{200b}\u{3000}_-–—?!.,:;*#+/'\"’«»()[]…？"
 
 test "a heading is found whatever its capitals, spaces and punctuation" (
-  column: Column,
+  column: ReadColumn,
   changes: [(Bool, u8, u8); 12],
 ) {
   choices = separators.chars.list()
@@ -78,7 +80,17 @@ test "a column is missing just when no heading is its own, even if its cells are
   expect read(small_file().replace(column.heading, "note")).missing == [column]
 }
 
-test "no other spelling of a heading is guessed at" (column: Column, place: u8) {
+test "from_depot is never read, so it may hold anything, or be there twice" {
+  file = small_file(first: "no,,,Mars,Venus").replace(header, "{header},from_depot,from_depot")
+  expect read(file) == read(small_file())
+}
+
+test "a bad id's reason gives the longest that's allowed" {
+  expect faults_of(small_file().replace("A1", "A".repeat(21)))
+    == ["2: The id cell must be 1 to 20 letters, digits or inner hyphens."]
+}
+
+test "no other spelling of a heading is guessed at" (column: ReadColumn, place: u8) {
   heading = with_inserted(column.heading, place, each("s", "2", "я", "\u{301}", "✗"))
   expect outcome(headed(column, heading)) == outcome(headed(column, "note"))
   expect outcome(headed(column, heading)) != outcome(headed(column, column.heading))

@@ -1,4 +1,9 @@
-// Writes lists as a sentence would.
+// Writes small numbers and lists as a sentence would.
+
+pub fn number(count: Size) -> Text {
+  words = ["no", "one", "two", "three", "four", "five", "six", "seven", "eight", "nine", "ten"]
+  if words.get(count) is some(word) { word } else { count.with_commas() }
+}
 
 // The claims need only a letter's garments, of which there are at most three.
 pub spec fn listed(items: [[u8]]) -> [u8] {
@@ -23,5 +28,6 @@ fn joined(items: [Text], last_word: Str) -> Text {
   "{items[..items.size - 1].join(", ")} {last_word} {items[items.size - 1]}"
 }
 
+expect [number(2), number(10), number(11)] == ["two", "ten", "11"]
 expect with_and(["86", "L", "XL"]) == "86, L and XL"
 expect with_or(["86", "L", "XL"]) == "86, L or XL"

@@ -1,9 +1,7 @@
 // Cuts a file into its rows, and says what's wrong with a file.
 import csv
 import unicode
-
-pub const most_rows = 10_000
-const most_faults = 10
+import ./layout { most_faults, most_rows }
 
 // A reason never quotes the file. A stray comma can move a person's name into any column.
 pub data Fault { line: Int, reason: Text }

@@ -1,35 +1,6 @@
 // A drive as its spreadsheet has it, with an id for each request and donation. It has room for
 // nothing else that was in a file, and for no trial.
-import ./clothes { ClothingSize, Garment, Warmth }
-import ./drive { District, Drive, Request, are_sound_handovers }
-import ./prose
-
-// A download has the columns in this order.
-pub table Column | heading: Str  | is_required: Bool {
-  row_type       | "type"        | true
-  id             | "id"          | true
-  garment        | "garment"     | true
-  size           | "size"        | true
-  warmth         | "warmth"      | true
-  district       | "district"    | true
-  urgent         | "urgent"      | false
-  promised       | "promised"    | false
-  handed_over    | "handed_over" | false
-}
-
-// The guide and the reasons for a refusal both use these words.
-pub fn Column.holds(self) -> Text {
-  match self {
-    :row_type => "request or donation"
-    :id => "1 to 20 letters, digits or inner hyphens"
-    :garment => prose.with_or(Garment.all.map(garment => Text(garment.name)))
-    :size => prose.with_or(ClothingSize.all.map(size => Text(size.label)))
-    :warmth => prose.with_or(Warmth.all.map(warmth => "-{warmth.frost}"))
-    :district => prose.with_or(District.all.map(district => Text(district.title)))
-    :urgent | :handed_over => "yes, no or blank"
-    :promised => "a donation's id, or blank"
-  }
-}
+import ./drive { Drive, Request, are_sound_handovers }
 
 pub type Sheet {
   pub readonly drive: Drive,
