@@ -8,7 +8,7 @@
   --gutter: max(1rem, 2vw, (100vw - 90rem) / 2);
 
   --paper: #f4f2ed;
-  --sheet: #fcf4e6;
+  --poster: #fcf4e6;
   --wash: #12233f0d;
   --faint-line: #12233f40;
   --blue: #24569b;
@@ -32,7 +32,7 @@
     --paper: #0c1320;
     --card: #151e2e;
     --background: #151e2e;
-    --sheet: #202c42;
+    --poster: #202c42;
     --wash: #ffffff12;
     --faint-line: #ffffff38;
     --blue: #4379c7;

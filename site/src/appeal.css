@@ -2,13 +2,13 @@
 .heading { display: flex; flex-wrap: wrap; gap: 0.25rem 1rem; align-items: center; justify-content: space-between; min-height: 2rem }
 label { font-size: 0.8rem }
 
-/* The sheet is a notice to pin up, with a striped band along its top. */
+/* The letter is a poster to pin up, with a striped band along its top. */
 article {
   padding: 1.4rem 1rem 0.9rem;
   border-radius: 4px;
   background:
     repeating-linear-gradient(120deg, var(--red) 0 9px, transparent 9px 13px, var(--blue) 13px 22px, transparent 22px 26px) top / 100% 6px no-repeat,
-    var(--sheet);
+    var(--poster);
   font-size: 0.87rem;
   line-height: 1.4;
 }

@@ -22,7 +22,7 @@ pub view Appeal(filter: Filter) {
     </div>
     <TrialNotice garments={if @has_every_garment { Garment.all } else { [filter.garment] }}/>
     if @written is some(found) {
-      <Sheet sheet={found}/>
+      <Poster written={found}/>
       <div class="row">
         <button class="primary" on.click={copy_text(found.as_text(session.source))}>
           <Icon name={icons.clipboard}/>"Copy the appeal"
@@ -42,13 +42,13 @@ pub view Appeal(filter: Filter) {
   </section>
 }
 
-view Sheet(sheet: Letter) {
+view Poster(written: Letter) {
   <article>
-    <h3>{sheet.title}</h3>
-    <p>{sheet.opening}</p>
-    if sheet.wider_need is some(words) { <p>{words}</p> }
-    for section in sheet.sections {
-      if sheet.sections.size > 1 { <h4>{section.garment.title}</h4> }
+    <h3>{written.title}</h3>
+    <p>{written.opening}</p>
+    if written.wider_need is some(words) { <p>{words}</p> }
+    for section in written.sections {
+      if written.sections.size > 1 { <h4>{section.garment.title}</h4> }
       <ul>
         for need in section.needs {
           <li>
@@ -61,7 +61,7 @@ view Sheet(sheet: Letter) {
         }
       </ul>
     }
-    for at, paragraph in sheet.closing key at { <p>{paragraph}</p> }
+    for at, paragraph in written.closing key at { <p>{paragraph}</p> }
   </article>
 }
 

@@ -94,7 +94,7 @@ view Flows(diagram: Diagram) {
       for bar in diagram.stock {
         <li style.top="{bar.top}px">
           <span class="name">
-            "{bar.group.title()} "<small>"{bar.total().with_commas()} would fit"</small>
+            "{bar.bracket.title()} "<small>"{bar.total().with_commas()} would fit"</small>
           </span>
           <Parts bar={bar}/>
         </li>
@@ -113,7 +113,7 @@ view Flows(diagram: Diagram) {
         <li style.top="{bar.top}px">
           <Parts bar={bar}/>
           <span class="name">
-            "{bar.group.title()} "
+            "{bar.bracket.title()} "
             <small>
               "got {bar.promised().with_commas()} of this stock"
               if bar.waiting() > 0 {

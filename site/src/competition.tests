@@ -80,7 +80,7 @@ test "what anyone is said to have got is of the stock shown, and is called that"
   holders = plain.contested(matching.best_plan(invent.drive(1)), filter).map(it => it.1)
   for label in tab.texts(css(".needs .name")) {
     name = label.cut_text(" got ").0
-    got = holders.count(request => plain.group_name(filter, request.kind) == name)
+    got = holders.count(request => plain.bracket_name(filter, request.kind) == name)
     expect label.starts_with("{name} got {got} of this stock")
   }
 
@@ -100,7 +100,7 @@ test "a label stays inside its column, and clear of the next one" {
     tab.resize(width, 800)
     expect not tab.overflows_horizontally(css(".needs"))
 
-    // A group's name goes between each pair of these, and is 17 pixels tall.
+    // A bracket's name goes between each pair of these, and is 17 pixels tall.
     figures = tab.bounding_boxes(css(".needs small"))
     for at in 1..figures.size {
       expect figures[at].y - figures[at - 1].y - figures[at - 1].height >= 17.0
@@ -141,7 +141,7 @@ test "each bar of stock and each ribbon has the size and warmth that were really
     tab.visit("/{address.write(:invented(number), filter)}")
     var bars = Map<Text, Int>(), flows = Map<(Text, Text, Bool), Int>()
     for (kind, request) in plain.contested(plan, filter) {
-      (stock, need) = (plain.group_name(filter, kind), plain.group_name(filter, request.kind))
+      (stock, need) = (plain.bracket_name(filter, kind), plain.bracket_name(filter, request.kind))
       bars.get_or_insert(stock, 0) += 1
       flows.get_or_insert((stock, need, plain.is_chosen(filter, request)), 0) += 1
     }

@@ -8,16 +8,16 @@ import ./plan { Plan }
 import ./tally
 
 // A size, which is split by warmth only when the filter is narrow enough to leave room for that.
-pub data Group { size: ClothingSize, warmth: Warmth? }
+pub data Bracket { size: ClothingSize, warmth: Warmth? }
 
-pub fn Group.title(self) -> Text { @size.title(warmth: @warmth) }
+pub fn Bracket.title(self) -> Text { @size.title(warmth: @warmth) }
 
 // Most stock goes to requests of its own warmth, so few ribbons cross if each warmth stays
 // together.
-pub fn Group.order(self) -> (Int, Int) { (-(@warmth?.frost else 0), Int(@size)) }
+pub fn Bracket.order(self) -> (Int, Int) { (-(@warmth?.frost else 0), Int(@size)) }
 
 // A request for the contested stock. It's "ours" if it's in the filter.
-pub data Bid { request: Request, need: Group, is_ours: Bool, won: Group? }
+pub data Bid { request: Request, need: Bracket, is_ours: Bool, won: Bracket? }
 
 pub data Contest { bids: List<Bid> }
 
@@ -39,10 +39,10 @@ spec fn is_competing(plan: Plan, filter: Filter, at: Int) -> Bool {
 }
 
 // The size of the garment that a request was promised, and its warmth if a size is chosen.
-spec fn stock_of(plan: Plan, filter: Filter, at: Int) -> Group? {
+spec fn stock_of(plan: Plan, filter: Filter, at: Int) -> Bracket? {
   some(some(held)) = plan.promised.get(at) else return none
   kind = plan.donations[held].kind
-  Group { size: kind.size, warmth: if filter.size is not none { kind.warmth } else { none } }
+  Bracket { size: kind.size, warmth: if filter.size is not none { kind.warmth } else { none } }
 }
 
 pub fn of(plan: Plan, filter: Filter) -> Contest {
@@ -106,9 +106,9 @@ pub fn of(plan: Plan, filter: Filter) -> Contest {
     if is_bidding {
       bids.push(Bid {
         request,
-        need: group(request.kind, filter),
+        need: bracket(request.kind, filter),
         is_ours,
-        won: won.map(kind => group(kind, filter)),
+        won: won.map(kind => bracket(kind, filter)),
       })
     }
   }
@@ -118,8 +118,8 @@ pub fn of(plan: Plan, filter: Filter) -> Contest {
 
 fn fits_any(offered: Kind, lacking: [Kind]) -> Bool { lacking.any(kind => offered.fits(kind)) }
 
-fn group(kind: Kind, filter: Filter) -> Group {
-  Group { size: kind.size, warmth: if filter.size is none { none } else { kind.warmth } }
+fn bracket(kind: Kind, filter: Filter) -> Bracket {
+  Bracket { size: kind.size, warmth: if filter.size is none { none } else { kind.warmth } }
 }
 
 pub fn Contest.promised(self, is_ours: Bool) -> Int {

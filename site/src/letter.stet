@@ -1,4 +1,5 @@
-// Puts an appeal into words. `write` has the claims about a whole letter, and the parts do the work.
+// Puts an appeal into words. `write` has the claims about a whole letter, and the parts do the
+// work.
 import ./address { Source }
 import ./clothes { ClothingSize, Garment, Kind, Warmth }
 import ./drive { District }

@@ -11,7 +11,7 @@ import ./sheet { Sheet }
 data Header { positions: Map<Column, Size>, width: Size }
 
 // What one row says. A part is none if its cell is at fault, and the rest can still be checked.
-data Entry {
+data ParsedRow {
   line: Int,
   id: Text,
   row_type: RowType?,
@@ -26,24 +26,24 @@ data Entry {
 pub data Reading { sheet: Sheet, missing: List<Column> }
 
 pub fn read(file: [u8]) -> Reading {
-  var faults = List<Fault>(), entries = List<Entry>()
+  var faults = List<Fault>(), parsed_rows = List<ParsedRow>()
   found = rows.of(file, edit faults)
   header = read_header(found, faults)
-  for row in found[1..] { entries.push(read_entry(header, row, edit faults)) }
-  check_ids(entries, edit faults)
+  for row in found[1..] { parsed_rows.push(parse_row(header, row, edit faults)) }
+  check_ids(parsed_rows, edit faults)
 
   // The rest wasn't read, so a handover's garment might only seem to be missing.
   if rows.is_too_long(found) { fail Refusal(faults) }
 
-  asked = entries.filter(entry => entry.row_type == :request)
-  given = entries.filter(entry => entry.row_type != :request)
+  asked = parsed_rows.filter(parsed => parsed.row_type == :request)
+  given = parsed_rows.filter(parsed => parsed.row_type != :request)
   handovers = find_handovers(asked, given, edit faults)
   if not faults.is_empty() { fail Refusal(faults) }
 
   requests = List.filled_by(asked.size, at => asked[at].as_request(handovers[at]))
-  drive = Drive { requests, donations: given.map(entry => entry.as_donation()) }
+  drive = Drive { requests, donations: given.map(parsed => parsed.as_donation()) }
   Reading {
-    sheet: Sheet(drive, asked.map(entry => entry.id), given.map(entry => entry.id)),
+    sheet: Sheet(drive, asked.map(parsed => parsed.id), given.map(parsed => parsed.id)),
     missing: read_columns.filter(column => not header.positions.has(column)),
   }
 }
@@ -105,13 +105,13 @@ fn Header.value<T: Owned>(
   value
 }
 
-fn read_entry(header: Header, row: Row, edit faults: List<Fault>) -> Entry {
+fn parse_row(header: Header, row: Row, edit faults: List<Fault>) -> ParsedRow {
   if row.cells.find_last_where(cell => not cell.is_empty()) is some(last) and last >= header.width {
     faults.push(Fault { line: row.line, reason: "It has more cells than the header." })
   }
 
   row_type = header.value(row, :row_type, cells.row_type, edit faults)
-  var entry = Entry {
+  var parsed = ParsedRow {
     line: row.line,
     id: header.cell(row, :id),
     row_type,
@@ -120,13 +120,13 @@ fn read_entry(header: Header, row: Row, edit faults: List<Fault>) -> Entry {
   }
 
   if row_type == :request {
-    entry.is_urgent = header.value(row, :urgent, cells.yes_or_no, edit faults) == true
+    parsed.is_urgent = header.value(row, :urgent, cells.yes_or_no, edit faults) == true
     if header.value(row, :handed_over, cells.yes_or_no, edit faults) == true {
-      entry.handover = header.cell(row, :promised)
+      parsed.handover = header.cell(row, :promised)
     }
   }
 
-  entry
+  parsed
 }
 
 fn read_kind(header: Header, row: Row, edit faults: List<Fault>) -> Kind? {
@@ -136,24 +136,24 @@ fn read_kind(header: Header, row: Row, edit faults: List<Fault>) -> Kind? {
   Kind { garment: try garment, size: try size, warmth: try warmth }
 }
 
-fn check_ids(entries: [Entry], edit faults: List<Fault>) {
+fn check_ids(parsed_rows: [ParsedRow], edit faults: List<Fault>) {
   var lines = Map<Text, Int>()
-  for entry in entries {
-    if not cells.is_id(entry.id) {
-      faults.push(Fault { line: entry.line, reason: "The id cell must be {Column.id.holds()}." })
-    } else if lines.get(entry.id) is some(first) {
+  for parsed in parsed_rows {
+    if not cells.is_id(parsed.id) {
+      faults.push(Fault { line: parsed.line, reason: "The id cell must be {Column.id.holds()}." })
+    } else if lines.get(parsed.id) is some(first) {
       faults.push(Fault {
-        line: entry.line,
+        line: parsed.line,
         reason: "Its id is used already, on line {first.with_commas()}.",
       })
     } else {
-      lines[entry.id] = entry.line
+      lines[parsed.id] = parsed.line
     }
   }
 }
 
 // Returns, for each request, the position of the garment that it was handed.
-fn find_handovers(asked: [Entry], given: [Entry], edit faults: List<Fault>) -> List<Size?> {
+fn find_handovers(asked: [ParsedRow], given: [ParsedRow], edit faults: List<Fault>) -> List<Size?> {
   claim result.size == asked.size and are_sound(result, asked, given)
 
   // Unless there's a fault, the handovers are just those that the file gives.
@@ -166,7 +166,7 @@ fn find_handovers(asked: [Entry], given: [Entry], edit faults: List<Fault>) -> L
     _ = positions.get_or_insert(gift.id, at)
   }
 
-  for done, entry in asked {
+  for done, parsed in asked {
     invariant handovers.size == done and are_sound(handovers, asked, given)
     invariant every handover in handovers {
       if handover is some(at) { taken_on.has(given[at].id) }
@@ -175,15 +175,15 @@ fn find_handovers(asked: [Entry], given: [Entry], edit faults: List<Fault>) -> L
     invariant if faults.is_empty() { are_as_written(handovers, asked, given) }
 
     var handover: Size? = none
-    if entry.handover is some(id) {
+    if parsed.handover is some(id) {
       found = positions.get(id)
-      if objection(entry, found.map(at => given[at]), taken_on.get(id)) is some(reason) {
-        faults.push(Fault { line: entry.line, reason })
+      if objection(parsed, found.map(at => given[at]), taken_on.get(id)) is some(reason) {
+        faults.push(Fault { line: parsed.line, reason })
       } else {
         handover = found
       }
 
-      _ = taken_on.get_or_insert(id, entry.line)
+      _ = taken_on.get_or_insert(id, parsed.line)
     }
 
     handovers.push(handover)
@@ -192,7 +192,7 @@ fn find_handovers(asked: [Entry], given: [Entry], edit faults: List<Fault>) -> L
   handovers
 }
 
-spec fn are_sound(handovers: [Size?], asked: [Entry], given: [Entry]) -> Bool {
+spec fn are_sound(handovers: [Size?], asked: [ParsedRow], given: [ParsedRow]) -> Bool {
   handovers.size <= asked.size and every one, handover in handovers {
     if handover is some(at) {
       at < given.size
@@ -204,7 +204,7 @@ spec fn are_sound(handovers: [Size?], asked: [Entry], given: [Entry]) -> Bool {
   }
 }
 
-spec fn are_as_written(handovers: [Size?], asked: [Entry], given: [Entry]) -> Bool {
+spec fn are_as_written(handovers: [Size?], asked: [ParsedRow], given: [ParsedRow]) -> Bool {
   handovers.size <= asked.size and every one, handover in handovers {
     if handover is some(at) {
       at < given.size and asked[one].handover == given[at].id
@@ -215,7 +215,7 @@ spec fn are_as_written(handovers: [Size?], asked: [Entry], given: [Entry]) -> Bo
 }
 
 // Says why a request can't have been handed the garment that it names, if it can't.
-fn objection(request: Entry, named: Entry?, taken_on: Int?) -> Text? {
+fn objection(request: ParsedRow, named: ParsedRow?, taken_on: Int?) -> Text? {
   if request.handover == "" {
     return "It's marked as handed over, but its promised cell is blank."
   }
@@ -240,17 +240,17 @@ fn misfit(offered: Kind, needed: Kind) -> Str {
   }
 }
 
-fn Entry.as_request(self, handed_over: Size?) -> Request {
+fn ParsedRow.as_request(self, handed_over: Size?) -> Request {
   (kind, district) = @known_parts()
   Request { kind, district, is_urgent: @is_urgent, handed_over }
 }
 
-fn Entry.as_donation(self) -> Donation {
+fn ParsedRow.as_donation(self) -> Donation {
   (kind, depot) = @known_parts()
   Donation { kind, depot }
 }
 
-fn Entry.known_parts(self) -> (Kind, District) {
+fn ParsedRow.known_parts(self) -> (Kind, District) {
   (some(kind), some(district)) = (@kind, @district) else panic("a bad cell refuses the file")
   (kind, district)
 }

@@ -112,7 +112,7 @@ pub fn contested(plan: Plan, filter: Filter) -> List<(Kind, Request)> {
 }
 
 // The competition only names a warmth if a size is chosen.
-pub fn group_name(filter: Filter, kind: Kind) -> Text {
+pub fn bracket_name(filter: Filter, kind: Kind) -> Text {
   "Size {kind.size.label}" + if filter.size is none { "" } else { ", −{kind.warmth.frost} °C" }
 }
 

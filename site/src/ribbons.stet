@@ -1,6 +1,6 @@
 // Lays out a contest as a diagram. The stock is on the left and the requests are on the right, and
 // a ribbon for each flow is as thick as the number of garments in it.
-import ./contest { Bid, Contest, Group }
+import ./contest { Bid, Contest, Bracket }
 
 // These are in pixels. A row is never too short for its three lines of label.
 const ideal_height = 250.0
@@ -10,7 +10,7 @@ const gap = 10.0
 
 // A bar's parts are drawn in this order, from its top.
 pub data Bar {
-  key group: Group,
+  key bracket: Bracket,
   top: F64 = 0.0,
   ours: Int,
   others: Int,
@@ -22,7 +22,7 @@ pub fn Bar.promised(self) -> Int { @ours + @others }
 pub fn Bar.waiting(self) -> Int { @ours_waiting + @others_waiting }
 pub fn Bar.total(self) -> Int { @promised() + @waiting() }
 
-pub data Flow { stock: Group, need: Group, is_ours: Bool }
+pub data Flow { stock: Bracket, need: Bracket, is_ours: Bool }
 
 // `left` and `right` are where its top edge meets each bar.
 pub data Ribbon { key flow: Flow, count: Int, left: F64, right: F64 }
@@ -56,9 +56,9 @@ pub fn lay_out(contest: Contest) -> Diagram {
   bids = contest.bids
   unit = min(ideal_height / F64(max(bids.size, 1)), thickest_garment)
   var stock = in_order(bids.filter_map(bid => bid.won))
-    .map(group => bar(group, bids.filter(bid => bid.won == group)))
+    .map(bracket => bar(bracket, bids.filter(bid => bid.won == bracket)))
   var needs = in_order(bids.map(bid => bid.need))
-    .map(group => bar(group, bids.filter(bid => bid.need == group)))
+    .map(bracket => bar(bracket, bids.filter(bid => bid.need == bracket)))
   height = max(height_of(stock, unit), height_of(needs, unit))
   spread(edit stock, unit, height)
   spread(edit needs, unit, height)
@@ -67,8 +67,8 @@ pub fn lay_out(contest: Contest) -> Diagram {
 
   // Ours come first at both ends, as they do in the bars.
   flows = counts.keys().sorted_by(flow => (not flow.is_ours, flow.stock.order(), flow.need.order()))
-  var lefts = Map.of(stock, it => (it.group, it.top))
-  var rights = Map.of(needs, it => (it.group, it.top))
+  var lefts = Map.of(stock, it => (it.bracket, it.top))
+  var rights = Map.of(needs, it => (it.bracket, it.top))
   var ribbons = List<Ribbon>()
   for at, flow in flows {
     invariant ribbons.map(ribbon => ribbon.flow) == flows[..at]
@@ -104,14 +104,14 @@ spec fn counts_all(counts: Map<Flow, Int>, bids: [Bid]) -> Bool {
   }
 }
 
-fn in_order(groups: [Group]) -> List<Group> {
-  Set.of(groups).keys().sorted_by(group => group.order())
+fn in_order(brackets: [Bracket]) -> List<Bracket> {
+  Set.of(brackets).keys().sorted_by(bracket => bracket.order())
 }
 
-fn bar(group: Group, bids: List<Bid>) -> Bar {
+fn bar(bracket: Bracket, bids: List<Bid>) -> Bar {
   part = Contest { bids }
   Bar {
-    group,
+    bracket,
     ours: part.promised(true),
     others: part.promised(false),
     ours_waiting: part.waiting(true),

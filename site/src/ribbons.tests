@@ -34,12 +34,12 @@ test "the bars are apart, and the ribbons fill what's promised in each" {
     expect_apart(diagram.stock, diagram)
     expect_apart(diagram.needs, diagram)
     for row in diagram.stock {
-      leaving = diagram.ribbons.filter(ribbon => ribbon.flow.stock == row.group)
+      leaving = diagram.ribbons.filter(ribbon => ribbon.flow.stock == row.bracket)
       expect_tiled(row, leaving.map(ribbon => (ribbon.left, ribbon.count)), diagram.unit)
     }
 
     for row in diagram.needs {
-      arriving = diagram.ribbons.filter(ribbon => ribbon.flow.need == row.group)
+      arriving = diagram.ribbons.filter(ribbon => ribbon.flow.need == row.bracket)
       expect_tiled(row, arriving.map(ribbon => (ribbon.right, ribbon.count)), diagram.unit)
     }
   }

@@ -8,15 +8,15 @@ import ./tally { Demand, Shelf, Supply }
 // The tallest bar above and the tallest below add up to this many pixels.
 const chart_height = 200.0
 
-data Column { key size: ClothingSize, demand: Demand, supply: Supply }
+data SizeCounts { key size: ClothingSize, demand: Demand, supply: Supply }
 
 pub view SizeChart(filter: Filter) {
-  live shown = columns(session.plan, filter)
+  live shown = counts_by_size(session.plan, filter)
 
   // What the filter leaves out stays as an outline, and sets the scale.
-  live whole = columns(session.plan, filter.every_size())
-  live most_requests = @whole.map(column => column.demand.total()).max() else 0
-  live most_stock = @whole.map(column => column.supply.total()).max() else 0
+  live whole = counts_by_size(session.plan, filter.every_size())
+  live most_requests = @whole.map(counts => counts.demand.total()).max() else 0
+  live most_stock = @whole.map(counts => counts.supply.total()).max() else 0
   live unit = chart_height / F64(max(@most_requests + @most_stock, 1))
 
   <p class="legend">
@@ -35,8 +35,8 @@ pub view SizeChart(filter: Filter) {
     <div class="axis" aria-hidden="true">
       <span>"Asked"</span><span>"Size"</span><span>"Given"</span>
     </div>
-    for at, column in @shown {
-      <SizeColumn column={column} whole={@whole[at]} filter={filter}/>
+    for at, counts in @shown {
+      <SizeColumn counts={counts} whole={@whole[at]} filter={filter}/>
     }
   </div>
   <p class="legend">
@@ -51,14 +51,14 @@ pub view SizeChart(filter: Filter) {
   </p>
 }
 
-view SizeColumn(column: Column, whole: Column, filter: Filter) {
-  (size, demand, supply) = (column.size, column.demand, column.supply)
+view SizeColumn(counts: SizeCounts, whole: SizeCounts, filter: Filter) {
+  (size, demand, supply) = (counts.size, counts.demand, counts.supply)
 
   <button
     class="plain"
     aria-label="Size {size.label}"
-    aria-description={describe(column)}
-    data-tip={describe(column)}
+    aria-description={describe(counts)}
+    data-tip={describe(counts)}
     aria-pressed={filter.size == size}
     on.click={session.choose(filter.toggle_size(size))}
   >
@@ -84,8 +84,8 @@ view SizeColumn(column: Column, whole: Column, filter: Filter) {
   </button>
 }
 
-fn columns(plan: Plan, filter: Filter) -> List<Column> {
-  ClothingSize.all.map(size => Column {
+fn counts_by_size(plan: Plan, filter: Filter) -> List<SizeCounts> {
+  ClothingSize.all.map(size => SizeCounts {
     size,
     demand: if filter.has_size(size) {
       tally.demand(plan, Filter { ..filter, size })
@@ -96,8 +96,8 @@ fn columns(plan: Plan, filter: Filter) -> List<Column> {
   })
 }
 
-fn describe(column: Column) -> Text {
-  (demand, supply) = (column.demand, column.supply)
+fn describe(counts: SizeCounts) -> Text {
+  (demand, supply) = (counts.demand, counts.supply)
   others = if supply.elsewhere > 0 { ", {supply.elsewhere.with_commas()} to others" } else { "" }
   "Requests: {demand.own_size.with_commas()} matched, {demand.size_up.with_commas()} a size up, {demand.waiting.with_commas()} waiting. "
     + "Stock: {supply.here.with_commas()} promised{others}, {supply.spare.with_commas()} spare."
